@@ -1,0 +1,24 @@
+# Notes
+
+## Open questions about the spec
+The spec is a brief, so each of these was decided here. A real policy's wording may differ.
+
+1. **Is the deductible subtracted from a partial loss?** Here it is: a 12% loss with a 10% deductible
+   pays 2%. Under a franchise it would pay 12%. A total loss pays the whole sum insured.
+2. **Does a spare count before it's switched in?** For the remaining months it does, since the
+   operator is expected to use it. For past months it doesn't, so the months between a failure and
+   its recorded switchover are lost, and are paid for like any others.
+3. **Is a total loss final?** Here it isn't. If a workaround brings the loss back under the threshold,
+   it's partial again, and anything paid beyond what's now owed is reported as overpaid.
+4. **When does cover end?** Here it runs for the whole planned life. There's no shorter policy period.
+5. **Are all transponders worth the same?** Here they are. The plan is a count for each month, so
+   when power is short, those that need least are the ones that run.
+
+## Rules that must always hold
+1. A month of a transponder's service is lost only once, even when power and hardware both fail.
+2. One spare replaces at most one unit.
+3. A failure fully covered by a spare pays nothing.
+4. No transponder is counted as lost if it could run, or as running if there's no power for it.
+5. Nothing is owed until the loss passes the deductible, and the whole sum is owed once it's total.
+6. Nothing is paid twice, and the payments never come to more than the sum insured.
+7. The warning names every single further failure that would make the loss total, and no other.
