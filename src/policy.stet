@@ -1,0 +1,88 @@
+// The policy's terms: what a loss of service is worth, and how much of that is still to pay.
+import json { Json }
+
+pub type Money = Decimal(2) where it >= 0
+pub type Percent = Decimal(2) where 0 <= it <= 100
+
+// 100%, in a Percent's units.
+const whole = 10_000
+
+pub data Policy is Json {
+  sum_insured: Money,
+  deductible_percent: Percent,
+  total_loss_percent: Percent,
+} where deductible_percent < total_loss_percent, "the deductible must be below the total loss"
+
+// Both are in transponder-months, over the whole planned life.
+pub data Loss { lost: Size, planned: Size } where planned > 0 and lost <= planned
+
+pub type Verdict is Json = within_deductible | partial | total
+
+// At most one of `payable` and `overpaid` is above zero.
+pub data Settlement is Json { owed: Money, paid: Money, payable: Money, overpaid: Money }
+
+// This rounds down, so that a loss just short of the total loss threshold isn't shown as on it.
+pub fn Loss.percent(self) -> Percent {
+  Percent.units(@lost.mul_div(whole, @planned, :floor) else never)
+}
+
+// How far the loss is above a threshold, in ten-thousandths of a transponder-month. It's exact, so
+// no verdict depends on rounding.
+fn Loss.excess_over(self, threshold: Percent) -> i128 {
+  i128(@lost) * whole - i128(threshold.units) * @planned
+}
+
+pub fn Policy.verdict(self, loss: Loss) -> Verdict {
+  claim (result == :total) == (loss.lost * 10_000 >= @total_loss_percent.units * loss.planned)
+  claim (result == :within_deductible)
+    == (loss.lost * 10_000 <= @deductible_percent.units * loss.planned)
+
+  if loss.excess_over(@total_loss_percent) >= 0 { return :total }
+  if loss.excess_over(@deductible_percent) > 0 { :partial } else { :within_deductible }
+}
+
+// What the whole loss is worth, whatever has been paid already.
+pub fn Policy.owed(self, loss: Loss) -> Money {
+  claim result <= @sum_insured
+  claim if loss.lost == 0 { result == 0 }
+  claim match @verdict(loss) {
+    :within_deductible => result == 0
+    :partial => is_share_above_deductible(result, self, loss)
+    :total => result == @sum_insured
+  }
+
+  match @verdict(loss) {
+    :within_deductible => 0
+    :partial => {
+      excess = Int(loss.excess_over(@deductible_percent))
+      Money.units(@sum_insured.units.mul_div(excess, loss.planned * whole, :floor) else never)
+    }
+    :total => @sum_insured
+  }
+}
+
+// The amount is sum insured × (lost / planned - deductible), rounded down to the cent.
+spec fn is_share_above_deductible(amount: Money, policy: Policy, loss: Loss) -> Bool {
+  share = loss.lost * 10_000 - policy.deductible_percent.units * loss.planned
+  scale = loss.planned * 10_000
+  amount.units * scale <= policy.sum_insured.units * share < (amount.units + 1) * scale
+}
+
+pub fn Policy.settle(self, loss: Loss, paid: Money) -> Settlement {
+  claim result.owed == @owed(loss) and result.paid == paid
+  claim paid + result.payable - result.overpaid == result.owed
+  claim result.payable == 0 or result.overpaid == 0
+  claim result.payable == 0 or paid + result.payable <= @sum_insured
+
+  owed = @owed(loss)
+  Settlement { owed, paid, payable: max(owed - paid, 0), overpaid: max(paid - owed, 0) }
+}
+
+pub proof fn a_larger_loss_never_pays_less(policy: Policy, smaller: Loss, larger: Loss) {
+  require smaller.planned == larger.planned and smaller.lost <= larger.lost
+  claim policy.owed(smaller) <= policy.owed(larger)
+}
+
+pub proof fn nothing_is_paid_twice(policy: Policy, loss: Loss, paid: Money) {
+  claim policy.settle(loss, paid + policy.settle(loss, paid).payable).payable == 0
+}
