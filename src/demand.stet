@@ -1,0 +1,73 @@
+// How many transponders can run at once on a limited supply of power.
+
+pub type Watts = Int where it >= 0
+
+// The power that each of some transponders needs. Finding the best use of a supply starts from the
+// smallest need, so they're sorted once here, and not again for each month.
+pub type Demand { pub readonly needs: List<Watts> }
+  claim @needs.is_sorted()
+
+pub fn Demand.new(needs: [Watts]) -> Demand {
+  claim is_permutation(result.needs, needs)
+
+  Demand { needs: needs.sorted() }
+}
+
+pub fn Demand.most_that_run(self, supply: Watts) -> Size {
+  // There's power for that many, and not for one more.
+  claim result <= @needs.size and @needs[..result].sum() <= supply
+  claim result == @needs.size or @needs[..result + 1].sum() > supply
+
+  var left = supply
+  for count, need in @needs {
+    invariant left == supply - @needs[..count].sum()
+
+    if need > left { return count }
+    left -= need
+  }
+
+  @needs.size
+}
+
+// However the transponders are divided into those that are on and those that are off, no more can
+// be on than `most_that_run` says.
+pub proof fn no_choice_runs_more(demand: Demand, supply: Watts, on: [Watts], off: [Watts]) {
+  require is_permutation(on + off, demand.needs) and on.sum() <= supply
+  claim on.size <= demand.most_that_run(supply)
+
+  // Measure each need against the first that doesn't fit. The ones that run already take every
+  // saving there is on it, so a longer choice costs at least as much as they do, plus that need.
+  count = demand.most_that_run(supply)
+  if count < demand.needs.size {
+    next = demand.needs[count]
+    permutation_sum(on + off, demand.needs, need => saving(need, next))
+    sum_join(on, off, need => saving(need, next))
+    sum_join(demand.needs[..count], demand.needs[count..], need => saving(need, next))
+    savings_bound_the_sum(on, next)
+    savings_bound_the_sum(demand.needs[..count], next)
+    prove demand.needs[count..].sum(need => saving(need, next)) == 0
+    prove off.sum(need => saving(need, next)) >= 0
+  }
+}
+
+spec fn saving(need: Int, next: Int) -> Int { max(next - need, 0) }
+
+proof fn savings_bound_the_sum(needs: [Watts], next: Int) {
+  claim needs.sum() >= needs.size * next - needs.sum(need => saving(need, next))
+  claim if needs.all(need => need <= next) {
+    needs.sum() == needs.size * next - needs.sum(need => saving(need, next))
+  }
+
+  if needs.size > 0 { savings_bound_the_sum(needs[..needs.size - 1], next) }
+}
+
+test "the transponders that need least run first" {
+  demand = Demand([300, 100, 150, 100])
+  expect [0, 99, 100, 349, 350, 649, 650].map(supply => demand.most_that_run(supply))
+    == [0, 0, 1, 2, 3, 3, 4]
+}
+
+test "no needs, and needs too large to add up" {
+  expect Demand([]).most_that_run(500) == 0
+  expect Demand([Int.max_value(), Int.max_value()]).most_that_run(Int.max_value()) == 1
+}
