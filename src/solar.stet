@@ -1,0 +1,77 @@
+// The power that the solar arrays leave for transponders, as they age and are damaged.
+import json { Json }
+import ./demand { Watts }
+import ./refusal { Refusal }
+
+// `watts` is the output in the first month. Each later month's is lower by `monthly_decay_watts`.
+pub data SolarArray is Json { name: Text, watts: Watts, monthly_decay_watts: Watts = 0 }
+
+pub type ArrayState {
+  pub readonly design: SolarArray,
+  lost: Watts = 0,
+  pub readonly has_failed: Bool = false,
+}
+
+pub fn ArrayState.new(design: SolarArray) -> ArrayState { ArrayState { design } }
+
+// `age` is the number of months since the first.
+pub fn ArrayState.output(self, age: Size) -> Watts {
+  claim result <= @design.watts
+
+  if @has_failed { return 0 }
+  Int(max(i128(@design.watts) - @lost - i128(@design.monthly_decay_watts) * age, 0))
+}
+
+pub fn ArrayState.fail_entirely(edit self) {
+  if @has_failed { fail Refusal.already_failed }
+  @has_failed = true
+}
+
+pub fn ArrayState.lose(edit self, watts: Watts, age: Size) {
+  if @has_failed { fail Refusal.already_failed }
+  if watts > @output(age) { fail Refusal.more_than_output(@output(age)) }
+  @lost += watts
+}
+
+// A workaround can win back what `lose` took, but not what ageing did.
+pub fn ArrayState.recover(edit self, watts: Watts) {
+  if @has_failed { fail Refusal.already_failed }
+  if watts > @lost { fail Refusal.more_than_power_lost(@lost) }
+  @lost -= watts
+}
+
+// The platform, which keeps the satellite alive, is served before any transponder.
+pub fn supply(arrays: [ArrayState], platform_watts: Watts, age: Size) -> Watts {
+  max(arrays.sum(array => array.output(age)) - platform_watts, 0)
+}
+
+fn sample() -> ArrayState {
+  ArrayState(SolarArray { name: "north", watts: 1000, monthly_decay_watts: 10 })
+}
+
+test "an array's output falls with age, and stops at zero" {
+  expect [0, 1, 100, 101].map(age => sample().output(age)) == [1000, 990, 0, 0]
+}
+
+test "an array can't lose more than it gives, or recover more than it lost" {
+  var array = sample()
+  expect array.lose(901, age: 10) fails :more_than_output(900)
+  array.lose(300, age: 10)
+  expect array.recover(301) fails :more_than_power_lost(300)
+  array.recover(100)
+  expect array.output(10) == 700
+}
+
+test "a failed array gives nothing, for good" {
+  var array = sample()
+  array.lose(100, age: 0)
+  array.fail_entirely()
+  expect array.output(0) == 0
+  expect array.recover(100) fails :already_failed
+  expect array.lose(0, age: 0) fails :already_failed
+  expect array.fail_entirely() fails :already_failed
+}
+
+test "transponders get what the platform leaves" {
+  expect [0, 50, 90].map(age => supply([sample(), sample()], 400, age)) == [1600, 600, 0]
+}
