@@ -3,6 +3,10 @@ import ./demand { Watts }
 import ./fuel { Kg }
 
 pub type Refusal =
+  | unknown_unit(Text)
+  | not_a_transponder(Text)
+  | not_a_spare(Text)
+  | not_an_array(Text)
   | already_failed
   | transponder_in_service
   | spare_in_use
@@ -14,6 +18,10 @@ pub type Refusal =
 
 pub fn Refusal.message(self) -> Text {
   match self {
+    :unknown_unit(name) => "no unit is named \"{name}\""
+    :not_a_transponder(name) => "\"{name}\" isn't a transponder"
+    :not_a_spare(name) => "\"{name}\" isn't a spare"
+    :not_an_array(name) => "\"{name}\" isn't an array"
     :already_failed => "that unit has already failed"
     :transponder_in_service => "that transponder is in service, so it needs no spare"
     :spare_in_use => "that spare already replaces a transponder"

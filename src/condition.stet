@@ -1,0 +1,98 @@
+// The state of the whole satellite in one month, and what it can run then and later.
+import ./demand { Demand, Watts }
+import ./event { Event }
+import ./fuel { Tank }
+import ./payload { Payload }
+import ./refusal { Refusal }
+import ./satellite { Satellite, Unit }
+import ./solar { ArrayState }
+
+pub type Condition {
+  // The number of months since the first.
+  pub readonly age: Size = 0,
+  pub readonly units: Frozen<Map<Text, Unit>>,
+  pub readonly payload: Payload,
+  pub readonly arrays: List<ArrayState>,
+  pub readonly tank: Tank,
+  platform_watts: Watts,
+}
+
+// One month's limits: how many transponders have working hardware, and how many of those have
+// power.
+pub data Capacity { working: Size, powered: Size, has_fuel: Bool } where powered <= working
+
+pub fn Capacity.running(self) -> Size {
+  if @has_fuel { @powered } else { 0 }
+}
+
+pub fn Condition.new(satellite: Satellite) -> Condition {
+  satellite.validate()
+  Condition {
+    units: Frozen.of(satellite.units()),
+    payload: Payload(satellite.transponders, satellite.spares),
+    arrays: satellite.arrays.map(array => ArrayState(array)),
+    tank: Tank(satellite.fuel),
+    platform_watts: satellite.platform_watts,
+  }
+}
+
+// The event is taken to be in the current month.
+pub fn Condition.apply(edit self, event: Event) {
+  match event {
+    :failure(failure) => @fail_unit(@unit_named(failure.unit))
+    :switchover(names) => {
+      :spare(spare) = @unit_named(names.spare) else fail Refusal.not_a_spare(names.spare)
+      :transponder(transponder) =
+        @unit_named(names.transponder) else fail Refusal.not_a_transponder(names.transponder)
+      @payload.switch_over(spare, transponder)
+    }
+    :power_loss(change) => @arrays[@array_named(change.array)].lose(change.watts, @age)
+    :power_recovery(change) => @arrays[@array_named(change.array)].recover(change.watts)
+    :fuel_loss(loss) => @tank.lose(loss.kg)
+    :burn_change(change) => @tank.change_burn(change.monthly_burn_kg)
+  }
+}
+
+fn Condition.fail_unit(edit self, unit: Unit) {
+  match unit {
+    :transponder(at) => @payload.fail_transponder(at)
+    :spare(at) => @payload.fail_spare(at)
+    :array(at) => @arrays[at].fail_entirely()
+  }
+}
+
+fn Condition.unit_named(self, name: Str) -> Unit {
+  @units.get(name) else fail Refusal.unknown_unit(name)
+}
+
+fn Condition.array_named(self, name: Str) -> Size {
+  :array(at) = @unit_named(name) else fail Refusal.not_an_array(name)
+  at
+}
+
+pub fn Condition.end_month(edit self) {
+  @tank.end_month()
+  @age += 1
+}
+
+// The current month's capacity, with only the switchovers that have been made.
+pub fn Condition.capacity(self) -> Capacity { @capacity_after(0, @payload.demand()) }
+
+// The capacity of `count` months from the current one, if nothing else fails and every idle spare
+// that can help is used.
+pub fn Condition.forecast(self, count: Size) -> List<Capacity> {
+  claim result.size == count
+
+  var repaired = copy @payload
+  repaired.use_idle_spares()
+  demand = repaired.demand()
+  List.filled_by(count, months => @capacity_after(months, demand))
+}
+
+fn Condition.capacity_after(self, months: Size, demand: Demand) -> Capacity {
+  Capacity {
+    working: demand.needs.size,
+    powered: demand.most_that_run(solar.supply(@arrays, @platform_watts, @age + months)),
+    has_fuel: months < @tank.months_left(),
+  }
+}

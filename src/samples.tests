@@ -1,0 +1,49 @@
+// A small satellite and its events, for the other tests. Month 1 is 2030-01.
+import time { YearMonth }
+import ./demand { Watts }
+import ./event { BurnChange, Event, Failure, FuelLoss, PowerChange, Switchover }
+import ./fuel { Burn, Fuel, Kg }
+import ./payload { Spare, Transponder }
+import ./satellite { Satellite }
+import ./solar { SolarArray }
+
+pub fn month(number: Int) -> YearMonth {
+  YearMonth { year: 2030, month: 1 }.plus_months(number - 1) else panic("it's in the calendar")
+}
+
+// It has exactly the power for its four transponders, and fuel for 12 months.
+pub fn small_satellite() -> Satellite {
+  Satellite {
+    name: "Small",
+    transponders: [
+      Transponder { name: "K1", band: "Ku", watts: 100 },
+      Transponder { name: "K2", band: "Ku", watts: 100 },
+      Transponder { name: "C1", band: "C", watts: 100 },
+      Transponder { name: "C2", band: "C", watts: 100 },
+    ],
+    spares: [Spare { name: "KS", band: "Ku" }],
+    arrays: [SolarArray { name: "north", watts: 300 }, SolarArray { name: "south", watts: 200 }],
+    platform_watts: 100,
+    fuel: Fuel { kg: 24, monthly_burn_kg: 2 },
+  }
+}
+
+pub fn failure(number: Int, unit: Str) -> Event { :failure(Failure { month: month(number), unit }) }
+
+pub fn switchover(number: Int, spare: Str, transponder: Str) -> Event {
+  :switchover(Switchover { month: month(number), spare, transponder })
+}
+
+pub fn power_loss(number: Int, array: Str, watts: Watts) -> Event {
+  :power_loss(PowerChange { month: month(number), array, watts })
+}
+
+pub fn power_recovery(number: Int, array: Str, watts: Watts) -> Event {
+  :power_recovery(PowerChange { month: month(number), array, watts })
+}
+
+pub fn fuel_loss(number: Int, kg: Kg) -> Event { :fuel_loss(FuelLoss { month: month(number), kg }) }
+
+pub fn burn_change(number: Int, monthly_burn_kg: Burn) -> Event {
+  :burn_change(BurnChange { month: month(number), monthly_burn_kg })
+}

@@ -1,0 +1,45 @@
+// The satellite as it was built, and the names of its units.
+import json { Json }
+import ./demand { Watts }
+import ./flaw { Flaw }
+import ./fuel { Fuel }
+import ./payload { Spare, Transponder }
+import ./solar { SolarArray }
+
+pub data Satellite is Json {
+  name: Text,
+  transponders: List<Transponder>,
+  spares: List<Spare> = [],
+  arrays: List<SolarArray>,
+  platform_watts: Watts,
+  fuel: Fuel,
+}
+
+// Something that can fail, by its position in the Satellite's list of its kind.
+pub type Unit = transponder(Size) | spare(Size) | array(Size)
+
+// Every unit by its name: the transponders, then the spares, then the arrays.
+pub fn Satellite.units(self) -> Map<Text, Unit> {
+  var units = Map<Text, Unit>()
+  for at, transponder in @transponders { add_unit(edit units, transponder.name, :transponder(at)) }
+  for at, spare in @spares { add_unit(edit units, spare.name, :spare(at)) }
+  for at, array in @arrays { add_unit(edit units, array.name, :array(at)) }
+  units
+}
+
+fn add_unit(edit units: Map<Text, Unit>, name: Str, unit: Unit) {
+  if units.has(name) { fail Flaw.repeated_name(name) }
+  units[name] = unit
+}
+
+pub fn Satellite.validate(self) {
+  if @transponders.is_empty() { fail Flaw.no_transponders }
+
+  // A misspelled band would leave a spare unused, and the insurer paying for what it covers.
+  bands = Set.of(@transponders.map(transponder => transponder.band))
+  for spare in @spares {
+    if not bands.has(spare.band) { fail Flaw.spare_without_band(spare.name) }
+  }
+
+  if @arrays.sum(array => i128(array.watts)) > Int.max_value() { fail Flaw.too_much_power }
+}
