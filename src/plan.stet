@@ -1,0 +1,65 @@
+// The insured plan, and how far a month's capacity falls short of it.
+import json { Json }
+import time { YearMonth }
+import ./condition { Capacity, Condition }
+import ./flaw { Flaw }
+
+pub type Life = Int where it >= 1
+
+// Every transponder is insured for every month of the life, until a step gives another count.
+pub data Plan is Json { first_month: YearMonth, life_months: Life, steps: List<Step> = [] }
+pub data Step { from: YearMonth, transponders: Size }
+
+// The number of transponders that are insured in each month of the life.
+pub fn Plan.monthly_counts(self, intact: Condition) -> List<Size> {
+  if @first_month.plus_months(@life_months - 1) is none { fail Flaw.life_too_long }
+
+  var steps = Map<Int, Size>()
+  for step in @steps {
+    age = @first_month.months_until(step.from)
+    if not 0 <= age < @life_months { fail Flaw.step_outside_life(step.from) }
+    if steps.has(age) { fail Flaw.repeated_step(step.from) }
+    steps[age] = step.transponders
+  }
+
+  var counts = List<Size>(), planned: Size = intact.payload.transponders.size
+  for age, capacity in intact.forecast(@life_months) {
+    planned = steps.get(age) else planned
+
+    // Such a plan would show a loss, and might pay for it, before anything had failed.
+    if planned > capacity.running() {
+      fail Flaw.plan_out_of_reach(@month_at(age), planned, capacity.running())
+    }
+
+    counts.push(planned)
+  }
+
+  if counts.all(count => count == 0) { fail Flaw.nothing_insured }
+  counts
+}
+
+pub fn Plan.month_at(self, age: Size) -> YearMonth {
+  @first_month.plus_months(age) else panic("an age comes from a month in the calendar")
+}
+
+// Lost transponder-months, by cause.
+pub data Shortfall is Json { fuel: Size = 0, hardware: Size = 0, power: Size = 0 }
+
+pub fn Shortfall.total(self) -> Size { @fuel + @hardware + @power }
+
+// Where causes overlap, the loss is put down to fuel, then to hardware, and only then to power.
+pub fn shortfall(planned: Size, capacity: Capacity) -> Shortfall {
+  // Whatever the causes, the loss is just the planned transponders that don't run.
+  claim result.total() == max(planned - capacity.running(), 0)
+
+  // When both hardware and power fall short, the loss is the larger of the two and not their sum.
+  claim if capacity.has_fuel {
+    result.total() == max(max(planned - capacity.working, planned - capacity.powered), 0)
+  }
+
+  claim result.total() <= planned
+
+  if not capacity.has_fuel { return Shortfall { fuel: planned } }
+  working = min(capacity.working, planned)
+  Shortfall { hardware: planned - working, power: working - min(capacity.powered, planned) }
+}
