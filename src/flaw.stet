@@ -1,5 +1,6 @@
-// What can be wrong with the description of a satellite or its plan.
+// What can be wrong with a case.
 import time { YearMonth }
+import ./refusal { Refusal }
 
 pub type Flaw =
   | no_transponders
@@ -11,6 +12,9 @@ pub type Flaw =
   | repeated_step(YearMonth)
   | plan_out_of_reach(month: YearMonth, planned: Size, possible: Size)
   | nothing_insured
+  | refused_event(number: Size, Refusal)  // The first event in the list is number 1.
+  | paid_above_sum_insured
+  | assessed_too_early(first_month: YearMonth)
 
 pub fn Flaw.message(self) -> Text {
   match self {
@@ -24,5 +28,8 @@ pub fn Flaw.message(self) -> Text {
     :plan_out_of_reach(month, planned, possible) =>
       "the plan insures {planned} in {month}, but even with no failures only {possible} could run"
     :nothing_insured => "the plan insures no transponders in any month"
+    :refused_event(number, refusal) => "event {number}: {refusal.message()}"
+    :paid_above_sum_insured => "the payments add up to more than the sum insured"
+    :assessed_too_early(first_month) => "there's no standing before the first month, {first_month}"
   }
 }

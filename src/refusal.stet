@@ -3,6 +3,7 @@ import ./demand { Watts }
 import ./fuel { Kg }
 
 pub type Refusal =
+  | before_first_month
   | unknown_unit(Text)
   | not_a_transponder(Text)
   | not_a_spare(Text)
@@ -18,6 +19,7 @@ pub type Refusal =
 
 pub fn Refusal.message(self) -> Text {
   match self {
+    :before_first_month => "it's before the plan's first month"
     :unknown_unit(name) => "no unit is named \"{name}\""
     :not_a_transponder(name) => "\"{name}\" isn't a transponder"
     :not_a_spare(name) => "\"{name}\" isn't a spare"

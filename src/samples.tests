@@ -4,8 +4,11 @@ import ./demand { Watts }
 import ./event { BurnChange, Event, Failure, FuelLoss, PowerChange, Switchover }
 import ./fuel { Burn, Fuel, Kg }
 import ./payload { Spare, Transponder }
+import ./plan { Plan }
+import ./policy { Policy }
 import ./satellite { Satellite }
 import ./solar { SolarArray }
+import ./standing { Case }
 
 pub fn month(number: Int) -> YearMonth {
   YearMonth { year: 2030, month: 1 }.plus_months(number - 1) else panic("it's in the calendar")
@@ -25,6 +28,16 @@ pub fn small_satellite() -> Satellite {
     arrays: [SolarArray { name: "north", watts: 300 }, SolarArray { name: "south", watts: 200 }],
     platform_watts: 100,
     fuel: Fuel { kg: 24, monthly_burn_kg: 2 },
+  }
+}
+
+// The plan has 40 transponder-months, and each is worth 100.
+pub fn small_case(events: [Event]) -> Case {
+  Case {
+    satellite: small_satellite(),
+    plan: Plan { first_month: month(1), life_months: 10 },
+    policy: Policy { sum_insured: 4000, deductible_percent: 10, total_loss_percent: 75 },
+    events,
   }
 }
 

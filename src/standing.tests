@@ -1,0 +1,86 @@
+import ./samples {
+  burn_change, failure, fuel_loss, month, power_loss, power_recovery, small_case, switchover,
+}
+
+fn lost(events: [Event], as_of: Int = 10) -> Size {
+  assess(small_case(events), month(as_of)).loss.lost
+}
+
+test "an intact satellite has lost nothing" {
+  standing = assess(small_case([]))
+  expect standing.as_of == month(1) and standing.loss == Loss { lost: 0, planned: 40 }
+  expect standing.settlement.payable == 0 and standing.crossings.is_empty()
+}
+
+test "a failure loses its own month and every later one" {
+  standing = assess(small_case([failure(4, "C1")]))
+  expect standing.months.map(each => each.running) == [4, 4, 4, 3, 3, 3, 3, 3, 3, 3]
+  expect standing.loss_percent == 17.5 and standing.settlement.payable == 300
+}
+
+test "a month is lost once when power and hardware both fail" {
+  expect lost([failure(3, "C1")]) == 8 and lost([power_loss(3, "north", 100)]) == 8
+  expect lost([failure(3, "C1"), power_loss(3, "north", 100)]) == 8
+  expect lost([failure(3, "C1"), power_loss(3, "north", 100), fuel_loss(3, 6)]) == 7 + 4
+}
+
+test "a spare covers a failure, apart from the months before it was switched in" {
+  expect lost([failure(3, "K1")], as_of: 3) == 0
+  expect lost([failure(3, "K1"), switchover(3, "KS", "K1")]) == 0
+  expect lost([failure(3, "K1")], as_of: 5) == 2
+  expect lost([failure(3, "K1"), switchover(5, "KS", "K1")]) == 2
+}
+
+test "one spare covers one of two failures" {
+  expect lost([failure(3, "K1"), failure(3, "K2")], as_of: 3) == 8
+  expect lost([
+    failure(3, "K1"),
+    failure(3, "K2"),
+    switchover(3, "KS", "K1"),
+    switchover(4, "KS", "K2"),
+  ]) fails :refused_event(4, :spare_in_use)
+}
+
+test "losing fuel costs nothing until the margin is gone" {
+  expect lost([fuel_loss(2, 4)]) == 0 and lost([fuel_loss(2, 4.001)]) == 4
+  expect lost([fuel_loss(2, 10), burn_change(4, 1)]) == 0
+}
+
+test "each crossing of a threshold is dated, in either direction" {
+  events = [
+    power_loss(2, "north", 300),
+    power_loss(3, "south", 100),
+    power_recovery(4, "north", 300),
+  ]
+  expect assess(small_case(events)).crossings == [
+    Crossing { month: month(2), verdict: :partial, loss_percent: 67.5 },
+    Crossing { month: month(3), verdict: :total, loss_percent: 87.5 },
+    Crossing { month: month(4), verdict: :partial, loss_percent: 35 },
+  ]
+}
+
+test "only what hasn't been paid is payable, and later news is left out" {
+  var case = small_case([failure(2, "C1"), failure(6, "C2")])
+  case.payments = [Payment { month: month(4), amount: 500 }]
+  expect assess(case, month(3)).settlement.payable == 500
+  expect assess(case, month(4)).settlement.payable == 0
+  expect assess(case).settlement == Settlement { owed: 1000, paid: 500, payable: 500, overpaid: 0 }
+
+  case.payments.push(Payment { month: month(7), amount: 3500.01 })
+  expect assess(case) fails :paid_above_sum_insured
+}
+
+test "months may be listed in any order, but a month's events are taken as listed" {
+  expect lost([switchover(5, "KS", "K1"), failure(3, "K1")]) == 2
+  expect lost([switchover(3, "KS", "K1"), failure(3, "K1")]) fails :refused_event(
+    1,
+    :transponder_in_service,
+  )
+}
+
+test "months outside the planned life" {
+  expect lost([failure(0, "C1")]) fails :refused_event(1, :before_first_month)
+  expect lost([], as_of: 0) fails :assessed_too_early(_)
+  expect lost([failure(10, "C1"), failure(11, "C2")], as_of: 11) == 1
+  expect assess(small_case([failure(10, "C1")]), YearMonth { year: 9999, month: 12 }).loss.lost == 1
+}
