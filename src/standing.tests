@@ -1,3 +1,6 @@
+import random
+import ./model
+import ./payload { Spare }
 import ./samples {
   burn_change, failure, fuel_loss, month, power_loss, power_recovery, small_case, switchover,
 }
@@ -83,4 +86,54 @@ test "months outside the planned life" {
   expect lost([], as_of: 0) fails :assessed_too_early(_)
   expect lost([failure(10, "C1"), failure(11, "C2")], as_of: 11) == 1
   expect assess(small_case([failure(10, "C1")]), YearMonth { year: 9999, month: 12 }).loss.lost == 1
+}
+
+// It goes one month past the end of the life.
+type AsOf = Int where 1 <= it <= model.life + 1
+
+test "the standing matches the model's" (seed: u64, as_of: AsOf) {
+  var rng = random.new(seed)
+  case = model.random_history(edit rng, model.life + 1)
+  standing = assess(case, month(as_of))
+  expected = model.outcome(case, as_of)
+  expect standing.loss.lost == expected.lost and standing.loss.planned == expected.planned
+  expect standing.verdict == expected.verdict
+  expect standing.settlement.payable.units == expected.cents_owed
+  expect standing.months.sum(each => each.lost.total()) == expected.lost
+  for at, each in standing.months { expect each.running == model.running(case, at + 1, as_of) }
+
+  var changes = List<(YearMonth, Verdict)>(), previous = Verdict.within_deductible
+  for number in 1..=as_of {
+    verdict = model.outcome(case, number).verdict
+    if verdict != previous { changes.push((month(number), verdict)) }
+    previous = verdict
+  }
+
+  expect standing.crossings.map(each => (each.month, each.verdict)) == changes
+}
+
+test "an event is refused just when the model finds it impossible" (seed: u64, as_of: AsOf) {
+  var rng = random.new(seed), case = model.random_history(edit rng, as_of)
+  case.events.push(model.random_event(edit rng, case.satellite, as_of))
+  if model.is_possible(case, as_of) {
+    _ = assess(case)
+  } else {
+    expect assess(case) fails :refused_event(_, _)
+  }
+}
+
+test "a failure that a spare fully covers pays nothing" (seed: u64, as_of: AsOf) {
+  var rng = random.new(seed), case = model.random_history(edit rng, as_of)
+  transponder = case.satellite.transponders[rng.below(5)]
+  if case.events.any(event => event is :failure(it) and it.unit == transponder.name) { return }
+
+  // The spare is added with the failure, so no earlier failure was counting on it.
+  before = assess(case, month(as_of))
+  case.satellite.spares.push(Spare { name: "extra", band: transponder.band })
+  case.events.push(failure(as_of, transponder.name))
+  expect assess(case).settlement.payable <= before.settlement.payable
+
+  case.events.push(switchover(as_of, "extra", transponder.name))
+  after = assess(case)
+  expect after.months == before.months and after.settlement == before.settlement
 }
