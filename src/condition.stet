@@ -1,7 +1,7 @@
 // The state of the whole satellite in one month, and what it can run then and later.
 import ./demand { Demand, Watts }
 import ./event { Event }
-import ./fuel { Tank }
+import ./fuel { Kg, Tank }
 import ./payload { Payload }
 import ./refusal { Refusal }
 import ./satellite { Satellite, Unit }
@@ -48,12 +48,22 @@ pub fn Condition.apply(edit self, event: Event) {
     }
     :power_loss(change) => @arrays[@array_named(change.array)].lose(change.watts, @age)
     :power_recovery(change) => @arrays[@array_named(change.array)].recover(change.watts)
-    :fuel_loss(loss) => @tank.lose(loss.kg)
+    :fuel_loss(loss) => @lose_fuel(loss.kg)
     :burn_change(change) => @tank.change_burn(change.monthly_burn_kg)
   }
 }
 
-fn Condition.fail_unit(edit self, unit: Unit) {
+pub fn Condition.lose_fuel(edit self, kg: Kg) { @tank.lose(kg) }
+
+pub fn Condition.has_failed(self, unit: Unit) -> Bool {
+  match unit {
+    :transponder(at) => @payload.transponder_states[at] != :working
+    :spare(at) => @payload.spare_states[at] == :failed
+    :array(at) => @arrays[at].has_failed
+  }
+}
+
+pub fn Condition.fail_unit(edit self, unit: Unit) {
   match unit {
     :transponder(at) => @payload.fail_transponder(at)
     :spare(at) => @payload.fail_spare(at)

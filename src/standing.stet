@@ -8,6 +8,7 @@ import ./ledger { Ledger }
 import ./plan { Plan, Shortfall }
 import ./policy { Loss, Money, Percent, Policy, Settlement, Verdict }
 import ./satellite { Satellite }
+import ./tipping { Tipping }
 
 pub data Case is Json {
   satellite: Satellite,
@@ -27,6 +28,7 @@ pub data Standing is Json {
   verdict: Verdict,
   settlement: Settlement,
   crossings: List<Crossing>,
+  tipping: Tipping,
   // The whole planned life. The months before `as_of` are as they were, and the rest are forecast.
   months: List<MonthOfService>,
 }
@@ -59,6 +61,7 @@ pub fn assess(case: Case, as_of: YearMonth? = none) -> Standing fails Flaw {
     verdict: case.policy.verdict(loss),
     settlement: case.policy.settle(loss, paid),
     crossings: replayed.crossings,
+    tipping: tipping.find(replayed.condition, replayed.ledger, case.policy),
     months: months_of_service(replayed.ledger, case.plan),
   }
 }
