@@ -22,3 +22,25 @@ The spec is a brief, so each of these was decided here. A real policy's wording 
 5. Nothing is owed until the loss passes the deductible, and the whole sum is owed once it's total.
 6. Nothing is paid twice, and the payments never come to more than the sum insured.
 7. The warning names every single further failure that would make the loss total, and no other.
+
+## Other rules
+- An event counts from the start of its month. Months may be listed in any order, and a month's events
+  are replayed as they're listed, so a failure has to come before its switchover.
+- The month of the report is the first of the remaining months.
+- A spare needs the same power as the transponder that it replaces, and stays there until it fails.
+- If a replaced transponder stops again, it's the spare that has failed, and the event names the spare.
+- Running more than the plan in one month doesn't make up for a loss in another.
+- Where causes overlap, a loss is put down to fuel, then to hardware, and then to power.
+- Nothing runs in a month whose whole burn isn't in the tank, or ever after.
+- An array's output never falls below zero. A recovery can undo a `power_loss`, but not ageing.
+- The percentage that's shown is rounded down, and the verdict uses the exact loss.
+- A further failure is one whole transponder, spare or array, or one loss of fuel, in the report's month.
+- A case is refused if it has an unknown field, two units with one name, or a spare whose band has no
+  transponder. Names and bands have to match exactly.
+- A plan is refused if it insures nothing, ends after the year 9999, has a step outside its life or
+  two in one month, or asks for more than the satellite could run with no failures.
+- An impossible event is refused, by its number in the list, counting from 1. That includes one before
+  the first month, and a loss of more power or fuel than there is. Events after the report's month
+  aren't replayed, so they aren't checked in this way.
+- Events after the planned life lose nothing. Payments after it still count.
+- Payments that add up to more than the sum insured are refused.

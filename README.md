@@ -1,3 +1,104 @@
 # Satellite Loss Standing
 
-A library, and a small command, that works out a satellite's insured loss. See SPEC.md.
+A library, and a small command, for an insurer's analysts. It replays a satellite's failures and
+workarounds, finds how many transponders can run in each month, and compares that with the insured
+plan. It reports the loss so far, the new amount payable, and which single further failure would make
+the loss total. NOTES.md lists what was decided where the spec is silent.
+
+## Running it
+    stet build
+    tmp/main examples/aurora.json
+
+```text
+Aurora 3, as of 2027-01: partial loss
+Lost 549 of 1,404 transponder-months (39.10%): 79 past and 470 to come
+
+Owed in all  61,384,615.38
+Paid          7,538,461.53
+Payable now  53,846,153.85
+
+When the verdict changed
+2024-04  9.18%  partial loss
+
+Remaining months, with every usable spare switched in
+From     To       Planned  Can run  Lost each month
+2027-01  2034-12        8        5  1 to hardware, 2 to power
+2035-01  2035-02        7        5  2 to power
+2035-03  2036-05        7        4  3 to power
+2036-06  2037-12        7        0  7 to fuel
+
+Any one of these would make the loss total
+- north wing fails
+- 197.201 kg of fuel or more is lost
+```
+
+The report is for the month of the latest event or payment. `--as-of 2024-04` chooses another month,
+and leaves out whatever came later. `--json` prints JSON, with every month of the planned life. Give
+`-` for the file to read standard input. The exit code is 1 for a mistake in the case, 2 for a wrong
+command line or a file that can't be read, and 3 if the output can't be written.
+
+## Writing a case
+[examples/aurora.json](examples/aurora.json) uses every field. Months are written `2027-01`, watts
+are whole, kilograms have up to three decimal places, and money and percentages have up to two.
+
+| Field | What it holds |
+|-|-|
+| `satellite.transponders` | Each one's `name`, `band` and the `watts` that it needs. |
+| `satellite.spares` | Each one's `name` and `band`. It can replace any one transponder in that band. |
+| `satellite.arrays` | Each solar array's `name`, its `watts` in the first month, and any `monthly_decay_watts`. |
+| `satellite.platform_watts` | The power that's used before any transponder gets some. |
+| `satellite.fuel` | The `kg` at the start, and the `monthly_burn_kg`. |
+| `plan` | The `first_month` and `life_months`. All transponders are insured, until one of the optional `steps` gives another count. |
+| `policy` | The `sum_insured`, and the `deductible_percent` and `total_loss_percent` of the plan's transponder-months. |
+| `payments` | The `month` and `amount` of each payment that the insurer has made. |
+| `events` | Each one's `month` and `type`, and the fields below. |
+
+| Event | Fields | What happened |
+|-|-|-|
+| `failure` | `unit` | A transponder, a spare or an array stopped for good. |
+| `switchover` | `spare`, `transponder` | A spare took over from a failed transponder. |
+| `power_loss`, `power_recovery` | `array`, `watts` | An array lost some output, or a workaround won some back. |
+| `fuel_loss` | `kg` | Fuel leaked or was wasted. |
+| `burn_change` | `monthly_burn_kg` | Keeping position now takes less fuel, or more. |
+
+The loss is the planned transponder-months that haven't run or won't. Once it's above the deductible,
+the share of the plan beyond the deductible is owed, as a share of the sum insured. Once it reaches
+the total loss threshold, the whole sum is owed. What's owed, less what's been paid, is payable.
+
+## Using the library
+Call `assess` in [src/standing.stet](src/standing.stet). It takes a `Case`, built in code or read from
+JSON, and an optional month. It returns a `Standing`, or fails with a `Flaw` that has a `message()`.
+Only src/main.stet reads files or prints. In a module beside it:
+
+```stet
+import json
+import ./policy { Money }
+import ./standing { Case }
+
+pub fn payable_now(case_json: Str) -> Money {
+  standing.assess(json.decode_strict<Case>(case_json)).settlement.payable
+}
+```
+
+## What's proved, and what's tested
+Proved, for every call that returns:
+- **A month of service is lost only once.** Given what can run in each month, the loss is the sum of
+  the planned transponders that don't run, and the losses by cause add up to just that.
+- **One spare replaces at most one unit,** in its own band, both in the history and in the forecast.
+  The forecast leaves no transponder down while an idle spare could replace it.
+- **A failure and its switchover leave the same power needs in service** as before the failure.
+- **Given those needs and a month's supply, the count that can run** has enough power, and no other
+  choice of transponders runs more.
+- **The verdict and the amount follow the policy exactly,** rounded down to the cent. A larger loss
+  never pays less. Given what's been paid, paying the amount payable leaves nothing more to pay, and
+  never takes the total above the sum insured.
+
+Only tested, against a brute-force model on random histories: the replay that joins those parts, each
+month's power and fuel, which transponders get scarce spares, that a fully covered failure pays
+nothing, which events are refused, the months in which the verdict changed, and the list of further
+failures. Adding up the payments, checking the satellite and the plan, the JSON and the text report
+are tested by examples.
+
+Arithmetic is checked as the program runs, so an overflow would stop it and not change an amount.
+A case with 100 transponders and 15 years takes under 10 ms, one with 1,000 and 50 years about half
+a second, and one with 5,000 and 50 years about 12 seconds.
