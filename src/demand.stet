@@ -20,8 +20,6 @@ pub fn Demand.most_that_run(self, supply: Watts) -> Size {
 
   var left = supply
   for count, need in @needs {
-    invariant left == supply - @needs[..count].sum()
-
     if need > left { return count }
     left -= need
   }

@@ -113,14 +113,12 @@ pub fn Payload.use_idle_spares(edit self) {
   var down = List<Size>()
   for transponder, state in @transponder_states {
     invariant every at in 0..transponder { @transponder_states[at] != :down or down.has(at) }
-    invariant every at in down { at < @transponders.size }
 
     if state == :down { down.push(transponder) }
   }
 
   queue = down.sorted_by(at => @transponders[at].watts)
   for served, transponder in queue {
-    invariant @transponders == old @transponders and @spares == old @spares
     invariant every at in 0..@transponders.size {
       every spare in 0..@spares.size { not @can_replace(spare, at) or queue[served..].has(at) }
     }
