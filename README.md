@@ -85,7 +85,7 @@ Proved, for every call that returns:
 - **A month of service is lost only once.** Given what can run in each month, the loss is the sum of
   the planned transponders that don't run, and the losses by cause add up to just that.
 - **One spare replaces at most one unit,** in its own band, both in the history and in the forecast.
-  The forecast leaves no transponder down while an idle spare could replace it.
+  Handing out the idle spares leaves no transponder down that one of them could replace.
 - **A failure and its switchover leave the same power needs in service** as before the failure.
 - **Given those needs and a month's supply, the count that can run** has enough power, and no other
   choice of transponders runs more.
