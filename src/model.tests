@@ -1,12 +1,9 @@
-// A slow model of the rules, and random cases to try it on. It shares only data types with the
-// library. Months are numbered from 1, as in samples.tests.
-import random
+// A slow model of the rules, which random_cases.tests makes cases for. It shares only data types
+// with the library. Months are numbered from 1, as in samples.tests.
 import ./event { Event }
-import ./fuel { Fuel, Kg }
-import ./payload { Spare, Transponder }
-import ./plan { Plan, Step }
-import ./policy { Money, Percent, Policy, Verdict }
-import ./samples { burn_change, failure, fuel_loss, month, power_loss, power_recovery, switchover }
+import ./plan { Shortfall }
+import ./policy { Verdict }
+import ./samples { month }
 import ./satellite { Satellite }
 import ./solar { SolarArray }
 import ./standing { Case }
@@ -84,32 +81,55 @@ fn Facts.output(self, array: SolarArray, now: Int) -> Int {
 
 pub fn is_possible(case: Case, as_of: Int) -> Bool { facts_in(case, as_of, as_of) is not none }
 
-// Tries every set of transponders, and returns the size of the largest that can run.
+// Tries every set of transponders, and returns the size of the largest that can run on `watts`.
+fn Facts.largest_set(self, satellite: Satellite, watts: Int, uses_idle_spares: Bool) -> Int {
+  idle = satellite.spares.filter(spare => uses_idle_spares and @is_idle(spare.name))
+  works = satellite.transponders.map(transponder => @works(transponder.name))
+  var most = 0
+  for choice in 0..(1 << satellite.transponders.size) {
+    var count = 0, needed = 0, bands_needed = List<Str>()
+    for at, transponder in satellite.transponders {
+      if ((choice >> at) & 1) == 0 { continue }
+      count += 1
+      needed += transponder.watts
+      if not works[at] { bands_needed.push(transponder.band) }
+    }
+
+    if count <= most or needed > watts { continue }
+    has_spares = bands_needed.all(band => {
+      bands_needed.count(each => each == band) <= idle.count(spare => spare.band == band)
+    })
+
+    if has_spares { most = count }
+  }
+
+  most
+}
+
 pub fn running(case: Case, number: Int, as_of: Int) -> Int {
   facts = facts_in(case, number, as_of) else panic("the case is possible")
   if not facts.has_fuel { return 0 }
 
   satellite = case.satellite
   watts = satellite.arrays.sum(array => facts.output(array, number)) - satellite.platform_watts
-  var most = 0
-  for choice in 0..(1 << satellite.transponders.size) {
-    var count = 0, needed = 0, spares_needed = [0, 0]
-    for at, transponder in satellite.transponders {
-      if ((choice >> at) & 1) == 0 { continue }
-      count += 1
-      needed += transponder.watts
-      if not facts.works(transponder.name) { spares_needed[Int(transponder.band == "Ku")] += 1 }
-    }
+  facts.largest_set(satellite, watts, uses_idle_spares: number >= as_of)
+}
 
-    if count <= most or needed > watts { continue }
-    idle = satellite.spares.filter(spare => number >= as_of and facts.is_idle(spare.name))
-    if spares_needed[0] <= idle.count(spare => spare.band == "C")
-        and spares_needed[1] <= idle.count(spare => spare.band == "Ku") {
-      most = count
-    }
-  }
+pub fn insured(case: Case, number: Int) -> Int {
+  started = case.plan.steps.filter(step => step.from <= month(number))
+  started.max_by(step => step.from)?.transponders else case.satellite.transponders.size
+}
 
-  most
+// Hardware is blamed for what would still be lost with unlimited power.
+pub fn causes(case: Case, number: Int, as_of: Int) -> Shortfall {
+  facts = facts_in(case, number, as_of) else panic("the case is possible")
+  planned = insured(case, number)
+  lost = max(planned - running(case, number, as_of), 0)
+  if not facts.has_fuel { return Shortfall { fuel: lost } }
+
+  working = facts.largest_set(case.satellite, Int.max_value(), uses_idle_spares: number >= as_of)
+  hardware = max(planned - working, 0)
+  Shortfall { hardware, power: lost - hardware }
 }
 
 pub data Outcome { lost: Int, planned: Int, verdict: Verdict, cents_owed: Int }
@@ -117,8 +137,7 @@ pub data Outcome { lost: Int, planned: Int, verdict: Verdict, cents_owed: Int }
 pub fn outcome(case: Case, as_of: Int) -> Outcome {
   var lost = 0, planned = 0
   for number in 1..=case.plan.life_months {
-    step = case.plan.steps.last_where(each => each.from <= month(number))
-    count = step?.transponders else case.satellite.transponders.size
+    count = insured(case, number)
     planned += count
     lost += max(count - running(case, number, as_of), 0)
   }
@@ -136,76 +155,11 @@ pub fn outcome(case: Case, as_of: Int) -> Outcome {
   Outcome { lost, planned, verdict: :partial, cents_owed: cents * above / (planned * 10_000) }
 }
 
-pub const life = 6
-
-// A case with no events. Its margins are thin, so that most failures matter.
-pub fn random_case(edit rng: random.Rng) -> Case {
-  var satellite = Satellite {
-    name: "Random",
-    transponders: [],
-    arrays: [],
-    platform_watts: rng.below(3),
-    fuel: Fuel { kg: Kg.units(3 * life + rng.below(4)), monthly_burn_kg: 0.003 },
+pub fn cents_paid(case: Case, as_of: Int) -> Int {
+  var cents = 0
+  for payment in case.payments {
+    if payment.month <= month(as_of) { cents += payment.amount.units }
   }
 
-  for at, band in ["C", "Ku", "C", "Ku", "Ku"] {
-    satellite.transponders.push(Transponder { name: "T{at}", band, watts: 1 + rng.below(4) })
-  }
-
-  for at in 0..rng.below(4) {
-    satellite.spares.push(Spare { name: "S{at}", band: if rng.below(3) == 0 { "C" } else { "Ku" } })
-  }
-
-  needed = satellite.platform_watts + satellite.transponders.sum(each => Int(each.watts))
-  for at in 0..2 {
-    decay = rng.below(2)
-    watts = needed.ceil_div(2) + decay * (life - 1) + rng.below(2)
-    satellite.arrays.push(SolarArray { name: "A{at}", watts, monthly_decay_watts: decay })
-  }
-
-  var plan = Plan { first_month: month(1), life_months: life }
-  if rng.below(2) == 0 {
-    plan.steps.push(Step { from: month(2 + rng.below(life - 1)), transponders: rng.below(6) })
-  }
-
-  policy = Policy {
-    sum_insured: Money.units(rng.below(1_000_000)),
-    deductible_percent: Percent(10 * rng.below(3)),
-    total_loss_percent: Percent(30 + 10 * rng.below(8)),
-  }
-
-  Case { satellite, plan, policy }
-}
-
-// It names units of the right kind, but may be impossible.
-pub fn random_event(edit rng: random.Rng, satellite: Satellite, number: Int) -> Event {
-  transponder = "T{rng.below(5)}"
-  array = "A{rng.below(2)}"
-  spare = rng.choice(satellite.spares)?.name
-  match (rng.below(20), spare) {
-    (0..=6, some(name)) => switchover(number, name, transponder)
-    (7..=8, some(name)) => failure(number, name)
-    (9, _) => if rng.below(2) == 0 {
-      failure(number, array)
-    } else {
-      power_recovery(number, array, 1)
-    }
-    (10..=11, _) => power_loss(number, array, rng.below(8))
-    (12, _) => fuel_loss(number, Kg.units(rng.below(10)))
-    (13, _) => burn_change(number, Kg.units(1 + rng.below(4)))
-    else => failure(number, transponder)
-  }
-}
-
-// A case with possible events up to the month `as_of`.
-pub fn random_history(edit rng: random.Rng, as_of: Int) -> Case {
-  var case = random_case(edit rng)
-  for number in 1..=as_of {
-    for _ in 0..rng.below(6) {
-      case.events.push(random_event(edit rng, case.satellite, number))
-      if not is_possible(case, number) { _ = case.events.pop() }
-    }
-  }
-
-  case
+  cents
 }

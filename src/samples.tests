@@ -41,6 +41,10 @@ pub fn small_case(events: [Event]) -> Case {
   }
 }
 
+pub fn with_event(case: Case, event: Event) -> Case {
+  Case { ..case, events: case.events + [event] }
+}
+
 pub fn failure(number: Int, unit: Str) -> Event { :failure(Failure { month: month(number), unit }) }
 
 pub fn switchover(number: Int, spare: Str, transponder: Str) -> Event {

@@ -1,8 +1,11 @@
 import random
 import ./model
 import ./payload { Spare }
+import ./plan { Step }
+import ./random_cases
 import ./samples {
   burn_change, failure, fuel_loss, month, power_loss, power_recovery, small_case, switchover,
+  with_event,
 }
 
 fn lost(events: [Event], as_of: Int = 10) -> Size {
@@ -88,43 +91,85 @@ test "months outside the planned life" {
   expect assess(small_case([failure(10, "C1")]), YearMonth { year: 9999, month: 12 }).loss.lost == 1
 }
 
-// It goes one month past the end of the life.
-type AsOf = Int where 1 <= it <= model.life + 1
-
-test "the standing matches the model's" (seed: u64, as_of: AsOf) {
+test "the standing matches the model's" (seed: u64) {
   var rng = random.new(seed)
-  case = model.random_history(edit rng, model.life + 1)
+  for (case, as_of) in random_cases.histories(edit rng, months_beyond: 2) {
+    compare_with_model(case, as_of)
+  }
+}
+
+fn compare_with_model(case: Case, as_of: Int) {
   standing = assess(case, month(as_of))
   expected = model.outcome(case, as_of)
   expect standing.loss.lost == expected.lost and standing.loss.planned == expected.planned
+  expect standing.loss_percent.units == expected.lost * 10_000 / expected.planned
   expect standing.verdict == expected.verdict
-  expect standing.settlement.payable.units == expected.cents_owed
+
+  paid = model.cents_paid(case, as_of)
+  expect standing.settlement == Settlement {
+    owed: Money.units(expected.cents_owed),
+    paid: Money.units(paid),
+    payable: Money.units(max(expected.cents_owed - paid, 0)),
+    overpaid: Money.units(max(paid - expected.cents_owed, 0)),
+  }
+
   expect standing.months.sum(each => each.lost.total()) == expected.lost
-  for at, each in standing.months { expect each.running == model.running(case, at + 1, as_of) }
+  expect standing.months == List.filled_by(case.plan.life_months, age => MonthOfService {
+    month: month(age + 1),
+    planned: model.insured(case, age + 1),
+    running: model.running(case, age + 1, as_of),
+    lost: model.causes(case, age + 1, as_of),
+  })
 
-  var changes = List<(YearMonth, Verdict)>(), previous = Verdict.within_deductible
+  var changes = List<Crossing>(), previous = Verdict.within_deductible
   for number in 1..=as_of {
-    verdict = model.outcome(case, number).verdict
-    if verdict != previous { changes.push((month(number), verdict)) }
-    previous = verdict
+    then = model.outcome(case, number)
+    if then.verdict != previous {
+      loss_percent = Percent.units(then.lost * 10_000 / then.planned)
+      changes.push(Crossing { month: month(number), verdict: then.verdict, loss_percent })
+    }
+
+    previous = then.verdict
   }
 
-  expect standing.crossings.map(each => (each.month, each.verdict)) == changes
+  expect standing.crossings == changes
 }
 
-test "an event is refused just when the model finds it impossible" (seed: u64, as_of: AsOf) {
-  var rng = random.new(seed), case = model.random_history(edit rng, as_of)
-  case.events.push(model.random_event(edit rng, case.satellite, as_of))
-  if model.is_possible(case, as_of) {
-    _ = assess(case)
-  } else {
-    expect assess(case) fails :refused_event(_, _)
+test "an event is refused just when the model finds it impossible" (seed: u64) {
+  var rng = random.new(seed)
+  for (history, as_of) in random_cases.histories(edit rng) {
+    case = with_event(history, random_cases.event(edit rng, history, as_of))
+    if model.is_possible(case, as_of) {
+      _ = assess(case)
+    } else {
+      expect assess(case) fails :refused_event(number, _) and number == case.events.size
+    }
   }
 }
 
-test "a failure that a spare fully covers pays nothing" (seed: u64, as_of: AsOf) {
-  var rng = random.new(seed), case = model.random_history(edit rng, as_of)
-  transponder = case.satellite.transponders[rng.below(5)]
+test "a plan is refused just when it asks for more than the model can run" (seed: u64) {
+  var rng = random.new(seed), case = random_cases.intact(edit rng)
+  from = month(1 + rng.below(case.plan.life_months))
+  case.plan.steps.retain(step => step.from != from)
+  case.plan.steps.push(Step { from, transponders: 1 + rng.below(case.satellite.transponders.size) })
+  for number in 1..=case.plan.life_months {
+    planned = model.insured(case, number)
+    possible = model.running(case, number, as_of: 1)
+    if planned > possible {
+      expect assess(case) fails flaw
+        and flaw == :plan_out_of_reach(month(number), planned, possible)
+      return
+    }
+  }
+
+  expect assess(case).loss.lost == 0
+}
+
+test "a failure that a spare fully covers pays nothing" (seed: u64) {
+  var rng = random.new(seed)
+  (history, as_of) = random_cases.histories(edit rng, count: 1)[0]
+  var case = copy history
+  transponder = case.satellite.transponders[rng.below(case.satellite.transponders.size)]
   if case.events.any(event => event is :failure(it) and it.unit == transponder.name) { return }
 
   // The spare is added with the failure, so no earlier failure was counting on it.

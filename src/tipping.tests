@@ -1,6 +1,7 @@
 import random
 import ./event { Event }
 import ./model
+import ./random_cases
 import ./samples { failure, fuel_loss, month, small_case, switchover }
 import ./standing { Case, assess }
 
@@ -30,11 +31,13 @@ fn would_be_total(take case: Case, event: Event, as_of: Int) -> Bool {
   model.is_possible(case, as_of) and model.outcome(case, as_of).verdict == :total
 }
 
-type AsOf = Int where 1 <= it <= model.life
+test "the warning is what trying every failure in the model finds" (seed: u64) {
+  var rng = random.new(seed)
+  for (case, as_of) in random_cases.histories(edit rng) { compare_with_model(case, as_of) }
+}
 
-test "the warning is what trying every failure in the model finds" (seed: u64, as_of: AsOf) {
-  var rng = random.new(seed), expected = Tipping {}
-  case = model.random_history(edit rng, as_of)
+fn compare_with_model(case: Case, as_of: Int) {
+  var expected = Tipping {}
   if model.outcome(case, as_of).verdict != :total {
     names = case.satellite.transponders.map(each => copy each.name)
       + case.satellite.spares.map(each => copy each.name)
