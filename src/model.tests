@@ -81,6 +81,17 @@ fn Facts.output(self, array: SolarArray, now: Int) -> Int {
 
 pub fn is_possible(case: Case, as_of: Int) -> Bool { facts_in(case, as_of, as_of) is not none }
 
+// The transponder itself or the spare that replaces it, unless it's down.
+pub fn unit_serving(case: Case, transponder: Str, as_of: Int) -> Text? {
+  facts = facts_in(case, as_of, as_of) else panic("the case is possible")
+  if not facts.failed.has(transponder) { return transponder }
+  for spare, served in facts.switched {
+    if served == transponder and not facts.failed.has(spare) { return spare }
+  }
+
+  none
+}
+
 // Tries every set of transponders, and returns the size of the largest that can run on `watts`.
 fn Facts.largest_set(self, satellite: Satellite, watts: Int, uses_idle_spares: Bool) -> Int {
   idle = satellite.spares.filter(spare => uses_idle_spares and @is_idle(spare.name))

@@ -1,6 +1,6 @@
 import random
 import ./model
-import ./payload { Spare }
+import ./payload { Spare, Transponder }
 import ./plan { Step }
 import ./random_cases
 import ./samples {
@@ -35,6 +35,15 @@ test "a spare covers a failure, apart from the months before it was switched in"
   expect lost([failure(3, "K1"), switchover(3, "KS", "K1")]) == 0
   expect lost([failure(3, "K1")], as_of: 5) == 2
   expect lost([failure(3, "K1"), switchover(5, "KS", "K1")]) == 2
+}
+
+test "a spare that fails in service is covered by another" {
+  var case = small_case([failure(2, "K1"), switchover(2, "KS", "K1"), failure(5, "KS")])
+  expect assess(case).settlement.payable == 200
+
+  case.satellite.spares.push(Spare { name: "KS2", band: "Ku" })
+  expect assess(case).loss.lost == 0
+  expect assess(with_event(case, switchover(5, "KS2", "K1")), month(10)).loss.lost == 0
 }
 
 test "one spare covers one of two failures" {
@@ -74,6 +83,20 @@ test "only what hasn't been paid is payable, and later news is left out" {
 
   case.payments.push(Payment { month: month(7), amount: 3500.01 })
   expect assess(case) fails :paid_above_sum_insured
+}
+
+test "payments count up to the sum insured exactly, whatever their months and order" {
+  var case = small_case([failure(1, "north")])
+  case.payments = [
+    Payment { month: month(500), amount: 1000 },
+    Payment { month: month(-5), amount: 1500 },
+    Payment { month: month(-5), amount: 1500 },
+  ]
+  expect assess(case).settlement == Settlement { owed: 4000, paid: 4000, payable: 0, overpaid: 0 }
+
+  case.payments.push(Payment { month: month(501), amount: 0.01 })
+  expect assess(case) fails :paid_above_sum_insured
+  expect assess(case, month(499)).settlement.payable == 1000
 }
 
 test "months may be listed in any order, but a month's events are taken as listed" {
@@ -167,18 +190,45 @@ test "a plan is refused just when it asks for more than the model can run" (seed
 
 test "a failure that a spare fully covers pays nothing" (seed: u64) {
   var rng = random.new(seed)
-  (history, as_of) = random_cases.histories(edit rng, count: 1)[0]
-  var case = copy history
-  transponder = case.satellite.transponders[rng.below(case.satellite.transponders.size)]
-  if case.events.any(event => event is :failure(it) and it.unit == transponder.name) { return }
+  for (history, as_of) in random_cases.histories(edit rng) {
+    transponder = history.satellite.transponders[rng.below(history.satellite.transponders.size)]
 
-  // The spare is added with the failure, so no earlier failure was counting on it.
+    // The second time, and the third, it's a spare that fails in service.
+    var case = copy history
+    for round in 0..3 {
+      unit = model.unit_serving(case, transponder.name, as_of) else break
+      cover_failure(edit case, unit, transponder, "extra {round}", as_of)
+    }
+  }
+}
+
+// The spare is added with the failure, so no earlier failure was counting on it.
+fn cover_failure(edit case: Case, unit: Str, transponder: Transponder, spare: Str, as_of: Int) {
   before = assess(case, month(as_of))
-  case.satellite.spares.push(Spare { name: "extra", band: transponder.band })
-  case.events.push(failure(as_of, transponder.name))
+  later = assess(case, month(as_of + 2))
+  case.satellite.spares.push(Spare { name: spare, band: transponder.band })
+  case.events.push(failure(as_of, unit))
   expect assess(case).settlement.payable <= before.settlement.payable
 
-  case.events.push(switchover(as_of, "extra", transponder.name))
+  case.events.push(switchover(as_of, spare, transponder.name))
   after = assess(case)
   expect after.months == before.months and after.settlement == before.settlement
+
+  // It still costs nothing once its month is in the past.
+  expect assess(case, month(as_of + 2)).months == later.months
+}
+
+test "paying what's payable, month after month, pays for each loss once" (seed: u64) {
+  var rng = random.new(seed)
+  for (history, as_of) in random_cases.histories(edit rng) {
+    var case = Case { ..history, payments: [] }, most_owed = 0
+    for number in 1..=as_of {
+      amount = assess(case, month(number)).settlement.payable
+      case.payments.push(Payment { month: month(number), amount })
+      expect assess(case, month(number)).settlement.payable == 0
+
+      most_owed = max(most_owed, model.outcome(case, number).cents_owed)
+      expect model.cents_paid(case, number) == most_owed
+    }
+  }
 }
