@@ -47,6 +47,18 @@ pub fn assess(case: Case, as_of: YearMonth? = none) -> Standing fails Flaw {
       and result.settlement.paid + result.settlement.payable <= case.policy.sum_insured
   }
 
+  // Every payment up to the report's month is deducted. If no month is given, that's all of them.
+  claim if succeeds {
+    result.settlement.paid.units == cents_paid(case.payments, result.as_of)
+  }
+
+  claim if succeeds {
+    match as_of {
+      some(asked) => result.as_of == asked
+      none => result.settlement.paid.units == case.payments.sum(payment => payment.amount.units)
+    }
+  }
+
   month = as_of else case.latest_month()
   if month < case.plan.first_month { fail Flaw.assessed_too_early(case.plan.first_month) }
   paid = case.paid_by(month)
@@ -67,15 +79,27 @@ pub fn assess(case: Case, as_of: YearMonth? = none) -> Standing fails Flaw {
 }
 
 fn Case.latest_month(self) -> YearMonth {
+  claim every payment in @payments { payment.month <= result }
+  claim every event in @events { event.month() <= result }
+
   months = @events.map(event => event.month()) + @payments.map(payment => payment.month)
   months.filter(month => month > @plan.first_month).max() else @plan.first_month
 }
 
+pub spec fn cents_paid(payments: [Payment], month: YearMonth) -> Int {
+  payments.sum(payment => if payment.month <= month { payment.amount.units } else { 0 })
+}
+
 fn Case.paid_by(self, month: YearMonth) -> Money {
-  claim if succeeds { result <= @policy.sum_insured }
+  claim succeeds == (cents_paid(@payments, month) <= @policy.sum_insured.units)
+  claim if succeeds {
+    result.units == cents_paid(@payments, month) and result <= @policy.sum_insured
+  }
 
   var paid: Money = 0
-  for payment in @payments {
+  for at, payment in @payments {
+    invariant paid.units == cents_paid(@payments[..at], month) and paid <= @policy.sum_insured
+
     if payment.month > month { continue }
     if payment.amount > @policy.sum_insured - paid { fail Flaw.paid_above_sum_insured }
     paid += payment.amount
