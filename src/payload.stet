@@ -3,6 +3,8 @@ import json { Json }
 import ./demand { Demand, Watts }
 import ./refusal { Refusal }
 
+part proofs/payload
+
 // If a transponder needed no power, it would count as running on a satellite that had none.
 pub type Need = Watts where it > 0
 
@@ -97,9 +99,45 @@ fn Payload.can_replace(self, spare: Size, transponder: Size) -> Bool {
 fn Payload.connect(edit self, spare: Size, transponder: Size) {
   proved require spare < @spares.size and transponder < @transponders.size
   proved require @can_replace(spare, transponder)
+  claim every band: Text {
+    @idle_count(band) == (old self).idle_count(band) - Int(band == @spares[spare].band)
+  }
 
   @spare_states[spare] = :replacing(transponder)
   @transponder_states[transponder] = :replaced_by(spare)
+}
+
+// In each band, the transponders that are down wait in line for the idle spares.
+spec fn Payload.is_waiting(self, transponder: Int, band: Text) -> Bool {
+  @transponder_states.get(transponder) == :down and @transponders[transponder].band == band
+}
+
+spec fn Payload.is_idle(self, spare: Int, band: Text) -> Bool {
+  @spare_states.get(spare) == :idle and @spares[spare].band == band
+}
+
+spec fn Payload.idle_count(self, band: Text) -> Int {
+  range_list(0, @spares.size).count(spare => @is_idle(spare, band))
+}
+
+// The one that needs less power is ahead, or else the one that's listed first.
+spec fn is_ahead(transponders: [Transponder], a: Int, b: Int) -> Bool {
+  first = transponders.get(a) else return false
+  second = transponders.get(b) else return false
+  first.watts < second.watts or (first.watts == second.watts and a < b)
+}
+
+spec fn Payload.waiting_ahead_of(self, transponder: Int, band: Text) -> Int {
+  range_list(0, @transponders.size)
+    .count(other => @is_waiting(other, band) and is_ahead(@transponders, other, transponder))
+}
+
+// Whether a transponder has hardware, once the idle spares have been handed out.
+spec fn Payload.can_work(self, transponder: Int) -> Bool {
+  if not 0 <= transponder < @transponders.size { return false }
+  band = @transponders[transponder].band
+  @transponder_states[transponder] != :down
+    or @waiting_ahead_of(transponder, band) < @idle_count(band)
 }
 
 // Gives the idle spares to the transponders that are down. Those that need least power get them
@@ -110,21 +148,66 @@ pub fn Payload.use_idle_spares(edit self) {
     every spare in 0..@spares.size { not @can_replace(spare, transponder) }
   }
 
-  var down = List<Size>()
-  for transponder, state in @transponder_states {
-    invariant every at in 0..transponder { @transponder_states[at] != :down or down.has(at) }
-
-    if state == :down { down.push(transponder) }
+  // Those at the front of each band's line get a spare, and none that was in service stops.
+  claim every transponder, state in @transponder_states {
+    (state != :down) == (old self).can_work(transponder)
   }
 
-  queue = down.sorted_by(at => @transponders[at].watts)
+  claim @transponders == old @transponders
+
+  spec before = self
+  queue = @waiting_line()
   for served, transponder in queue {
+    invariant @transponders == before.transponders and @spares == before.spares
     invariant every at in 0..@transponders.size {
       every spare in 0..@spares.size { not @can_replace(spare, at) or queue[served..].has(at) }
     }
 
-    if @idle_spare_for(transponder) is some(spare) { @connect(spare, transponder) }
+    invariant every at, state in @transponder_states {
+      if queue[..served].has(at) {
+        (state != :down) == before.can_work(at)
+      } else {
+        state == before.transponder_states[at]
+      }
+    }
+
+    invariant every band: Text {
+      @idle_count(band) == max(
+        before.idle_count(band) - queue[..served].count(at => before.is_waiting(at, band)),
+        0,
+      )
+    }
+
+    spec band = @transponders[transponder].band
+    proof place_in_line(before, queue, served, band)
+    prove not queue[..served].has(transponder)
+    prove @transponder_states[transponder] == :down
+    prove before.can_work(transponder) == (@idle_count(band) > 0)
+    if @idle_spare_for(transponder) is some(spare) {
+      prove @is_idle(spare, band)
+      prove @idle_count(band) > 0
+      @connect(spare, transponder)
+    } else {
+      prove every spare in 0..@spares.size { not @is_idle(spare, band) }
+      prove @idle_count(band) == 0
+    }
   }
+}
+
+fn Payload.waiting_line(self) -> List<Size> {
+  claim @is_waiting_line(result)
+
+  var down = List<Size>()
+  for transponder, state in @transponder_states {
+    invariant down == range_list(0, transponder).filter(at => @transponder_states.get(at) == :down)
+    invariant every j in 0..down.size {
+      down[j] < transponder and every i in 0..j { down[i] < down[j] }
+    }
+
+    if state == :down { down.push(transponder) }
+  }
+
+  down.sorted_by(at => @transponders[at].watts)
 }
 
 fn Payload.idle_spare_for(self, transponder: Size) -> Size? {

@@ -1,0 +1,34 @@
+// Lemmas about the line of transponders that wait for a spare.
+part of payload
+
+spec fn Payload.is_waiting_line(self, queue: [Size]) -> Bool {
+  down = range_list(0, @transponders.size).filter(at => @transponder_states.get(at) == :down)
+  is_permutation(queue, down) and every j in 0..queue.size {
+    every i in 0..j { is_ahead(@transponders, queue[i], queue[j]) }
+  }
+}
+
+proof fn place_in_line(payload: Payload, queue: [Size], place: Int, band: Text) {
+  require payload.is_waiting_line(queue) and 0 <= place < queue.size
+  claim payload.waiting_ahead_of(queue[place], band)
+    == queue[..place].count(at => payload.is_waiting(at, band))
+
+  all = payload.transponders
+  next = queue[place]
+  down = range_list(0, all.size).filter(at => payload.transponder_states.get(at) == :down)
+  prove payload.waiting_ahead_of(next, band)
+    == down.count(at => payload.is_waiting(at, band) and is_ahead(all, at, next))
+  prove payload.waiting_ahead_of(next, band)
+    == queue.count(at => payload.is_waiting(at, band) and is_ahead(all, at, next))
+  count_join(
+    queue[..place],
+    queue[place..],
+    at => payload.is_waiting(at, band) and is_ahead(all, at, next),
+  )
+  prove queue[place..].count(at => payload.is_waiting(at, band) and is_ahead(all, at, next)) == 0
+  count_same(
+    queue[..place],
+    at => payload.is_waiting(at, band) and is_ahead(all, at, next),
+    at => payload.is_waiting(at, band),
+  )
+}
