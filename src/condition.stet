@@ -1,11 +1,11 @@
 // The state of the whole satellite in one month, and what it can run then and later.
-import ./demand { Demand, Watts }
+import ./demand { Demand, Watts, most_that_fit }
 import ./event { Event }
 import ./fuel { Kg, Tank }
-import ./payload { Payload }
+import ./payload { Payload, SparesCounted }
 import ./refusal { Refusal }
 import ./satellite { Satellite, Unit }
-import ./solar { ArrayState }
+import ./solar { ArrayState, watts_to_share }
 
 pub type Condition {
   // The number of months since the first.
@@ -85,17 +85,30 @@ pub fn Condition.end_month(edit self) {
   @age += 1
 }
 
+// The capacity `months` from now if nothing else happens, on that month's own power and fuel.
+pub spec fn Condition.capacity_in(self, months: Int, spares: SparesCounted) -> Capacity {
+  needs = @payload.needs(spares)
+  Capacity {
+    working: needs.size,
+    powered: most_that_fit(needs, watts_to_share(@arrays, @platform_watts, @age + months)),
+    has_fuel: @tank.lasts(months),
+  }
+}
+
 // The current month's capacity, with only the switchovers that have been made.
-pub fn Condition.capacity(self) -> Capacity { @capacity_after(0, @payload.demand()) }
+pub fn Condition.capacity(self) -> Capacity {
+  claim result == @capacity_in(0, :as_switched)
+
+  @capacity_after(0, @payload.demand())
+}
 
 // The capacity of `count` months from the current one, if nothing else fails and every idle spare
 // that can help is used.
 pub fn Condition.forecast(self, count: Size) -> List<Capacity> {
   claim result.size == count
+  claim every months, capacity in result { capacity == @capacity_in(months, :all_usable) }
 
-  var repaired = copy @payload
-  repaired.use_idle_spares()
-  demand = repaired.demand()
+  demand = @payload.demand_with_idle_spares()
   List.filled_by(count, months => @capacity_after(months, demand))
 }
 

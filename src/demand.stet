@@ -13,14 +13,34 @@ pub fn Demand.new(needs: [Watts]) -> Demand {
   Demand { needs: needs.sorted() }
 }
 
+// How many are left when the last needs are dropped until the supply is enough.
+pub spec fn most_that_fit(needs: [Watts], supply: Int) -> Int {
+  claim 0 <= result <= needs.size
+
+  if needs.is_empty() or needs.sum() <= supply { return needs.size }
+  most_that_fit(needs[..needs.size - 1], supply)
+}
+
+proof fn fit_ends_at(needs: [Watts], supply: Int, count: Int) {
+  require 0 <= count < needs.size and needs[..count].sum() <= supply < needs[..count + 1].sum()
+  claim most_that_fit(needs, supply) == count
+
+  if count + 1 < needs.size { fit_ends_at(needs[..needs.size - 1], supply, count) }
+}
+
 pub fn Demand.most_that_run(self, supply: Watts) -> Size {
   // There's power for that many, and not for one more.
   claim result <= @needs.size and @needs[..result].sum() <= supply
   claim result == @needs.size or @needs[..result + 1].sum() > supply
+  claim result == most_that_fit(@needs, supply)
 
   var left = supply
   for count, need in @needs {
-    if need > left { return count }
+    if need > left {
+      proof fit_ends_at(@needs, supply, count)
+      return count
+    }
+
     left -= need
   }
 

@@ -13,8 +13,15 @@ pub type Tank { pub readonly left: Kg, burn: Burn, is_retired: Bool = false }
 
 pub fn Tank.new(fuel: Fuel) -> Tank { Tank { left: fuel.kg, burn: fuel.monthly_burn_kg } }
 
+// Whether it holds the whole burn of the current month, and of `months` more.
+pub spec fn Tank.lasts(self, months: Int) -> Bool {
+  not @is_retired and (months + 1) * @burn.units <= @left.units
+}
+
 // This counts the current month.
 pub fn Tank.months_left(self) -> Int {
+  claim every months: Size { (months < result) == @lasts(months) }
+
   if @is_retired { 0 } else { @left.units / @burn.units }
 }
 

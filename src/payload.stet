@@ -226,11 +226,11 @@ fn Payload.idle_spare_for(self, transponder: Size) -> Size? {
 
 // The needs of the transponders that have working hardware, whether it's their own or a spare.
 pub fn Payload.demand(self) -> Demand {
-  claim result.needs == @needs_among_first(@transponders.size).sorted()
+  claim result.needs == @needs(:as_switched)
 
   var needs = List<Watts>()
   for at, transponder in @transponders {
-    invariant needs == @needs_among_first(at)
+    invariant needs == @needs_among_first(at, :as_switched)
 
     if @transponder_states[at] != :down { needs.push(transponder.watts) }
   }
@@ -238,22 +238,40 @@ pub fn Payload.demand(self) -> Demand {
   Demand(needs)
 }
 
-spec fn Payload.needs_among_first(self, count: Int) -> [Watts] {
-  if not 0 < count <= @transponders.size { return [] }
-  earlier = @needs_among_first(count - 1)
-  if @transponder_states[count - 1] == :down { return earlier }
-  earlier + [Watts(@transponders[count - 1].watts)]
+// The same, once the idle spares have been handed out.
+pub fn Payload.demand_with_idle_spares(self) -> Demand {
+  claim result.needs == @needs(:all_usable)
+
+  var repaired = copy self
+  repaired.use_idle_spares()
+  proof only_outages_change_needs(repaired, :as_switched, self, :all_usable, @transponders.size)
+  repaired.demand()
 }
 
-proof fn only_outages_change_needs(a: Payload, b: Payload, count: Int) {
-  require a.transponders == b.transponders
-  require every at, state in a.transponder_states {
-    (state == :down) == (b.transponder_states[at] == :down)
+// The spares that count: those that have been switched in for a past month, and all that can help
+// for a remaining one.
+pub type SparesCounted = as_switched | all_usable
+
+pub spec fn Payload.has_hardware(self, transponder: Int, spares: SparesCounted) -> Bool {
+  match spares {
+    :as_switched => @transponder_states.get(transponder) != :down
+    :all_usable => @can_work(transponder)
   }
+}
 
-  claim a.needs_among_first(count) == b.needs_among_first(count)
+pub spec fn Payload.needs(self, spares: SparesCounted) -> [Watts] {
+  claim result.size <= @transponders.size
 
-  if count > 0 { only_outages_change_needs(a, b, count - 1) }
+  @needs_among_first(@transponders.size, spares).sorted()
+}
+
+spec fn Payload.needs_among_first(self, count: Int, spares: SparesCounted) -> [Watts] {
+  claim result.size <= max(count, 0)
+
+  if not 0 < count <= @transponders.size { return [] }
+  earlier = @needs_among_first(count - 1, spares)
+  if not @has_hardware(count - 1, spares) { return earlier }
+  earlier + [Watts(@transponders[count - 1].watts)]
 }
 
 // A failure that a spare covers leaves the same transponders in service, with the same needs.
@@ -266,6 +284,8 @@ pub fn a_spare_restores_service(before: Payload, transponder: Size, spare: Size)
   var after = copy before
   after.fail_transponder(transponder)
   after.switch_over(spare, transponder)
-  proof only_outages_change_needs(before, after, before.transponders.size)
+  proof only_outages_change_needs(
+    before, :as_switched, after, :as_switched, before.transponders.size,
+  )
   after.demand() == before.demand()
 }

@@ -47,7 +47,18 @@ pub data Shortfall is Json { fuel: Size = 0, hardware: Size = 0, power: Size = 0
 
 pub fn Shortfall.total(self) -> Size { @fuel + @hardware + @power }
 
-// Where causes overlap, the loss is put down to fuel, then to hardware, and only then to power.
+// Where causes overlap, the loss is put down to fuel, then to hardware, and only then to power. So
+// hardware is blamed for what more power wouldn't bring back.
+pub spec fn is_put_down_to_causes(lost: Shortfall, planned: Int, capacity: Capacity) -> Bool {
+  if not capacity.has_fuel {
+    return lost.fuel == planned and lost.hardware == 0 and lost.power == 0
+  }
+
+  lost.fuel == 0
+    and lost.hardware == max(planned - capacity.working, 0)
+    and lost.hardware + lost.power == max(planned - capacity.powered, 0)
+}
+
 pub fn shortfall(planned: Size, capacity: Capacity) -> Shortfall {
   // Whatever the causes, the loss is just the planned transponders that don't run.
   claim result.total() == max(planned - capacity.running(), 0)
@@ -58,6 +69,7 @@ pub fn shortfall(planned: Size, capacity: Capacity) -> Shortfall {
   }
 
   claim result.total() <= planned
+  claim is_put_down_to_causes(result, planned, capacity)
 
   if not capacity.has_fuel { return Shortfall { fuel: planned } }
   working = min(capacity.working, planned)

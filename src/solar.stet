@@ -15,8 +15,16 @@ pub type ArrayState {
 pub fn ArrayState.new(design: SolarArray) -> ArrayState { ArrayState { design } }
 
 // `age` is the number of months since the first.
+pub spec fn ArrayState.watts_at(self, age: Int) -> Int {
+  if @has_failed {
+    0
+  } else {
+    max(@design.watts - @design.monthly_decay_watts * age - @lost, 0)
+  }
+}
+
 pub fn ArrayState.output(self, age: Size) -> Watts {
-  claim result <= @design.watts
+  claim result == @watts_at(age) and result <= @design.watts
 
   if @has_failed { return 0 }
   Int(max(i128(@design.watts) - @lost - i128(@design.monthly_decay_watts) * age, 0))
@@ -41,7 +49,13 @@ pub fn ArrayState.recover(edit self, watts: Watts) {
 }
 
 // The platform, which keeps the satellite alive, is served before any transponder.
+pub spec fn watts_to_share(arrays: [ArrayState], platform_watts: Watts, age: Int) -> Int {
+  max(arrays.sum(array => array.watts_at(age)) - platform_watts, 0)
+}
+
 pub fn supply(arrays: [ArrayState], platform_watts: Watts, age: Size) -> Watts {
+  claim result == watts_to_share(arrays, platform_watts, age)
+
   max(arrays.sum(array => array.output(age)) - platform_watts, 0)
 }
 

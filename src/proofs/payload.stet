@@ -1,4 +1,4 @@
-// Lemmas about the line of transponders that wait for a spare.
+// Lemmas about which transponders have hardware.
 part of payload
 
 spec fn Payload.is_waiting_line(self, queue: [Size]) -> Bool {
@@ -31,4 +31,23 @@ proof fn place_in_line(payload: Payload, queue: [Size], place: Int, band: Text) 
     at => payload.is_waiting(at, band) and is_ahead(all, at, next),
     at => payload.is_waiting(at, band),
   )
+}
+
+proof fn only_outages_change_needs(
+  a: Payload,
+  a_spares: SparesCounted,
+  b: Payload,
+  b_spares: SparesCounted,
+  count: Int,
+) {
+  require a.transponders == b.transponders
+  require every at in 0..a.transponders.size {
+    a.has_hardware(at, a_spares) == b.has_hardware(at, b_spares)
+  }
+
+  claim a.needs_among_first(count, a_spares) == b.needs_among_first(count, b_spares)
+
+  if count > 0 {
+    only_outages_change_needs(a, a_spares, b, b_spares, count - 1)
+  }
 }
