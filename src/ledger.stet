@@ -1,6 +1,6 @@
 // The service in each month of the planned life, and the loss that it adds up to.
 import ./condition { Capacity, Condition }
-import ./plan { Shortfall, shortfall }
+import ./plan { Shortfall, is_put_down_to_causes, shortfall }
 import ./policy { Loss }
 
 pub data Entry { planned: Size, running: Size, lost: Shortfall }
@@ -14,10 +14,30 @@ pub type Ledger { pub readonly entries: List<Entry>, planned: Size, lost: Size }
   }
 
 // Running more than was planned in one month doesn't make up for another.
-spec fn missing(entry: Entry) -> Int { max(entry.planned - entry.running, 0) }
+pub spec fn missing(entry: Entry) -> Int { max(entry.planned - entry.running, 0) }
+
+pub spec fn Entry.records(self, capacity: Capacity) -> Bool {
+  @running == (if capacity.has_fuel { capacity.powered } else { 0 })
+    and is_put_down_to_causes(@lost, @planned, capacity)
+}
+
+pub spec fn Ledger.has_same_plan(self, other: Ledger) -> Bool {
+  @entries.size == other.entries.size
+    and every age, entry in @entries { entry.planned == other.entries[age].planned }
+}
+
+// From the condition's month on, each entry is what that condition would run.
+pub spec fn Ledger.has_forecast(self, condition: Condition) -> Bool {
+  every age, entry in @entries {
+    age < condition.age or entry.records(condition.capacity_in(age - condition.age, :all_usable))
+  }
+}
 
 // It starts with every month going to plan.
 pub fn Ledger.new(counts: [Size]) -> Ledger {
+  claim result.entries.size == counts.size
+  claim every age, entry in result.entries { entry.planned == counts[age] }
+
   Ledger {
     entries: counts.map(planned => Entry { planned, running: planned, lost: Shortfall {} }),
     planned: counts.sum(),
@@ -34,12 +54,38 @@ pub fn Ledger.loss(self) -> Loss {
 
 // Replaces the forecast for the condition's month with what really ran.
 pub fn Ledger.record_actual(edit self, condition: Condition) {
+  claim @has_same_plan(old self)
+  claim every age, entry in @entries {
+    if age == condition.age {
+      entry.records(condition.capacity_in(0, :as_switched))
+    } else {
+      entry == (old @entries)[age]
+    }
+  }
+
   if condition.age < @entries.size { @record(condition.age, condition.capacity()) }
 }
 
 // Replaces the entries from the condition's month on.
 pub fn Ledger.record_forecast(edit self, condition: Condition) {
+  claim @has_same_plan(old self) and @has_forecast(condition)
+
+  // No later news changes a past month.
+  claim every age, entry in @entries { age >= condition.age or entry == (old @entries)[age] }
+
+  spec before = self
   for months, capacity in condition.forecast(max(@entries.size - condition.age, 0)) {
+    invariant @has_same_plan(before)
+    invariant every age, entry in @entries {
+      if age < condition.age {
+        entry == before.entries[age]
+      } else if age < condition.age + months {
+        entry.records(condition.capacity_in(age - condition.age, :all_usable))
+      } else {
+        true
+      }
+    }
+
     @record(condition.age + months, capacity)
   }
 }

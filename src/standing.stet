@@ -4,7 +4,7 @@ import time { YearMonth }
 import ./condition { Condition }
 import ./event { Event }
 import ./flaw { Flaw }
-import ./ledger { Ledger }
+import ./ledger { Entry, Ledger }
 import ./plan { Plan, Shortfall }
 import ./policy { Loss, Money, Percent, Policy, Settlement, Verdict }
 import ./satellite { Satellite }
@@ -38,6 +38,10 @@ pub data Crossing { month: YearMonth, verdict: Verdict, loss_percent: Percent }
 
 pub data MonthOfService { month: YearMonth, planned: Size, running: Size, lost: Shortfall }
 
+spec fn MonthOfService.entry(self) -> Entry {
+  Entry { planned: @planned, running: @running, lost: @lost }
+}
+
 // Reports the standing in the month `as_of`, leaving out later events and payments. Without it, the
 // month is that of the latest event or payment.
 pub fn assess(case: Case, as_of: YearMonth? = none) -> Standing fails Flaw {
@@ -45,6 +49,15 @@ pub fn assess(case: Case, as_of: YearMonth? = none) -> Standing fails Flaw {
     result.verdict == case.policy.verdict(result.loss)
       and result.settlement == case.policy.settle(result.loss, result.settlement.paid)
       and result.settlement.paid + result.settlement.payable <= case.policy.sum_insured
+  }
+
+  // The loss is the sum over the months that are reported, and each lost transponder has one cause.
+  claim if succeeds {
+    result.loss.planned == result.months.sum(each => each.planned)
+      and result.loss.lost == result.months.sum(each => max(each.planned - each.running, 0))
+      and every each in result.months {
+        each.lost.fuel + each.lost.hardware + each.lost.power == max(each.planned - each.running, 0)
+      }
   }
 
   // Every payment up to the report's month is deducted. If no month is given, that's all of them.
@@ -152,6 +165,11 @@ fn Case.events_by_month(self) -> Map<YearMonth, List<Size>> {
 }
 
 fn months_of_service(ledger: Ledger, plan: Plan) -> List<MonthOfService> {
+  claim result.size == ledger.entries.size
+  claim every age, each in result {
+    plan.first_month.months_until(each.month) == age and each.entry() == ledger.entries[age]
+  }
+
   List.filled_by(ledger.entries.size, age => {
     entry = ledger.entries[age]
     MonthOfService {
