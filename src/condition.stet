@@ -38,6 +38,8 @@ pub fn Condition.new(satellite: Satellite) -> Condition {
 
 // The event is taken to be in the current month.
 pub fn Condition.apply(edit self, event: Event) {
+  claim @age == old @age
+
   match event {
     :failure(failure) => @fail_unit(@unit_named(failure.unit))
     :switchover(names) => {
@@ -81,8 +83,29 @@ fn Condition.array_named(self, name: Str) -> Size {
 }
 
 pub fn Condition.end_month(edit self) {
+  // The forecast comes true if nothing happens.
+  claim @age == old @age + 1
+  claim every months: Size {
+    @capacity_in(months, :all_usable) == (old self).capacity_in(months + 1, :all_usable)
+  }
+
   @tank.end_month()
   @age += 1
+}
+
+// Claims can't call a function that edits, so they use these three. Each is none if it's refused.
+pub fn intact(satellite: Satellite) -> Condition? {
+  Condition(satellite) catch _ { return none }
+}
+
+pub fn Condition.after(take self, event: Event) -> Condition? {
+  @apply(event) catch _ { return none }
+  self
+}
+
+pub fn Condition.a_month_later(take self) -> Condition? {
+  @end_month()
+  self
 }
 
 // The capacity `months` from now if nothing else happens, on that month's own power and fuel.

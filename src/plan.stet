@@ -10,12 +10,35 @@ pub type Life = Int where it >= 1
 pub data Plan is Json { first_month: YearMonth, life_months: Life, steps: List<Step> = [] }
 pub data Step { from: YearMonth, transponders: Size }
 
+// The number of months since the first.
+pub spec fn Plan.age_of(self, month: YearMonth) -> Int {
+  (month.year - @first_month.year) * 12 + month.month - @first_month.month
+}
+
+// The count in the latest step so far, or else `all`.
+pub spec fn Plan.insured_at(self, age: Int, all: Int) -> Int {
+  decreases age + 1
+
+  if age < 0 { return all }
+  step = @steps.first_where(each => @age_of(each.from) == age) else return @insured_at(age - 1, all)
+  step.transponders
+}
+
 // The number of transponders that are insured in each month of the life.
 pub fn Plan.monthly_counts(self, intact: Condition) -> List<Size> {
+  claim if succeeds {
+    result.size == @life_months
+      and every age, count in result { count == @insured_at(age, intact.payload.transponders.size) }
+  }
+
   if @first_month.plus_months(@life_months - 1) is none { fail Flaw.life_too_long }
 
   var steps = Map<Int, Size>()
-  for step in @steps {
+  for at, step in @steps {
+    invariant every age: Int {
+      steps.get(age) == @steps[..at].first_where(each => @age_of(each.from) == age)?.transponders
+    }
+
     age = @first_month.months_until(step.from)
     if not 0 <= age < @life_months { fail Flaw.step_outside_life(step.from) }
     if steps.has(age) { fail Flaw.repeated_step(step.from) }
@@ -24,6 +47,12 @@ pub fn Plan.monthly_counts(self, intact: Condition) -> List<Size> {
 
   var counts = List<Size>(), planned: Size = intact.payload.transponders.size
   for age, capacity in intact.forecast(@life_months) {
+    invariant counts.size == age
+      and planned == @insured_at(age - 1, intact.payload.transponders.size)
+    invariant every at, count in counts {
+      count == @insured_at(at, intact.payload.transponders.size)
+    }
+
     planned = steps.get(age) else planned
 
     // Such a plan would show a loss, and might pay for it, before anything had failed.

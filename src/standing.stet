@@ -1,7 +1,7 @@
 // The library's entry point. `assess` replays a satellite's history and reports on its loss.
 import json { Json }
 import time { YearMonth }
-import ./condition { Condition }
+import ./condition { Capacity, Condition, intact }
 import ./event { Event }
 import ./flaw { Flaw }
 import ./ledger { Entry, Ledger }
@@ -9,6 +9,8 @@ import ./plan { Plan, Shortfall }
 import ./policy { Loss, Money, Percent, Policy, Settlement, Verdict }
 import ./satellite { Satellite }
 import ./tipping { Tipping }
+
+part history
 
 pub data Case is Json {
   satellite: Satellite,
@@ -60,6 +62,15 @@ pub fn assess(case: Case, as_of: YearMonth? = none) -> Standing fails Flaw {
       }
   }
 
+  // Every month of the life is reported, with what the plan insures and what its history lets run.
+  claim if succeeds {
+    case.is_service(result.months.map(each => each.entry()), case.plan.age_of(result.as_of))
+  }
+
+  claim if succeeds {
+    every age, each in result.months { case.plan.age_of(each.month) == age }
+  }
+
   // Every payment up to the report's month is deducted. If no month is given, that's all of them.
   claim if succeeds {
     result.settlement.paid.units == cents_paid(case.payments, result.as_of)
@@ -75,7 +86,7 @@ pub fn assess(case: Case, as_of: YearMonth? = none) -> Standing fails Flaw {
   month = as_of else case.latest_month()
   if month < case.plan.first_month { fail Flaw.assessed_too_early(case.plan.first_month) }
   paid = case.paid_by(month)
-  replayed = case.replay(month)
+  replayed = case.replay(case.plan.first_month.months_until(month))
   loss = replayed.ledger.loss()
 
   Standing {
@@ -123,28 +134,51 @@ fn Case.paid_by(self, month: YearMonth) -> Money {
 
 type Replayed { condition: Condition, ledger: Ledger, crossings: List<Crossing> }
 
-fn Case.replay(self, as_of: YearMonth) -> Replayed {
+fn Case.replay(self, now: Size) -> Replayed {
+  claim if succeeds {
+    identical(@condition_at(now), some(result.condition))
+      and result.condition.age == now
+      and @has_plan(result.ledger.entries)
+      and @has_past(result.ledger.entries, now)
+      and result.ledger.has_forecast(result.condition)
+  }
+
   var condition = Condition(@satellite), crossings = List<Crossing>()
   var ledger = Ledger(@plan.monthly_counts(condition))
   ledger.record_forecast(condition)
 
-  schedule = @events_by_month()
-  for month in @plan.first_month.through(as_of) {
+  schedule = @events_by_age()
+  for age in 0..now + 1 {
+    invariant condition.age == min(age, now)
+    invariant identical(
+      if age <= now { @start_of(age) } else { @condition_at(now) },
+      some(condition),
+    )
+    invariant @has_plan(ledger.entries)
+    invariant @has_past(ledger.entries, condition.age)
+    invariant ledger.has_forecast(condition)
+
     // The forecast only changes when something happens.
-    if schedule.get(month) is some(positions) {
-      for at in positions {
+    if schedule.get(age) is some(positions) {
+      for done, at in positions {
+        invariant condition.age == age
+        invariant identical(after_events(@start_of(age), @events_in(age)[..done]), some(condition))
+
+        prove @events_in(age)[done] == @events[at]
         condition.apply(@events[at]) catch refusal { fail Flaw.refused_event(at + 1, refusal) }
       }
 
       ledger.record_forecast(condition)
     }
 
+    prove identical(@condition_at(age), some(condition))
     verdict = @policy.verdict(ledger.loss())
     if verdict != (crossings.last()?.verdict else :within_deductible) {
+      month = @plan.month_at(age)
       crossings.push(Crossing { month, verdict, loss_percent: ledger.loss().percent() })
     }
 
-    if month < as_of {
+    if age < now {
       ledger.record_actual(condition)
       condition.end_month()
     }
@@ -154,20 +188,33 @@ fn Case.replay(self, as_of: YearMonth) -> Replayed {
 }
 
 // The positions of each month's events, in the order that they're listed.
-fn Case.events_by_month(self) -> Map<YearMonth, List<Size>> {
-  var schedule = Map<YearMonth, List<Size>>()
+fn Case.events_by_age(self) -> Map<Int, List<Size>> {
+  claim if succeeds { @is_schedule(result, @events.size) }
+
+  var schedule = Map<Int, List<Size>>()
   for at, event in @events {
-    if event.month() < @plan.first_month { fail Flaw.refused_event(at + 1, :before_first_month) }
-    schedule.get_or_insert(event.month(), []).push(at)
+    invariant @is_schedule(schedule, at)
+
+    age = @plan.first_month.months_until(event.month())
+    if age < 0 { fail Flaw.refused_event(at + 1, :before_first_month) }
+    schedule.get_or_insert(age, []).push(at)
   }
 
   schedule
 }
 
+spec fn Case.is_schedule(self, schedule: Map<Int, List<Size>>, count: Int) -> Bool {
+  0 <= count <= @events.size and every age: Int {
+    positions = schedule.get(age) else []
+    events = @events[..count].filter(event => @plan.age_of(event.month()) == age)
+    positions.size == events.size and every i, at in positions { @events.get(at) == events[i] }
+  }
+}
+
 fn months_of_service(ledger: Ledger, plan: Plan) -> List<MonthOfService> {
   claim result.size == ledger.entries.size
   claim every age, each in result {
-    plan.first_month.months_until(each.month) == age and each.entry() == ledger.entries[age]
+    plan.age_of(each.month) == age and each.entry() == ledger.entries[age]
   }
 
   List.filled_by(ledger.entries.size, age => {

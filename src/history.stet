@@ -1,0 +1,53 @@
+// What a case's history means, for the claims on `assess`. Months are given by age, and `now` is
+// the age of the report's month. Each month is worked out afresh, with no ledger.
+part of standing
+
+spec fn Case.events_in(self, age: Int) -> [Event] {
+  @events.filter(event => @plan.age_of(event.month()) == age)
+}
+
+// This and the next two are none if the satellite or an event is refused.
+spec fn after_events(start: Condition?, events: [Event]) -> Condition? {
+  last = events.last() else return start
+  before = after_events(start, events[..events.size - 1]) else return none
+  before.after(last)
+}
+
+spec fn Case.start_of(self, age: Int) -> Condition? {
+  if age <= 0 { return intact(@satellite) }
+  before = after_events(@start_of(age - 1), @events_in(age - 1)) else return none
+  before.a_month_later()
+}
+
+pub spec fn Case.condition_at(self, age: Int) -> Condition? {
+  after_events(@start_of(age), @events_in(age))
+}
+
+// A past month had only its own switchovers. The rest are forecast from the report's month.
+pub spec fn Case.capacity_of(self, age: Int, now: Int) -> Capacity? {
+  condition = @condition_at(min(age, now)) else return none
+  if age < now {
+    condition.capacity_in(0, :as_switched)
+  } else {
+    condition.capacity_in(age - now, :all_usable)
+  }
+}
+
+spec fn Case.has_plan(self, entries: [Entry]) -> Bool {
+  entries.size == @plan.life_months and every age, entry in entries {
+    entry.planned == @plan.insured_at(age, @satellite.transponders.size)
+  }
+}
+
+spec fn Case.has_past(self, entries: [Entry], now: Int) -> Bool {
+  every age, entry in entries {
+    age >= now
+      or (@condition_at(age) is some(then) and entry.records(then.capacity_in(0, :as_switched)))
+  }
+}
+
+pub spec fn Case.is_service(self, entries: [Entry], now: Int) -> Bool {
+  @has_plan(entries) and every age, entry in entries {
+    @capacity_of(age, now) is some(capacity) and entry.records(capacity)
+  }
+}
