@@ -55,7 +55,21 @@ pub fn Condition.apply(edit self, event: Event) {
   }
 }
 
+pub spec fn Condition.without_fuel(self, kg: Kg) -> Condition {
+  Condition { ..self, tank: @tank.without(kg) }
+}
+
 pub fn Condition.lose_fuel(edit self, kg: Kg) { @tank.lose(kg) }
+
+// Whether there's a unit with this name that hasn't failed yet.
+pub spec fn Condition.can_fail(self, name: Text) -> Bool {
+  match @units.get(name) {
+    some(:transponder(at)) => @payload.transponder_states.get(at) == :working
+    some(:spare(at)) => @payload.spare_states.get(at) is some(state) and state != :failed
+    some(:array(at)) => @arrays.get(at) is some(array) and not array.has_failed
+    none => false
+  }
+}
 
 pub fn Condition.has_failed(self, unit: Unit) -> Bool {
   match unit {
@@ -116,6 +130,11 @@ pub spec fn Condition.capacity_in(self, months: Int, spares: SparesCounted) -> C
     powered: most_that_fit(needs, watts_to_share(@arrays, @platform_watts, @age + months)),
     has_fuel: @tank.lasts(months),
   }
+}
+
+pub spec fn Condition.running_in(self, months: Int) -> Int {
+  capacity = @capacity_in(months, :all_usable)
+  if capacity.has_fuel { capacity.powered } else { 0 }
 }
 
 // The current month's capacity, with only the switchovers that have been made.

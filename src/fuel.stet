@@ -32,7 +32,11 @@ pub fn Tank.end_month(edit self) {
   if @months_left() == 0 { @is_retired = true } else { @left -= @burn }
 }
 
+pub spec fn Tank.without(self, kg: Kg) -> Tank { Tank { ..self, left: max(@left - kg, 0) } }
+
 pub fn Tank.lose(edit self, kg: Kg) {
+  claim succeeds == (kg <= old @left)
+  claim if succeeds { self == (old self).without(kg) }
   claim @months_left() <= (old self).months_left()
 
   if kg > @left { fail Refusal.more_than_fuel_left(@left) }

@@ -51,3 +51,10 @@ pub spec fn Case.is_service(self, entries: [Entry], now: Int) -> Bool {
     @capacity_of(age, now) is some(capacity) and entry.records(capacity)
   }
 }
+
+spec fn Case.has_right_warning(self, standing: Standing) -> Bool {
+  warning = standing.tipping
+  if standing.verdict == :total { return warning.units.is_empty() and warning.fuel_kg is none }
+  condition = @condition_at(@plan.age_of(standing.as_of)) else return false
+  warning.is_possible(condition) and warning.is_exact(standing.entries(), condition, @policy)
+}

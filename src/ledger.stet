@@ -33,6 +33,17 @@ pub spec fn Ledger.has_forecast(self, condition: Condition) -> Bool {
   }
 }
 
+// The loss if the past stays as recorded, and the remaining months are forecast from `condition`.
+pub spec fn lost_under(entries: [Entry], condition: Condition) -> Int {
+  range_list(0, entries.size).sum(age => missing_under(entries, condition, age))
+}
+
+pub spec fn missing_under(entries: [Entry], condition: Condition, age: Int) -> Int {
+  entry = entries.get(age) else return 0
+  if age < condition.age { return missing(entry) }
+  max(entry.planned - condition.running_in(age - condition.age), 0)
+}
+
 // It starts with every month going to plan.
 pub fn Ledger.new(counts: [Size]) -> Ledger {
   claim result.entries.size == counts.size

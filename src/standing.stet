@@ -35,6 +35,8 @@ pub data Standing is Json {
   months: List<MonthOfService>,
 }
 
+spec fn Standing.entries(self) -> [Entry] { @months.map(each => each.entry()) }
+
 // A month whose verdict differs from the month before's.
 pub data Crossing { month: YearMonth, verdict: Verdict, loss_percent: Percent }
 
@@ -64,12 +66,14 @@ pub fn assess(case: Case, as_of: YearMonth? = none) -> Standing fails Flaw {
 
   // Every month of the life is reported, with what the plan insures and what its history lets run.
   claim if succeeds {
-    case.is_service(result.months.map(each => each.entry()), case.plan.age_of(result.as_of))
+    case.is_service(result.entries(), case.plan.age_of(result.as_of))
   }
 
   claim if succeeds {
     every age, each in result.months { case.plan.age_of(each.month) == age }
   }
+
+  claim if succeeds { case.has_right_warning(result) }
 
   // Every payment up to the report's month is deducted. If no month is given, that's all of them.
   claim if succeeds {
@@ -88,6 +92,8 @@ pub fn assess(case: Case, as_of: YearMonth? = none) -> Standing fails Flaw {
   paid = case.paid_by(month)
   replayed = case.replay(case.plan.first_month.months_until(month))
   loss = replayed.ledger.loss()
+  months = months_of_service(replayed.ledger, case.plan)
+  prove months.map(each => each.entry()) == replayed.ledger.entries
 
   Standing {
     satellite: case.satellite.name,
@@ -98,7 +104,7 @@ pub fn assess(case: Case, as_of: YearMonth? = none) -> Standing fails Flaw {
     settlement: case.policy.settle(loss, paid),
     crossings: replayed.crossings,
     tipping: tipping.find(replayed.condition, replayed.ledger, case.policy),
-    months: months_of_service(replayed.ledger, case.plan),
+    months,
   }
 }
 
