@@ -16,6 +16,9 @@ pub type Condition {
   pub readonly tank: Tank,
   platform_watts: Watts,
 }
+  claim every _, unit in @units {
+    unit.is_within(@payload.transponders.size, @payload.spares.size, @arrays.size)
+  }
 
 // One month's limits: how many transponders have working hardware, and how many of those have
 // power.
@@ -26,6 +29,13 @@ pub fn Capacity.running(self) -> Size {
 }
 
 pub fn Condition.new(satellite: Satellite) -> Condition {
+  // Every unit can fail, so the warning looks at all of them.
+  claim if succeeds {
+    satellite.transponders.all(each => result.can_fail(each.name))
+      and satellite.spares.all(each => result.can_fail(each.name))
+      and satellite.arrays.all(each => result.can_fail(each.name))
+  }
+
   satellite.validate()
   Condition {
     units: Frozen.of(satellite.units()),

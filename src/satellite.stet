@@ -18,8 +18,28 @@ pub data Satellite is Json {
 // Something that can fail, by its position in the Satellite's list of its kind.
 pub type Unit = transponder(Size) | spare(Size) | array(Size)
 
+pub spec fn Unit.is_within(self, transponders: Int, spares: Int, arrays: Int) -> Bool {
+  match self {
+    :transponder(at) => at < transponders
+    :spare(at) => at < spares
+    :array(at) => at < arrays
+  }
+}
+
 // Every unit by its name: the transponders, then the spares, then the arrays.
 pub fn Satellite.units(self) -> Map<Text, Unit> {
+  claim if succeeds {
+    (every at, each in @transponders { result.get(each.name) == :transponder(at) })
+      and (every at, each in @spares { result.get(each.name) == :spare(at) })
+      and (every at, each in @arrays { result.get(each.name) == :array(at) })
+  }
+
+  claim if succeeds {
+    every _, unit in result {
+      unit.is_within(@transponders.size, @spares.size, @arrays.size)
+    }
+  }
+
   var units = Map<Text, Unit>()
   for at, transponder in @transponders { add_unit(edit units, transponder.name, :transponder(at)) }
   for at, spare in @spares { add_unit(edit units, spare.name, :spare(at)) }

@@ -4,13 +4,13 @@ import time { YearMonth }
 import ./condition { Capacity, Condition, intact }
 import ./event { Event }
 import ./flaw { Flaw }
-import ./ledger { Entry, Ledger }
+import ./ledger { Entry, Ledger, lost_under, missing, missing_under }
 import ./plan { Plan, Shortfall }
 import ./policy { Loss, Money, Percent, Policy, Settlement, Verdict }
 import ./satellite { Satellite }
 import ./tipping { Tipping }
 
-part history
+part history, laws, proofs/standing
 
 pub data Case is Json {
   satellite: Satellite,
@@ -73,6 +73,7 @@ pub fn assess(case: Case, as_of: YearMonth? = none) -> Standing fails Flaw {
     every age, each in result.months { case.plan.age_of(each.month) == age }
   }
 
+  claim if succeeds { result.as_of >= case.plan.first_month }
   claim if succeeds { case.has_right_warning(result) }
 
   // Every payment up to the report's month is deducted. If no month is given, that's all of them.

@@ -1,0 +1,50 @@
+// Rules that compare two reports: one on a case, and one on that case with one more piece of news.
+part of standing
+
+// `next` is `case` with these added to the ends of its lists.
+spec fn is_case_with(next: Case, case: Case, events: [Event], payments: [Payment]) -> Bool {
+  next.satellite == case.satellite
+    and next.plan == case.plan
+    and next.policy == case.policy
+    and next.events == case.events + events
+    and next.payments == case.payments + payments
+}
+
+// Once the amount payable has been paid and recorded, nothing more is payable.
+pub proof fn a_recorded_payment_is_not_payable_again(
+  case: Case,
+  next: Case,
+  payment: Payment,
+  month: YearMonth,
+) {
+  require is_case_with(next, case, [], [payment]) and payment.month <= month
+  claim if assess(case, month) returns before and assess(next, month) returns after {
+    if payment.amount == before.settlement.payable {
+      after.settlement.payable == 0 and after.settlement.owed == before.settlement.owed
+    }
+  }
+
+  if assess(case, month) returns before and assess(next, month) returns after {
+    now = case.plan.age_of(month)
+    same_events_same_history(case, next, now)
+    same_capacity_same_months(case, before, next, after, now)
+  }
+}
+
+// A failure or a loss of fuel is in the warning just if adding it to the case makes the loss total.
+pub proof fn the_warning_comes_true(case: Case, next: Case, event: Event) {
+  require is_case_with(next, case, [event], []) and event is :failure(_) | :fuel_loss(_)
+  claim if assess(case, event.month()) returns before
+      and assess(next, event.month()) returns after {
+    if before.verdict != :total { before.tipping.warns_of(event) == (after.verdict == :total) }
+  }
+
+  if assess(case, event.month()) returns before and assess(next, event.month()) returns after {
+    now = case.plan.age_of(event.month())
+    one_more_event(case, next, event, now)
+    if next.condition_at(now) is some(worse) {
+      age_is_kept(next, now)
+      same_past_gives_the_loss(case, before, next, after, worse)
+    }
+  }
+}
