@@ -46,9 +46,33 @@ pub fn Condition.new(satellite: Satellite) -> Condition {
   }
 }
 
+// A failure is fully covered if its band has an idle spare that no other transponder is waiting
+// for. It may be a transponder's, or a spare's, in service or idle. So is the switchover that
+// follows.
+pub spec fn Condition.covers(self, event: Event) -> Bool {
+  match event {
+    :failure(failure) => @band_of(failure.unit) is some(band) and @payload.surplus(band) > 0
+    :switchover(names) => @band_of(names.spare) is some(band) and @payload.surplus(band) >= 0
+    else => false
+  }
+}
+
+spec fn Condition.band_of(self, name: Text) -> Text? {
+  match @units.get(name) {
+    some(:transponder(at)) => @payload.transponders.get(at)?.band
+    some(:spare(at)) => @payload.spares.get(at)?.band
+    else => none
+  }
+}
+
 // The event is taken to be in the current month.
 pub fn Condition.apply(edit self, event: Event) {
   claim @age == old @age
+  claim if succeeds and (old self).covers(event) {
+    every months: Size {
+      @capacity_in(months, :all_usable) == (old self).capacity_in(months, :all_usable)
+    }
+  }
 
   match event {
     :failure(failure) => @fail_unit(@unit_named(failure.unit))

@@ -48,3 +48,27 @@ pub proof fn the_warning_comes_true(case: Case, next: Case, event: Event) {
     }
   }
 }
+
+// Adding a covered failure to a case, or then its switchover, changes no month and no amount.
+pub proof fn a_covered_failure_pays_nothing(case: Case, next: Case, event: Event) {
+  spec now = case.plan.age_of(event.month())
+
+  require is_case_with(next, case, [event], [])
+  require case.condition_at(now) is some(condition) and condition.covers(event)
+
+  claim if assess(case, event.month()) returns before
+      and assess(next, event.month()) returns after {
+    after.entries() == before.entries()
+      and after.verdict == before.verdict
+      and after.settlement == before.settlement
+  }
+
+  if assess(case, event.month()) returns before and assess(next, event.month()) returns after {
+    one_more_event(case, next, event, now)
+    prove every age in 0..case.plan.life_months {
+      case.capacity_of(age, now) == next.capacity_of(age, now)
+    }
+
+    same_capacity_same_months(case, before, next, after, now)
+  }
+}

@@ -56,14 +56,25 @@ pub fn Payload.new(transponders: [Transponder], spares: [Spare]) -> Payload {
 
 pub fn Payload.fail_transponder(edit self, transponder: Size) {
   require transponder < @transponders.size
+  claim if succeeds and (old self).surplus(@transponders[transponder].band) > 0 {
+    @needs(:all_usable) == (old self).needs(:all_usable)
+  }
 
+  spec before = self
   if @transponder_states[transponder] != :working { fail Refusal.already_failed }
   @transponder_states[transponder] = :down
+  proof a_surplus_covers_the_change(before, self, @transponders[transponder].band)
+  prove @surplus(@transponders[transponder].band)
+    == before.surplus(@transponders[transponder].band) - 1
 }
 
 pub fn Payload.fail_spare(edit self, spare: Size) {
   require spare < @spares.size
+  claim if succeeds and (old self).surplus(@spares[spare].band) > 0 {
+    @needs(:all_usable) == (old self).needs(:all_usable)
+  }
 
+  spec before = self
   match @spare_states[spare] {
     :idle => {}
     :replacing(transponder) => @transponder_states[transponder] = :down
@@ -71,6 +82,8 @@ pub fn Payload.fail_spare(edit self, spare: Size) {
   }
 
   @spare_states[spare] = :failed
+  proof a_surplus_covers_the_change(before, self, @spares[spare].band)
+  prove @surplus(@spares[spare].band) == before.surplus(@spares[spare].band) - 1
 }
 
 pub fn Payload.switch_over(edit self, spare: Size, transponder: Size) {
@@ -78,7 +91,11 @@ pub fn Payload.switch_over(edit self, spare: Size, transponder: Size) {
   claim succeeds == (old self).can_replace(spare, transponder)
   claim if fails { self == old self }
   claim if succeeds { @transponder_states[transponder] == :replaced_by(spare) }
+  claim if succeeds and (old self).surplus(@spares[spare].band) >= 0 {
+    @needs(:all_usable) == (old self).needs(:all_usable)
+  }
 
+  spec before = self
   match @spare_states[spare] {
     :idle => {}
     :replacing(_) => fail Refusal.spare_in_use
@@ -88,6 +105,8 @@ pub fn Payload.switch_over(edit self, spare: Size, transponder: Size) {
   if @transponder_states[transponder] != :down { fail Refusal.transponder_in_service }
   if @spares[spare].band != @transponders[transponder].band { fail Refusal.wrong_band }
   @connect(spare, transponder)
+  proof a_surplus_covers_the_change(before, self, @spares[spare].band)
+  prove @surplus(@spares[spare].band) == before.surplus(@spares[spare].band)
 }
 
 fn Payload.can_replace(self, spare: Size, transponder: Size) -> Bool {
@@ -118,6 +137,11 @@ spec fn Payload.is_idle(self, spare: Int, band: Text) -> Bool {
 
 spec fn Payload.idle_count(self, band: Text) -> Int {
   range_list(0, @spares.size).count(spare => @is_idle(spare, band))
+}
+
+// A band's idle spares, less the transponders that are waiting for one.
+pub spec fn Payload.surplus(self, band: Text) -> Int {
+  @idle_count(band) - range_list(0, @transponders.size).count(at => @is_waiting(at, band))
 }
 
 // The one that needs less power is ahead, or else the one that's listed first.

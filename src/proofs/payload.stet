@@ -51,3 +51,53 @@ proof fn only_outages_change_needs(
     only_outages_change_needs(a, a_spares, b, b_spares, count - 1)
   }
 }
+
+// A change within one band makes no difference to the forecast while that band has enough spares.
+proof fn a_surplus_covers_the_change(a: Payload, b: Payload, band: Text) {
+  require a.transponders == b.transponders and a.spares == b.spares
+  require every at, each in a.transponders {
+    each.band == band or a.transponder_states[at] == b.transponder_states[at]
+  }
+
+  require every at, each in a.spares {
+    each.band == band or a.spare_states[at] == b.spare_states[at]
+  }
+
+  claim if a.surplus(band) >= 0 and b.surplus(band) >= 0 {
+    a.needs(:all_usable) == b.needs(:all_usable)
+  }
+
+  if a.surplus(band) >= 0 and b.surplus(band) >= 0 {
+    prove every at, each in a.transponders { a.can_work(at) == b.can_work(at) } by {
+      if each.band == band {
+        enough_spares_for_all(a, at)
+        enough_spares_for_all(b, at)
+      } else {
+        prove a.idle_count(each.band) == b.idle_count(each.band)
+        prove a.waiting_ahead_of(at, each.band) == b.waiting_ahead_of(at, each.band)
+      }
+    }
+
+    only_outages_change_needs(a, :all_usable, b, :all_usable, a.transponders.size)
+  }
+}
+
+proof fn enough_spares_for_all(payload: Payload, transponder: Int) {
+  require 0 <= transponder < payload.transponders.size
+
+  spec band = payload.transponders[transponder].band
+
+  require payload.surplus(band) >= 0
+
+  claim payload.can_work(transponder)
+
+  all = range_list(0, payload.transponders.size)
+  prove payload.waiting_ahead_of(transponder, band)
+    <= all.count(at => payload.is_waiting(at, band) and at != transponder)
+  count_differs_at(
+    all,
+    transponder,
+    at => payload.is_waiting(at, band),
+    at => payload.is_waiting(at, band) and at != transponder,
+  )
+}
