@@ -1,8 +1,8 @@
 // The state of the whole satellite in one month, and what it can run then and later.
 import ./demand { Demand, Watts, most_that_fit }
-import ./event { Event }
+import ./event { Event, Failure, Switchover }
 import ./fuel { Kg, Tank }
-import ./payload { Payload, SparesCounted }
+import ./payload { Payload, SparesCounted, only_outages_change_needs }
 import ./refusal { Refusal }
 import ./satellite { Satellite, Unit }
 import ./solar { ArrayState, watts_to_share }
@@ -55,6 +55,14 @@ pub spec fn Condition.covers(self, event: Event) -> Bool {
     :switchover(names) => @band_of(names.spare) is some(band) and @payload.surplus(band) >= 0
     else => false
   }
+}
+
+// Whether the unit is this transponder itself, or the spare that replaces it.
+pub spec fn Condition.serves(self, unit: Text, transponder: Text) -> Bool {
+  :transponder(at) = @units.get(transponder) else return false
+  unit == transponder
+    or (@units.get(unit) is some(:spare(spare))
+      and @payload.transponder_states.get(at) == :replaced_by(spare))
 }
 
 spec fn Condition.band_of(self, name: Text) -> Text? {
@@ -134,7 +142,9 @@ pub fn Condition.end_month(edit self) {
   // The forecast comes true if nothing happens.
   claim @age == old @age + 1
   claim every months: Size {
-    @capacity_in(months, :all_usable) == (old self).capacity_in(months + 1, :all_usable)
+    every spares: SparesCounted {
+      @capacity_in(months, spares) == (old self).capacity_in(months + 1, spares)
+    }
   }
 
   @tank.end_month()
@@ -194,4 +204,27 @@ fn Condition.capacity_after(self, months: Size, demand: Demand) -> Capacity {
     powered: demand.most_that_run(solar.supply(@arrays, @platform_watts, @age + months)),
     has_fuel: months < @tank.months_left(),
   }
+}
+
+pub proof fn a_covered_switchover_restores_capacity(
+  before: Condition,
+  failed: Condition,
+  after: Condition,
+  failure: Failure,
+  switchover: Switchover,
+) {
+  require before.covers(:failure(failure)) and before.serves(failure.unit, switchover.transponder)
+  require identical(before.after(:failure(failure)), some(failed))
+  require identical(failed.after(:switchover(switchover)), some(after))
+  claim every months: Size {
+    every spares: SparesCounted {
+      after.capacity_in(months, spares) == before.capacity_in(months, spares)
+    }
+  }
+
+  prove failed.covers(:switchover(switchover))
+
+  only_outages_change_needs(
+    before.payload, :as_switched, after.payload, :as_switched, before.payload.transponders.size,
+  )
 }

@@ -72,3 +72,34 @@ pub proof fn a_covered_failure_pays_nothing(case: Case, next: Case, event: Event
     same_capacity_same_months(case, before, next, after, now)
   }
 }
+
+// If the spare is switched in that same month, and nothing happens later, no later report changes
+// either.
+pub proof fn a_prompt_switchover_never_pays(
+  case: Case,
+  next: Case,
+  failure: Failure,
+  switchover: Switchover,
+  as_of: YearMonth,
+) {
+  spec then = case.plan.age_of(failure.month)
+
+  require is_case_with(next, case, [:failure(failure), :switchover(switchover)], [])
+  require case.plan.first_month <= failure.month <= as_of and switchover.month == failure.month
+  require every event in case.events { event.month() <= failure.month }
+  require case.condition_at(then) is some(condition)
+    and condition.covers(:failure(failure))
+    and condition.serves(failure.unit, switchover.transponder)
+
+  claim if assess(case, as_of) returns before and assess(next, as_of) returns after {
+    after.entries() == before.entries()
+      and after.verdict == before.verdict
+      and after.settlement == before.settlement
+  }
+
+  if assess(case, as_of) returns before and assess(next, as_of) returns after {
+    now = case.plan.age_of(as_of)
+    a_prompt_switchover_keeps_capacity(case, next, failure, switchover, now)
+    same_capacity_same_months(case, before, next, after, now)
+  }
+}

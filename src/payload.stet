@@ -56,21 +56,23 @@ pub fn Payload.new(transponders: [Transponder], spares: [Spare]) -> Payload {
 
 pub fn Payload.fail_transponder(edit self, transponder: Size) {
   require transponder < @transponders.size
-  claim if succeeds and (old self).surplus(@transponders[transponder].band) > 0 {
+  spec band = (old @transponders)[transponder].band
+  claim if succeeds { @surplus(band) == (old self).surplus(band) - 1 }
+  claim if succeeds and (old self).surplus(band) > 0 {
     @needs(:all_usable) == (old self).needs(:all_usable)
   }
 
   spec before = self
   if @transponder_states[transponder] != :working { fail Refusal.already_failed }
   @transponder_states[transponder] = :down
-  proof a_surplus_covers_the_change(before, self, @transponders[transponder].band)
-  prove @surplus(@transponders[transponder].band)
-    == before.surplus(@transponders[transponder].band) - 1
+  proof a_surplus_covers_the_change(before, self, band)
 }
 
 pub fn Payload.fail_spare(edit self, spare: Size) {
   require spare < @spares.size
-  claim if succeeds and (old self).surplus(@spares[spare].band) > 0 {
+  spec band = (old @spares)[spare].band
+  claim if succeeds { @surplus(band) == (old self).surplus(band) - 1 }
+  claim if succeeds and (old self).surplus(band) > 0 {
     @needs(:all_usable) == (old self).needs(:all_usable)
   }
 
@@ -82,8 +84,7 @@ pub fn Payload.fail_spare(edit self, spare: Size) {
   }
 
   @spare_states[spare] = :failed
-  proof a_surplus_covers_the_change(before, self, @spares[spare].band)
-  prove @surplus(@spares[spare].band) == before.surplus(@spares[spare].band) - 1
+  proof a_surplus_covers_the_change(before, self, band)
 }
 
 pub fn Payload.switch_over(edit self, spare: Size, transponder: Size) {
@@ -308,6 +309,28 @@ pub fn a_spare_restores_service(before: Payload, transponder: Size, spare: Size)
   var after = copy before
   after.fail_transponder(transponder)
   after.switch_over(spare, transponder)
+  proof only_outages_change_needs(
+    before, :as_switched, after, :as_switched, before.transponders.size,
+  )
+  after.demand() == before.demand()
+}
+
+// So does the failure of a spare in service, when another takes over from it.
+pub fn a_second_spare_restores_service(
+  before: Payload,
+  transponder: Size,
+  first: Size,
+  second: Size,
+) -> Bool {
+  require transponder < before.transponders.size and second < before.spares.size
+  require before.transponder_states[transponder] == :replaced_by(first)
+  require before.spare_states[second] == :idle
+  require before.spares[second].band == before.transponders[transponder].band
+  claim succeeds and result
+
+  var after = copy before
+  after.fail_spare(first)
+  after.switch_over(second, transponder)
   proof only_outages_change_needs(
     before, :as_switched, after, :as_switched, before.transponders.size,
   )

@@ -33,7 +33,7 @@ proof fn place_in_line(payload: Payload, queue: [Size], place: Int, band: Text) 
   )
 }
 
-proof fn only_outages_change_needs(
+pub proof fn only_outages_change_needs(
   a: Payload,
   a_spares: SparesCounted,
   b: Payload,
