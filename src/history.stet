@@ -58,3 +58,33 @@ spec fn Case.has_right_warning(self, standing: Standing) -> Bool {
   condition = @condition_at(@plan.age_of(standing.as_of)) else return false
   warning.is_possible(condition) and warning.is_exact(standing.entries(), condition, @policy)
 }
+
+// The transponder-months that a report in the month `now` counts as lost in the month `age`.
+spec fn Case.lost_in(self, age: Int, now: Int) -> Int {
+  capacity = @capacity_of(age, now) else return 0
+  running = if capacity.has_fuel { capacity.powered } else { 0 }
+  max(@plan.insured_at(age, @satellite.transponders.size) - running, 0)
+}
+
+spec fn Case.verdict_at(self, now: Int) -> Verdict {
+  if now < 0 { return :within_deductible }
+  life = range_list(0, @plan.life_months)
+  lost = life.sum(age => @lost_in(age, now))
+  planned = life.sum(age => @plan.insured_at(age, @satellite.transponders.size))
+  if lost * 10_000 >= @policy.total_loss_percent.units * planned { return :total }
+  if lost * 10_000 > @policy.deductible_percent.units * planned {
+    :partial
+  } else {
+    :within_deductible
+  }
+}
+
+// They're the months up to `now` whose verdict differs from the month before's, in order.
+spec fn Case.has_crossings(self, crossings: [Crossing], now: Int) -> Bool {
+  changes = range_list(0, now + 1).filter(age => @verdict_at(age) != @verdict_at(age - 1))
+  crossings.map(crossing => @plan.age_of(crossing.month)) == changes
+    and (every crossing in crossings {
+      crossing.verdict == @verdict_at(@plan.age_of(crossing.month))
+    })
+    and (crossings.last()?.verdict else :within_deductible) == @verdict_at(now)
+}

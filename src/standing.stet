@@ -74,6 +74,10 @@ pub fn assess(case: Case, as_of: YearMonth? = none) -> Standing fails Flaw {
   }
 
   claim if succeeds { result.as_of >= case.plan.first_month }
+  claim if succeeds {
+    case.has_crossings(result.crossings, case.plan.age_of(result.as_of))
+  }
+
   claim if succeeds { case.has_right_warning(result) }
 
   // Every payment up to the report's month is deducted. If no month is given, that's all of them.
@@ -148,6 +152,7 @@ fn Case.replay(self, now: Size) -> Replayed {
       and @has_plan(result.ledger.entries)
       and @has_past(result.ledger.entries, now)
       and result.ledger.has_forecast(result.condition)
+      and @has_crossings(result.crossings, now)
   }
 
   var condition = Condition(@satellite), crossings = List<Crossing>()
@@ -164,6 +169,7 @@ fn Case.replay(self, now: Size) -> Replayed {
     invariant @has_plan(ledger.entries)
     invariant @has_past(ledger.entries, condition.age)
     invariant ledger.has_forecast(condition)
+    invariant @has_crossings(crossings, age - 1)
 
     // The forecast only changes when something happens.
     if schedule.get(age) is some(positions) {
@@ -179,12 +185,7 @@ fn Case.replay(self, now: Size) -> Replayed {
     }
 
     prove identical(@condition_at(age), some(condition))
-    verdict = @policy.verdict(ledger.loss())
-    if verdict != (crossings.last()?.verdict else :within_deductible) {
-      month = @plan.month_at(age)
-      crossings.push(Crossing { month, verdict, loss_percent: ledger.loss().percent() })
-    }
-
+    @note_crossing(edit crossings, ledger, age)
     if age < now {
       ledger.record_actual(condition)
       condition.end_month()
@@ -192,6 +193,23 @@ fn Case.replay(self, now: Size) -> Replayed {
   }
 
   Replayed { condition, ledger, crossings }
+}
+
+fn Case.note_crossing(self, edit crossings: List<Crossing>, ledger: Ledger, age: Size) {
+  proved require @is_service(ledger.entries, age) and @has_crossings(crossings, age - 1)
+  claim @has_crossings(crossings, age)
+
+  verdict = @policy.verdict(ledger.loss())
+  prove every at, entry in ledger.entries { missing(entry) == @lost_in(at, age) }
+  prove ledger.entries.sum(entry => missing(entry))
+    == range_list(0, @plan.life_months).sum(at => @lost_in(at, age))
+  prove ledger.entries.sum(entry => entry.planned) == range_list(0, @plan.life_months)
+    .sum(at => @plan.insured_at(at, @satellite.transponders.size))
+  prove verdict == @verdict_at(age)
+  if verdict != (crossings.last()?.verdict else :within_deductible) {
+    month = @plan.month_at(age)
+    crossings.push(Crossing { month, verdict, loss_percent: ledger.loss().percent() })
+  }
 }
 
 // The positions of each month's events, in the order that they're listed.
