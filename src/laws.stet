@@ -26,6 +26,8 @@ pub proof fn a_recorded_payment_is_not_payable_again(
 
   if assess(case, month) returns before and assess(next, month) returns after {
     now = case.plan.age_of(month)
+
+    // A payment is no part of the satellite's history.
     same_events_same_history(case, next, now)
     same_capacity_same_months(case, before, next, after, now)
   }

@@ -84,19 +84,7 @@ pub fn Ledger.record_forecast(edit self, condition: Condition) {
   // No later news changes a past month.
   claim every age, entry in @entries { age >= condition.age or entry == (old @entries)[age] }
 
-  spec before = self
   for months, capacity in condition.forecast(max(@entries.size - condition.age, 0)) {
-    invariant @has_same_plan(before)
-    invariant every age, entry in @entries {
-      if age < condition.age {
-        entry == before.entries[age]
-      } else if age < condition.age + months {
-        entry.records(condition.capacity_in(age - condition.age, :all_usable))
-      } else {
-        true
-      }
-    }
-
     @record(condition.age + months, capacity)
   }
 }

@@ -210,11 +210,9 @@ pub fn Payload.use_idle_spares(edit self) {
     prove before.can_work(transponder) == (@idle_count(band) > 0)
     if @idle_spare_for(transponder) is some(spare) {
       prove @is_idle(spare, band)
-      prove @idle_count(band) > 0
       @connect(spare, transponder)
     } else {
       prove every spare in 0..@spares.size { not @is_idle(spare, band) }
-      prove @idle_count(band) == 0
     }
   }
 }

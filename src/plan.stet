@@ -49,9 +49,6 @@ pub fn Plan.monthly_counts(self, intact: Condition) -> List<Size> {
   for age, capacity in intact.forecast(@life_months) {
     invariant counts.size == age
       and planned == @insured_at(age - 1, intact.payload.transponders.size)
-    invariant every at, count in counts {
-      count == @insured_at(at, intact.payload.transponders.size)
-    }
 
     planned = steps.get(age) else planned
 

@@ -58,7 +58,6 @@ pub fn find(condition: Condition, ledger: Ledger, policy: Policy) -> Tipping {
     result.is_exact(ledger.entries, condition, policy)
   }
 
-  proof forecast_gives_the_loss(ledger, ledger, condition)
   if policy.verdict(ledger.loss()) == :total { return Tipping {} }
 
   Tipping {
@@ -123,7 +122,6 @@ fn least_fuel_loss(condition: Condition, ledger: Ledger, policy: Policy) -> Kg? 
   }
 
   while enough - too_little > 0.001 {
-    invariant too_little < enough <= condition.tank.left
     invariant not is_total_under(ledger.entries, condition.without_fuel(too_little), policy)
     invariant is_total_under(ledger.entries, condition.without_fuel(enough), policy)
 

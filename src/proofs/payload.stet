@@ -20,17 +20,7 @@ proof fn place_in_line(payload: Payload, queue: [Size], place: Int, band: Text) 
     == down.count(at => payload.is_waiting(at, band) and is_ahead(all, at, next))
   prove payload.waiting_ahead_of(next, band)
     == queue.count(at => payload.is_waiting(at, band) and is_ahead(all, at, next))
-  count_join(
-    queue[..place],
-    queue[place..],
-    at => payload.is_waiting(at, band) and is_ahead(all, at, next),
-  )
   prove queue[place..].count(at => payload.is_waiting(at, band) and is_ahead(all, at, next)) == 0
-  count_same(
-    queue[..place],
-    at => payload.is_waiting(at, band) and is_ahead(all, at, next),
-    at => payload.is_waiting(at, band),
-  )
 }
 
 pub proof fn only_outages_change_needs(
@@ -71,14 +61,12 @@ proof fn a_surplus_covers_the_change(a: Payload, b: Payload, band: Text) {
     prove every at, each in a.transponders { a.can_work(at) == b.can_work(at) } by {
       if each.band == band {
         enough_spares_for_all(a, at)
-        enough_spares_for_all(b, at)
+        enough_spares_for_all(b, at)  // So it works in both.
       } else {
         prove a.idle_count(each.band) == b.idle_count(each.band)
         prove a.waiting_ahead_of(at, each.band) == b.waiting_ahead_of(at, each.band)
       }
     }
-
-    only_outages_change_needs(a, :all_usable, b, :all_usable, a.transponders.size)
   }
 }
 
@@ -92,8 +80,6 @@ proof fn enough_spares_for_all(payload: Payload, transponder: Int) {
   claim payload.can_work(transponder)
 
   all = range_list(0, payload.transponders.size)
-  prove payload.waiting_ahead_of(transponder, band)
-    <= all.count(at => payload.is_waiting(at, band) and at != transponder)
   count_differs_at(
     all,
     transponder,

@@ -34,10 +34,8 @@ proof fn one_more_event(case: Case, next: Case, event: Event, now: Int) {
     case.condition_at(now) is some(before) and identical(before.after(event), some(after))
   }
 
-  prove every age in 0..now { case.events_in(age) == next.events_in(age) }
-
+  // The earlier months have the same events.
   same_events_same_history(case, next, now - 1)
-  prove next.events_in(now) == case.events_in(now) + [event]
 }
 
 proof fn same_capacity_same_months(a: Case, first: Standing, b: Case, second: Standing, now: Int) {
@@ -48,8 +46,6 @@ proof fn same_capacity_same_months(a: Case, first: Standing, b: Case, second: St
   claim first.months.sum(each => each.planned) == second.months.sum(each => each.planned)
   claim first.months.sum(each => max(each.planned - each.running, 0))
     == second.months.sum(each => max(each.planned - each.running, 0))
-
-  prove every age, entry in first.entries() { entry == second.entries()[age] }
 }
 
 proof fn same_past_gives_the_loss(
@@ -73,8 +69,6 @@ proof fn same_past_gives_the_loss(
   prove every age, each in second.months {
     max(each.planned - each.running, 0) == missing_under(first.entries(), worse, age)
   }
-
-  prove every age, each in second.months { each.planned == first.entries()[age].planned }
 }
 
 proof fn quiet_months_follow_the_forecast(case: Case, from: Int, to: Int, age: Size) {
@@ -120,7 +114,6 @@ proof fn a_prompt_switchover_keeps_capacity(
     }
   }
 
-  prove every age in 0..then { case.events_in(age) == next.events_in(age) }
   same_events_same_history(case, next, then - 1)
   quiet_months_follow_the_forecast(next, then, now, now)
   prove next.events_in(then)

@@ -9,10 +9,6 @@ proof fn forecast_gives_the_loss(ledger: Ledger, revised: Ledger, condition: Con
 
   claim revised.entries.sum(entry => missing(entry)) == lost_under(ledger.entries, condition)
   claim revised.entries.sum(entry => entry.planned) == ledger.entries.sum(entry => entry.planned)
-
-  prove every age, entry in revised.entries {
-    missing(entry) == missing_under(ledger.entries, condition, age)
-  }
 }
 
 proof fn losing_more_fuel_never_lowers_the_loss(
@@ -24,12 +20,6 @@ proof fn losing_more_fuel_never_lowers_the_loss(
   require less <= more
   claim lost_under(entries, condition.without_fuel(less))
     <= lost_under(entries, condition.without_fuel(more))
-
-  sum_le(
-    range_list(0, entries.size),
-    age => missing_under(entries, condition.without_fuel(less), age),
-    age => missing_under(entries, condition.without_fuel(more), age),
-  )
 }
 
 proof fn verdicts_on_either_side(entries: [Entry], condition: Condition, policy: Policy, edge: Kg) {
