@@ -47,8 +47,8 @@ pub fn Condition.new(satellite: Satellite) -> Condition {
 }
 
 // A failure is fully covered if its band has an idle spare that no other transponder is waiting
-// for. It may be a transponder's, or a spare's, in service or idle. So is the switchover that
-// follows.
+// for. The unit may be a transponder or a spare. A switchover is covered if its band has an idle
+// spare for every transponder that's waiting.
 pub spec fn Condition.covers(self, event: Event) -> Bool {
   match event {
     :failure(failure) => @band_of(failure.unit) is some(band) and @payload.surplus(band) > 0
@@ -76,6 +76,19 @@ spec fn Condition.band_of(self, name: Text) -> Text? {
 // The event is taken to be in the current month.
 pub fn Condition.apply(edit self, event: Event) {
   claim @age == old @age
+
+  // Any unit can fail once, and any fuel that's left can be lost.
+  claim match event {
+    :failure(failure) =>
+      succeeds == (old self).can_fail(failure.unit) and not @can_fail(failure.unit)
+    :fuel_loss(loss) => if loss.kg <= old @tank.left {
+      succeeds and identical(self, (old self).without_fuel(loss.kg))
+    } else {
+      fails
+    }
+    else => true
+  }
+
   claim if succeeds and (old self).covers(event) {
     every months: Size {
       @capacity_in(months, :all_usable) == (old self).capacity_in(months, :all_usable)

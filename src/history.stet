@@ -19,12 +19,12 @@ spec fn Case.start_of(self, age: Int) -> Condition? {
   before.a_month_later()
 }
 
-pub spec fn Case.condition_at(self, age: Int) -> Condition? {
+spec fn Case.condition_at(self, age: Int) -> Condition? {
   after_events(@start_of(age), @events_in(age))
 }
 
 // A past month had only its own switchovers. The rest are forecast from the report's month.
-pub spec fn Case.capacity_of(self, age: Int, now: Int) -> Capacity? {
+spec fn Case.capacity_of(self, age: Int, now: Int) -> Capacity? {
   condition = @condition_at(min(age, now)) else return none
   if age < now {
     condition.capacity_in(0, :as_switched)
@@ -46,7 +46,7 @@ spec fn Case.has_past(self, entries: [Entry], now: Int) -> Bool {
   }
 }
 
-pub spec fn Case.is_service(self, entries: [Entry], now: Int) -> Bool {
+spec fn Case.is_service(self, entries: [Entry], now: Int) -> Bool {
   @has_plan(entries) and every age, entry in entries {
     @capacity_of(age, now) is some(capacity) and entry.records(capacity)
   }

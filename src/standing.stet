@@ -67,28 +67,26 @@ pub fn assess(case: Case, as_of: YearMonth? = none) -> Standing fails Flaw {
   // Every month of the life is reported, with what the plan insures and what its history lets run.
   claim if succeeds {
     case.is_service(result.entries(), case.plan.age_of(result.as_of))
+      and every age, each in result.months { case.plan.age_of(each.month) == age }
   }
 
-  claim if succeeds {
-    every age, each in result.months { case.plan.age_of(each.month) == age }
-  }
-
-  claim if succeeds { result.as_of >= case.plan.first_month }
   claim if succeeds {
     case.has_crossings(result.crossings, case.plan.age_of(result.as_of))
   }
 
   claim if succeeds { case.has_right_warning(result) }
 
-  // Every payment up to the report's month is deducted. If no month is given, that's all of them.
+  // Every payment up to the report's month is deducted.
   claim if succeeds {
     result.settlement.paid.units == cents_paid(case.payments, result.as_of)
   }
 
+  // If no month is given, no event or payment is left out.
   claim if succeeds {
-    match as_of {
+    result.as_of >= case.plan.first_month and match as_of {
       some(asked) => result.as_of == asked
       none => result.settlement.paid.units == case.payments.sum(payment => payment.amount.units)
+        and case.events.all(event => event.month() <= result.as_of)
     }
   }
 
@@ -121,7 +119,7 @@ fn Case.latest_month(self) -> YearMonth {
   months.filter(month => month > @plan.first_month).max() else @plan.first_month
 }
 
-pub spec fn cents_paid(payments: [Payment], month: YearMonth) -> Int {
+spec fn cents_paid(payments: [Payment], month: YearMonth) -> Int {
   payments.sum(payment => if payment.month <= month { payment.amount.units } else { 0 })
 }
 
@@ -145,6 +143,7 @@ fn Case.paid_by(self, month: YearMonth) -> Money {
 
 type Replayed { condition: Condition, ledger: Ledger, crossings: List<Crossing> }
 
+// `now` is the age of the report's month.
 fn Case.replay(self, now: Size) -> Replayed {
   claim if succeeds {
     identical(@condition_at(now), some(result.condition))
@@ -200,12 +199,7 @@ fn Case.note_crossing(self, edit crossings: List<Crossing>, ledger: Ledger, age:
   claim @has_crossings(crossings, age)
 
   verdict = @policy.verdict(ledger.loss())
-  prove every at, entry in ledger.entries { missing(entry) == @lost_in(at, age) }
-  prove ledger.entries.sum(entry => missing(entry))
-    == range_list(0, @plan.life_months).sum(at => @lost_in(at, age))
-  prove ledger.entries.sum(entry => entry.planned) == range_list(0, @plan.life_months)
-    .sum(at => @plan.insured_at(at, @satellite.transponders.size))
-  prove verdict == @verdict_at(age)
+  proof entries_add_up(self, ledger.entries, age)
   if verdict != (crossings.last()?.verdict else :within_deductible) {
     month = @plan.month_at(age)
     crossings.push(Crossing { month, verdict, loss_percent: ledger.loss().percent() })
@@ -226,14 +220,6 @@ fn Case.events_by_age(self) -> Map<Int, List<Size>> {
   }
 
   schedule
-}
-
-spec fn Case.is_schedule(self, schedule: Map<Int, List<Size>>, count: Int) -> Bool {
-  0 <= count <= @events.size and every age: Int {
-    positions = schedule.get(age) else []
-    events = @events[..count].filter(event => @plan.age_of(event.month()) == age)
-    positions.size == events.size and every i, at in positions { @events.get(at) == events[i] }
-  }
 }
 
 fn months_of_service(ledger: Ledger, plan: Plan) -> List<MonthOfService> {

@@ -1,5 +1,26 @@
-// Lemmas that compare the histories of two cases.
+// Lemmas about a case's history, and about how two cases' histories compare.
 part of standing
+
+// It has the positions of the first `count` events, each under its month's age.
+spec fn Case.is_schedule(self, schedule: Map<Int, List<Size>>, count: Int) -> Bool {
+  0 <= count <= @events.size and every age: Int {
+    positions = schedule.get(age) else []
+    events = @events[..count].filter(event => @plan.age_of(event.month()) == age)
+    positions.size == events.size and every i, at in positions { @events.get(at) == events[i] }
+  }
+}
+
+proof fn entries_add_up(case: Case, entries: [Entry], now: Int) {
+  spec life = range_list(0, case.plan.life_months)
+
+  require case.is_service(entries, now)
+
+  claim entries.sum(entry => missing(entry)) == life.sum(age => case.lost_in(age, now))
+  claim entries.sum(entry => entry.planned)
+    == life.sum(age => case.plan.insured_at(age, case.satellite.transponders.size))
+
+  prove every age, entry in entries { missing(entry) == case.lost_in(age, now) }
+}
 
 proof fn age_is_kept(case: Case, age: Int) {
   require age >= 0
