@@ -28,6 +28,8 @@ The spec is a brief, so each of these was decided here. A real policy's wording 
   are replayed as they're listed, so a failure has to come before its switchover.
 - The month of the report is the first of the remaining months.
 - A spare needs the same power as the transponder that it replaces, and stays there until it fails.
+- A failure is fully covered if its band has an idle spare that no other transponder is waiting for.
+  It can still add to a later loss, since that spare is then gone.
 - If a replaced transponder stops again, it's the spare that has failed, and the event names the spare.
 - Running more than the plan in one month doesn't make up for a loss in another.
 - Where causes overlap, a loss is put down to fuel, then to hardware, and then to power.
@@ -42,5 +44,6 @@ The spec is a brief, so each of these was decided here. A real policy's wording 
 - An impossible event is refused, by its number in the list, counting from 1. That includes one before
   the first month, and a loss of more power or fuel than there is. Events after the report's month
   aren't replayed, so they aren't checked in this way.
-- Events after the planned life lose nothing. Payments after it still count.
-- Payments that add up to more than the sum insured are refused.
+- Events after the planned life lose nothing. Payments before or after it still count.
+- Payments up to the report's month are refused if they add up to more than the sum insured. Later
+  ones are left out, so a report on an earlier month can show as payable what has since been paid.

@@ -81,23 +81,50 @@ pub fn payable_now(case_json: Str) -> Money {
 ```
 
 ## What's proved, and what's tested
-Proved, for every call that returns:
-- **A month of service is lost only once.** Given what can run in each month, the loss is the sum of
-  the planned transponders that don't run, and the losses by cause add up to just that.
+Proved of every `Standing` that `assess` returns:
+- **A month of service is lost only once.** Each month of the life is reported once, with the count
+  that the plan insures. The loss is the sum of the planned transponders that don't run in those
+  months, and each of them is put down to one cause: fuel, then hardware, then power.
+- **Each month follows from the events so far,** taken month by month and then as they're listed. A
+  past month has only the switchovers made by then, and no later event changes it. The remaining
+  months are forecast from the report's month.
+- **What runs has fuel and power for that month,** and no other choice among the transponders that
+  have hardware runs more.
 - **One spare replaces at most one unit,** in its own band, both in the history and in the forecast.
-  Handing out the idle spares leaves no transponder down that one of them could replace.
-- **A failure and its switchover leave the same power needs in service** as before the failure.
-- **Given those needs and a month's supply, the count that can run** has enough power, and no other
-  choice of transponders runs more.
-- **The verdict and the amount follow the policy exactly,** rounded down to the cent. A larger loss
-  never pays less. Given what's been paid, paying the amount payable leaves nothing more to pay, and
-  never takes the total above the sum insured.
+  A band's idle spares go to the transponders that need least, and none is left down that one of them
+  could replace.
+- **The verdict and the amount follow the policy exactly,** rounded down to the cent, and a larger
+  loss never pays less. The months in which the verdict changed are all listed, and no others.
+- **What's been paid is the sum of the payments up to the report's month,** or of all of them if no
+  month is given. Paying the amount payable never takes that above the sum insured.
 
-Only tested, against a brute-force model on random histories: the replay that joins those parts, each
-month's power and fuel, which transponders get scarce spares, that a fully covered failure pays
-nothing, which events are refused, the months in which the verdict changed, and the list of further
-failures. Adding up the payments, checking the satellite and the plan, the JSON and the text report
-are tested by examples.
+Proved of two reports, one on a case and one on that case with more news added
+([src/laws.stet](src/laws.stet)):
+- **Nothing is paid twice.** Once the amount payable is recorded as a payment, that month's report
+  has nothing more to pay.
+- **A failure that's fully covered pays nothing.** If its band has an idle spare that no other
+  transponder is waiting for, it changes no month's service and no amount in its month's report.
+  That holds for a transponder, and for a spare that fails in service. If the spare is switched in
+  that same month and no event comes later, no later report's service or amounts change either.
+- **The warning comes true.** Until the loss is total, a failure or a loss of fuel in the report's
+  month is in the warning just if adding it makes the loss total. The warning never names a unit that
+  has already failed, or more fuel than is left.
+
+Where the proofs stop, and tests take over:
+- **They take the satellite's state from the code.** That a failure stops its unit, that a switchover
+  replaces one, and that lost fuel leaves the tank are proved. The rest is only tested: the state at
+  the start, that an event changes nothing else, what a power loss, a recovery or a change of burn
+  does, and that a satellite which has run out of fuel stays retired.
+- **They're about the cases that are accepted.** That a valid case is accepted as a whole, and that a
+  flawed one is refused, is only tested.
+- **That giving scarce spares to those that need least lets the most run** is only tested.
+- **The percentages,** and that the default month is no later than the latest news, are only tested.
+- **Reading the JSON and printing the report** are only tested, by examples.
+
+The tests compare whole reports, and the refusal of events and plans, with a brute-force model. Its
+random cases have up to six transponders, three bands, four spares, three arrays and 14 months, with
+several steps, payments, months out of order, and thresholds at and beside losses that can occur.
+One script runs a case with 1,000 transponders.
 
 Arithmetic is checked as the program runs, so an overflow would stop it and not change an amount.
 A case with 100 transponders and 15 years takes under 10 ms, one with 1,000 and 50 years about half
