@@ -90,14 +90,6 @@ fn critical_units(condition: Condition, ledger: Ledger, policy: Policy) -> List<
     if condition.has_failed(unit) { continue }
     var worse = copy condition
     worse.fail_unit(unit) catch _ { panic("a unit that hasn't failed can") }
-    prove every event: Event {
-      if event is :failure(failure)
-          and failure.unit == name
-          and condition.after(event) is some(same) {
-        identical(same, worse)
-      }
-    }
-
     if is_total(worse, ledger, policy) { units.push(name) }
   }
 

@@ -60,8 +60,8 @@ proof fn a_surplus_covers_the_change(a: Payload, b: Payload, band: Text) {
   if a.surplus(band) >= 0 and b.surplus(band) >= 0 {
     prove every at, each in a.transponders { a.can_work(at) == b.can_work(at) } by {
       if each.band == band {
-        enough_spares_for_all(a, at)
-        enough_spares_for_all(b, at)  // So it works in both.
+        enough_spares_for_all(a, at)  // It works before the change,
+        enough_spares_for_all(b, at)  // and after it.
       } else {
         prove a.idle_count(each.band) == b.idle_count(each.band)
         prove a.waiting_ahead_of(at, each.band) == b.waiting_ahead_of(at, each.band)

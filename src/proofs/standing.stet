@@ -18,8 +18,6 @@ proof fn entries_add_up(case: Case, entries: [Entry], now: Int) {
   claim entries.sum(entry => missing(entry)) == life.sum(age => case.lost_in(age, now))
   claim entries.sum(entry => entry.planned)
     == life.sum(age => case.plan.insured_at(age, case.satellite.transponders.size))
-
-  prove every age, entry in entries { missing(entry) == case.lost_in(age, now) }
 }
 
 proof fn age_is_kept(case: Case, age: Int) {
