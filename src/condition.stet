@@ -77,7 +77,7 @@ spec fn Condition.band_of(self, name: Text) -> Text? {
 pub fn Condition.apply(edit self, event: Event) {
   claim @age == old @age
 
-  // Any unit can fail once, and any fuel that's left can be lost.
+  // Any unit can fail once, any fuel that's left can be lost, and a switchover joins what it names.
   claim match event {
     :failure(failure) =>
       succeeds == (old self).can_fail(failure.unit) and not @can_fail(failure.unit)
@@ -86,6 +86,7 @@ pub fn Condition.apply(edit self, event: Event) {
     } else {
       fails
     }
+    :switchover(names) => fails or @serves(names.spare, names.transponder)
     else => true
   }
 
