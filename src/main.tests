@@ -24,6 +24,15 @@ test "the example, as text and as JSON" with scenarios {
   })
 }
 
+// The example's first loss is in 2024-04, and it's paid in full in 2024-08.
+test "a report on an earlier month doesn't offer to pay what has since been paid" with scenarios {
+  with_tool(() => {
+    printed = run_command("- --as-of 2024-04", input: aurora).stdout
+    expect printed.contains("Owed in all  7,538,461.53\n")
+    expect printed.contains("Payable now          0.00\n")
+  })
+}
+
 test "a mistake in the case exits with 1, and says where it is" with scenarios {
   with_tool(() => {
     expect run_command("-", input: edited(`"unit": "K1"`, `"unit": "K9"`))
