@@ -10,14 +10,14 @@ spec fn is_case_with(next: Case, case: Case, events: [Event], payments: [Payment
     and next.payments == case.payments + payments
 }
 
-// Once the amount payable has been paid and recorded, nothing more is payable.
+// Once the amount payable has been paid and recorded, in any month, nothing more is payable.
 pub proof fn a_recorded_payment_is_not_payable_again(
   case: Case,
   next: Case,
   payment: Payment,
   month: YearMonth,
 ) {
-  require is_case_with(next, case, [], [payment]) and payment.month <= month
+  require is_case_with(next, case, [], [payment])
   claim if assess(case, month) returns before and assess(next, month) returns after {
     if payment.amount == before.settlement.payable {
       after.settlement.payable == 0 and after.settlement.owed == before.settlement.owed

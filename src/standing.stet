@@ -76,6 +76,13 @@ pub fn assess(case: Case, as_of: YearMonth? = none) -> Standing fails Flaw {
 
   claim if succeeds { case.has_right_warning(result) }
 
+  // Whatever the report's month, only what no payment has covered is payable, and paying it never
+  // takes the payments above the sum insured.
+  claim if succeeds {
+    result.settlement.payable.units == max(result.settlement.owed.units - case.all_cents_paid(), 0)
+      and case.all_cents_paid() + result.settlement.payable.units <= case.policy.sum_insured.units
+  }
+
   // Every payment up to the report's month is deducted.
   claim if succeeds {
     result.settlement.paid.units == cents_paid(case.payments, result.as_of)
@@ -118,6 +125,8 @@ fn Case.latest_month(self) -> YearMonth {
   months = @events.map(event => event.month()) + @payments.map(payment => payment.month)
   months.filter(month => month > @plan.first_month).max() else @plan.first_month
 }
+
+spec fn Case.all_cents_paid(self) -> Int { @payments.sum(payment => payment.amount.units) }
 
 spec fn cents_paid(payments: [Payment], month: YearMonth) -> Int {
   payments.sum(payment => if payment.month <= month { payment.amount.units } else { 0 })

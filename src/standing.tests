@@ -232,3 +232,19 @@ test "paying what's payable, month after month, pays for each loss once" (seed: 
     }
   }
 }
+
+test "each loss is paid once, whichever months are reported on and paid in" (seed: u64) {
+  var rng = random.new(seed)
+  for (history, as_of) in random_cases.histories(edit rng) {
+    var case = Case { ..history, payments: [] }, most_owed = 0, cents_paid = 0
+    for _ in 0..5 {
+      number = 1 + rng.below(as_of)
+      amount = assess(case, month(number)).settlement.payable
+      case.payments.push(Payment { month: month(rng.below(as_of + 4)), amount })
+      cents_paid += amount.units
+
+      most_owed = max(most_owed, model.outcome(case, number).cents_owed)
+      expect cents_paid == most_owed
+    }
+  }
+}
