@@ -45,5 +45,5 @@ The spec is a brief, so each of these was decided here. A real policy's wording 
   the first month, and a loss of more power or fuel than there is. Events after the report's month
   aren't replayed, so they aren't checked in this way.
 - Events after the planned life lose nothing. Payments before or after it still count.
-- Payments up to the report's month are refused if they add up to more than the sum insured. Later
-  ones are left out, so a report on an earlier month can show as payable what has since been paid.
+- A case is refused if its payments add up to more than the sum insured, whatever the report's month.
+- A payment after the report's month never counts as overpaid, since it may be for a later loss.

@@ -33,9 +33,12 @@ Any one of these would make the loss total
 ```
 
 The report is for the month of the latest event or payment. `--as-of 2024-04` chooses another month,
-and leaves out whatever came later. `--json` prints JSON, with every month of the planned life. Give
-`-` for the file to read standard input. The exit code is 1 for a mistake in the case, 2 for a wrong
-command line or a file that can't be read, and 3 if the output can't be written.
+and leaves out later events, including workarounds that have since lowered the loss. Later payments
+are shown as "Paid later", and aren't payable again.
+
+`--json` prints JSON, with every month of the planned life. Give `-` for the file to read standard
+input. The exit code is 1 for a mistake in the case, 2 for a wrong command line or a file that can't
+be read, and 3 if the output can't be written.
 
 ## Writing a case
 [examples/aurora.json](examples/aurora.json) uses every field. Months are written `2027-01`, watts
@@ -95,13 +98,13 @@ Proved of every `Standing` that `assess` returns:
   could replace.
 - **The verdict and the amount follow the policy exactly,** rounded down to the cent, and a larger
   loss never pays less. The months in which the verdict changed are all listed, and no others.
-- **What's been paid is the sum of the payments up to the report's month,** or of all of them if no
-  month is given. Paying the amount payable never takes that above the sum insured.
+- **The amount payable is what's owed less every payment in the case,** whatever their months. Paying
+  it never takes the payments above the sum insured.
 
 Proved of two reports, one on a case and one on that case with more news added
 ([src/laws.stet](src/laws.stet)):
-- **Nothing is paid twice.** Once the amount payable is recorded as a payment, that month's report
-  has nothing more to pay.
+- **Nothing is paid twice.** Once the amount payable is recorded as a payment, at any date, that
+  month's report has nothing more to pay.
 - **A failure that's fully covered pays nothing.** If its band has an idle spare that no other
   transponder is waiting for, it changes no month's service and no amount in its month's report.
   That holds for a transponder, and for a spare that fails in service. If the spare is switched in

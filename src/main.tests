@@ -16,7 +16,7 @@ test "the example, as text and as JSON" with scenarios {
   with_tool(() => {
     scenarios.write_file("case.json", aurora)
     expect run_command("case.json").stdout.contains("Payable now  53,846,153.85\n")
-    expect run_command("case.json --as-of 2023-09").stdout.contains("Payable now  0.00\n")
+    expect run_command("case.json --as-of 2023-09").stdout.contains("Payable now          0.00\n")
 
     printed = run_command("case.json --json").stdout
     expect json.decode_strict<Standing>(printed) == standing.assess(json.decode<Case>(aurora))
@@ -29,6 +29,7 @@ test "a report on an earlier month doesn't offer to pay what has since been paid
   with_tool(() => {
     printed = run_command("- --as-of 2024-04", input: aurora).stdout
     expect printed.contains("Owed in all  7,538,461.53\n")
+    expect printed.contains("Paid later   7,538,461.53\n")
     expect printed.contains("Payable now          0.00\n")
   })
 }

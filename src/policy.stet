@@ -19,7 +19,15 @@ pub data Loss { lost: Size, planned: Size } where planned > 0 and lost <= planne
 pub type Verdict is Json = within_deductible | partial | total
 
 // At most one of `payable` and `overpaid` is above zero.
-pub data Settlement is Json { owed: Money, paid: Money, payable: Money, overpaid: Money }
+pub data Settlement is Json {
+  owed: Money,
+  // The payments up to the report's month.
+  paid: Money,
+  // Those after it. They aren't payable again, but may be for a later loss, so aren't overpaid.
+  paid_later: Money = 0,
+  payable: Money,
+  overpaid: Money,
+}
 
 // This rounds down, so that a loss just short of the total loss threshold isn't shown as on it.
 pub fn Loss.percent(self) -> Percent {
@@ -68,14 +76,22 @@ spec fn is_share_above_deductible(amount: Money, policy: Policy, loss: Loss) -> 
   amount.units * scale <= policy.sum_insured.units * share < (amount.units + 1) * scale
 }
 
-pub fn Policy.settle(self, loss: Loss, paid: Money) -> Settlement {
-  claim result.owed == @owed(loss) and result.paid == paid
-  claim paid + result.payable - result.overpaid == result.owed
+pub fn Policy.settle(self, loss: Loss, paid: Money, paid_later: Money) -> Settlement {
+  claim result.owed == @owed(loss) and result.paid == paid and result.paid_later == paid_later
+  claim result.payable.units == max(result.owed.units - paid.units - paid_later.units, 0)
+  claim result.overpaid.units == max(paid.units - result.owed.units, 0)
   claim result.payable == 0 or result.overpaid == 0
-  claim result.payable == 0 or paid + result.payable <= @sum_insured
+  claim result.payable == 0 or paid + paid_later + result.payable <= @sum_insured
 
   owed = @owed(loss)
-  Settlement { owed, paid, payable: max(owed - paid, 0), overpaid: max(paid - owed, 0) }
+  unpaid = max(owed - paid, 0)
+  Settlement {
+    owed,
+    paid,
+    paid_later,
+    payable: max(unpaid - paid_later, 0),
+    overpaid: max(paid - owed, 0),
+  }
 }
 
 pub proof fn a_larger_loss_never_pays_less(policy: Policy, smaller: Loss, larger: Loss) {
@@ -83,6 +99,8 @@ pub proof fn a_larger_loss_never_pays_less(policy: Policy, smaller: Loss, larger
   claim policy.owed(smaller) <= policy.owed(larger)
 }
 
-pub proof fn nothing_is_paid_twice(policy: Policy, loss: Loss, paid: Money) {
-  claim policy.settle(loss, paid + policy.settle(loss, paid).payable).payable == 0
+pub proof fn nothing_is_paid_twice(policy: Policy, loss: Loss, paid: Money, paid_later: Money) {
+  spec amount = policy.settle(loss, paid, paid_later).payable
+  claim policy.settle(loss, paid + amount, paid_later).payable == 0
+  claim policy.settle(loss, paid, paid_later + amount).payable == 0
 }

@@ -27,8 +27,15 @@ test "the largest sum insured doesn't overflow" {
 }
 
 test "earlier payments are deducted, and any excess is reported" {
-  expect policy.settle(of_thousand(300), 50)
+  expect policy.settle(of_thousand(300), 50, paid_later: 0)
     == Settlement { owed: 200, paid: 50, payable: 150, overpaid: 0 }
-  expect policy.settle(of_thousand(300), 250)
+  expect policy.settle(of_thousand(300), 250, paid_later: 0)
     == Settlement { owed: 200, paid: 250, payable: 0, overpaid: 50 }
+}
+
+test "later payments are deducted too, but aren't an excess" {
+  expect policy.settle(of_thousand(300), 50, paid_later: 100)
+    == Settlement { owed: 200, paid: 50, paid_later: 100, payable: 50, overpaid: 0 }
+  expect policy.settle(of_thousand(300), 50, paid_later: 900)
+    == Settlement { owed: 200, paid: 50, paid_later: 900, payable: 0, overpaid: 0 }
 }

@@ -26,8 +26,12 @@ fn summary(standing: Standing) -> Text {
   var amounts: List<List<Text>> = [
     amount_row("Owed in all", settlement.owed),
     amount_row("Paid", settlement.paid),
-    amount_row("Payable now", settlement.payable),
   ]
+  if settlement.paid_later > 0 {
+    amounts.push(amount_row("Paid later", settlement.paid_later))
+  }
+
+  amounts.push(amount_row("Payable now", settlement.payable))
   if settlement.overpaid > 0 { amounts.push(amount_row("Overpaid", settlement.overpaid)) }
 
   "{name}, as of {standing.as_of}: {describe(standing.verdict)}\n"

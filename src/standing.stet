@@ -46,13 +46,13 @@ spec fn MonthOfService.entry(self) -> Entry {
   Entry { planned: @planned, running: @running, lost: @lost }
 }
 
-// Reports the standing in the month `as_of`, leaving out later events and payments. Without it, the
-// month is that of the latest event or payment.
+// Reports the standing in the month `as_of`, leaving out later events. Without it, the month is
+// that of the latest event or payment.
 pub fn assess(case: Case, as_of: YearMonth? = none) -> Standing fails Flaw {
   claim if succeeds {
     result.verdict == case.policy.verdict(result.loss)
-      and result.settlement == case.policy.settle(result.loss, result.settlement.paid)
-      and result.settlement.paid + result.settlement.payable <= case.policy.sum_insured
+      and result.settlement
+        == case.policy.settle(result.loss, result.settlement.paid, result.settlement.paid_later)
   }
 
   // The loss is the sum over the months that are reported, and each lost transponder has one cause.
@@ -83,23 +83,24 @@ pub fn assess(case: Case, as_of: YearMonth? = none) -> Standing fails Flaw {
       and case.all_cents_paid() + result.settlement.payable.units <= case.policy.sum_insured.units
   }
 
-  // Every payment up to the report's month is deducted.
+  // Every payment is shown, as made by the report's month or as made later.
   claim if succeeds {
     result.settlement.paid.units == cents_paid(case.payments, result.as_of)
+      and result.settlement.paid.units + result.settlement.paid_later.units == case.all_cents_paid()
   }
 
   // If no month is given, no event or payment is left out.
   claim if succeeds {
     result.as_of >= case.plan.first_month and match as_of {
       some(asked) => result.as_of == asked
-      none => result.settlement.paid.units == case.payments.sum(payment => payment.amount.units)
+      none => result.settlement.paid.units == case.all_cents_paid()
         and case.events.all(event => event.month() <= result.as_of)
     }
   }
 
   month = as_of else case.latest_month()
   if month < case.plan.first_month { fail Flaw.assessed_too_early(case.plan.first_month) }
-  paid = case.paid_by(month)
+  (paid, paid_later) = case.paid_by_and_after(month)
   replayed = case.replay(case.plan.first_month.months_until(month))
   loss = replayed.ledger.loss()
   months = months_of_service(replayed.ledger, case.plan)
@@ -111,7 +112,7 @@ pub fn assess(case: Case, as_of: YearMonth? = none) -> Standing fails Flaw {
     loss,
     loss_percent: loss.percent(),
     verdict: case.policy.verdict(loss),
-    settlement: case.policy.settle(loss, paid),
+    settlement: case.policy.settle(loss, paid, paid_later),
     crossings: replayed.crossings,
     tipping: tipping.find(replayed.condition, replayed.ledger, case.policy),
     months,
@@ -132,22 +133,24 @@ spec fn cents_paid(payments: [Payment], month: YearMonth) -> Int {
   payments.sum(payment => if payment.month <= month { payment.amount.units } else { 0 })
 }
 
-fn Case.paid_by(self, month: YearMonth) -> Money {
-  claim succeeds == (cents_paid(@payments, month) <= @policy.sum_insured.units)
+fn Case.paid_by_and_after(self, month: YearMonth) -> (Money, Money) {
+  claim succeeds == (@all_cents_paid() <= @policy.sum_insured.units)
   claim if succeeds {
-    result.units == cents_paid(@payments, month) and result <= @policy.sum_insured
+    result.0.units == cents_paid(@payments, month)
+      and result.0.units + result.1.units == @all_cents_paid()
   }
 
-  var paid: Money = 0
+  var paid: Money = 0, later: Money = 0
   for at, payment in @payments {
-    invariant paid.units == cents_paid(@payments[..at], month) and paid <= @policy.sum_insured
+    invariant paid.units == cents_paid(@payments[..at], month)
+    invariant paid.units + later.units == @payments[..at].sum(each => each.amount.units)
+    invariant paid.units + later.units <= @policy.sum_insured.units
 
-    if payment.month > month { continue }
-    if payment.amount > @policy.sum_insured - paid { fail Flaw.paid_above_sum_insured }
-    paid += payment.amount
+    if payment.amount > @policy.sum_insured - paid - later { fail Flaw.paid_above_sum_insured }
+    if payment.month <= month { paid += payment.amount } else { later += payment.amount }
   }
 
-  paid
+  (paid, later)
 }
 
 type Replayed { condition: Condition, ledger: Ledger, crossings: List<Crossing> }

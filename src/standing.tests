@@ -74,10 +74,11 @@ test "each crossing of a threshold is dated, in either direction" {
   ]
 }
 
-test "only what hasn't been paid is payable, and later news is left out" {
+test "only what hasn't been paid is payable, and later events are left out" {
   var case = small_case([failure(2, "C1"), failure(6, "C2")])
   case.payments = [Payment { month: month(4), amount: 500 }]
-  expect assess(case, month(3)).settlement.payable == 500
+  expect assess(case, month(3)).settlement
+    == Settlement { owed: 500, paid: 0, paid_later: 500, payable: 0, overpaid: 0 }
   expect assess(case, month(4)).settlement.payable == 0
   expect assess(case).settlement == Settlement { owed: 1000, paid: 500, payable: 500, overpaid: 0 }
 
@@ -93,10 +94,12 @@ test "payments count up to the sum insured exactly, whatever their months and or
     Payment { month: month(-5), amount: 1500 },
   ]
   expect assess(case).settlement == Settlement { owed: 4000, paid: 4000, payable: 0, overpaid: 0 }
+  expect assess(case, month(499)).settlement
+    == Settlement { owed: 4000, paid: 3000, paid_later: 1000, payable: 0, overpaid: 0 }
 
   case.payments.push(Payment { month: month(501), amount: 0.01 })
   expect assess(case) fails :paid_above_sum_insured
-  expect assess(case, month(499)).settlement.payable == 1000
+  expect assess(case, month(499)) fails :paid_above_sum_insured
 }
 
 test "months may be listed in any order, but a month's events are taken as listed" {
@@ -129,10 +132,12 @@ fn compare_with_model(case: Case, as_of: Int) {
   expect standing.verdict == expected.verdict
 
   paid = model.cents_paid(case, as_of)
+  paid_in_all = case.payments.sum(payment => payment.amount.units)
   expect standing.settlement == Settlement {
     owed: Money.units(expected.cents_owed),
     paid: Money.units(paid),
-    payable: Money.units(max(expected.cents_owed - paid, 0)),
+    paid_later: Money.units(paid_in_all - paid),
+    payable: Money.units(max(expected.cents_owed - paid_in_all, 0)),
     overpaid: Money.units(max(paid - expected.cents_owed, 0)),
   }
 
