@@ -69,14 +69,14 @@ the share of the plan beyond the deductible is owed, as a share of the sum insur
 the total loss threshold, the whole sum is owed. What's owed, less what's been paid, is payable.
 
 ## Using the library
-Call `assess` in [src/standing.stet](src/standing.stet). It takes a `Case`, built in code or read from
-JSON, and an optional month. It returns a `Standing`, or fails with a `Flaw` that has a `message()`.
-Only src/main.stet reads files or prints. In a module beside it:
+Add it to a Stet project with `stet add DIR SCOPE/standing`, where DIR is this folder, and call
+`assess` in [standing.stet](standing.stet). It takes a `Case`, built in code or read from JSON, and an
+optional month. It returns a `Standing`, or fails with a `Flaw` that has a `message()`. It reads no
+files and prints nothing. With the scope `acme`:
 
 ```stet
 import json
-import ./policy { Money }
-import ./standing { Case }
+import acme/standing { Case, Money }
 
 pub fn payable_now(case_json: Str) -> Money {
   standing.assess(json.decode_strict<Case>(case_json)).settlement.payable

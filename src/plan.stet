@@ -11,12 +11,12 @@ pub data Plan is Json { first_month: YearMonth, life_months: Life, steps: List<S
 pub data Step { from: YearMonth, transponders: Size }
 
 // The number of months since the first.
-pub spec fn Plan.age_of(self, month: YearMonth) -> Int {
+internal spec fn Plan.age_of(self, month: YearMonth) -> Int {
   (month.year - @first_month.year) * 12 + month.month - @first_month.month
 }
 
 // The count in the latest step so far, or else `all`.
-pub spec fn Plan.insured_at(self, age: Int, all: Int) -> Int {
+internal spec fn Plan.insured_at(self, age: Int, all: Int) -> Int {
   decreases age + 1
 
   if age < 0 { return all }
@@ -25,7 +25,7 @@ pub spec fn Plan.insured_at(self, age: Int, all: Int) -> Int {
 }
 
 // The number of transponders that are insured in each month of the life.
-pub fn Plan.monthly_counts(self, intact: Condition) -> List<Size> {
+internal fn Plan.monthly_counts(self, intact: Condition) -> List<Size> {
   claim if succeeds {
     result.size == @life_months
       and every age, count in result { count == @insured_at(age, intact.payload.transponders.size) }
@@ -64,7 +64,7 @@ pub fn Plan.monthly_counts(self, intact: Condition) -> List<Size> {
   counts
 }
 
-pub fn Plan.month_at(self, age: Size) -> YearMonth {
+internal fn Plan.month_at(self, age: Size) -> YearMonth {
   @first_month.plus_months(age) else panic("an age comes from a month in the calendar")
 }
 

@@ -27,7 +27,7 @@ pub spec fn Unit.is_within(self, transponders: Int, spares: Int, arrays: Int) ->
 }
 
 // Every unit by its name: the transponders, then the spares, then the arrays.
-pub fn Satellite.units(self) -> Map<Text, Unit> {
+internal fn Satellite.units(self) -> Map<Text, Unit> {
   claim if succeeds {
     (every at, each in @transponders { result.get(each.name) == :transponder(at) })
       and (every at, each in @spares { result.get(each.name) == :spare(at) })
@@ -52,7 +52,7 @@ fn add_unit(edit units: Map<Text, Unit>, name: Str, unit: Unit) {
   units[name] = unit
 }
 
-pub fn Satellite.validate(self) {
+internal fn Satellite.validate(self) {
   if @transponders.is_empty() { fail Flaw.no_transponders }
 
   // A misspelled band would leave a spare unused, and the insurer paying for what it covers.

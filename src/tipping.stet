@@ -24,7 +24,7 @@ pub spec fn is_total_under(entries: [Entry], condition: Condition, policy: Polic
 }
 
 // Whether the warning names this event. It's only about failures and losses of fuel.
-pub spec fn Tipping.warns_of(self, event: Event) -> Bool {
+internal spec fn Tipping.warns_of(self, event: Event) -> Bool {
   match event {
     :failure(failure) => @units.has(failure.unit)
     :fuel_loss(loss) => @fuel_kg is some(least) and loss.kg >= least
@@ -34,7 +34,12 @@ pub spec fn Tipping.warns_of(self, event: Event) -> Bool {
 
 // Of all the failures and losses of fuel that could come next, it names just those that would make
 // the loss total.
-pub spec fn Tipping.is_exact(self, entries: [Entry], condition: Condition, policy: Policy) -> Bool {
+internal spec fn Tipping.is_exact(
+  self,
+  entries: [Entry],
+  condition: Condition,
+  policy: Policy,
+) -> Bool {
   every event: Event {
     if event is :failure(_) | :fuel_loss(_) and condition.after(event) is some(worse) {
       @warns_of(event) == is_total_under(entries, worse, policy)
@@ -45,7 +50,7 @@ pub spec fn Tipping.is_exact(self, entries: [Entry], condition: Condition, polic
 }
 
 // It names no unit that has failed already, and no more fuel than is left.
-pub spec fn Tipping.is_possible(self, condition: Condition) -> Bool {
+internal spec fn Tipping.is_possible(self, condition: Condition) -> Bool {
   (@fuel_kg else 0) <= condition.tank.left and every name in @units { condition.can_fail(name) }
 }
 
