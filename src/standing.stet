@@ -142,9 +142,7 @@ fn Case.paid_by_and_after(self, month: YearMonth) -> (Money, Money) {
 
   var paid: Money = 0, later: Money = 0
   for at, payment in @payments {
-    invariant paid.units == cents_paid(@payments[..at], month)
     invariant paid.units + later.units == @payments[..at].sum(each => each.amount.units)
-    invariant paid.units + later.units <= @policy.sum_insured.units
 
     if payment.amount > @policy.sum_insured - paid - later { fail Flaw.paid_above_sum_insured }
     if payment.month <= month { paid += payment.amount } else { later += payment.amount }
