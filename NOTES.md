@@ -7,12 +7,25 @@ The spec is a brief, so each of these was decided here. A real policy's wording 
    pays 2%. Under a franchise it would pay 12%. A total loss pays the whole sum insured.
 2. **Does a spare count before it's switched in?** For the remaining months it does, since the
    operator is expected to use it. For past months it doesn't, so the months between a failure and
-   its recorded switchover are lost, and are paid for like any others.
+   its recorded switchover are lost, and are paid for like any others. So a switchover that's never
+   recorded costs money: if the example's K3 fails in 2023-09 with its spare idle, and nothing else
+   happens, 6,384,615.38 is payable by 2033-09. If the spec's "fully covered" means just that a spare
+   is there, that's wrong, and past months should count idle spares too.
 3. **Is a total loss final?** Here it isn't. If a workaround brings the loss back under the threshold,
-   it's partial again, and anything paid beyond what's now owed is reported as overpaid.
+   it's partial again, and anything paid beyond what's now owed is reported as overpaid. A refund
+   can't be recorded, except by lowering the payment. A report on a month before the workaround still
+   shows the total loss, and whatever of it is unpaid as payable.
 4. **When does cover end?** Here it runs for the whole planned life. There's no shorter policy period.
 5. **Are all transponders worth the same?** Here they are. The plan is a count for each month, so
    when power is short, those that need least are the ones that run.
+6. **Does a satellite survive a month without power for its platform?** Here it does, and a
+   `power_recovery` brings it back. It could be retired for good, as it is when the fuel runs out.
+7. **Should a report default to today's month?** Here it's that of the latest event or payment, so the
+   warning may be about a month long past, and a year mistyped as 2204 moves the report beyond the
+   planned life. The library has no clock to tell that a date is in the future.
+8. **Should entries that look like slips be refused?** Here they're taken as written, since each could
+   be true. A loss of power or fuel, or a payment, that's listed twice counts twice. A transponder
+   whose band is spelled `KU` gets no `Ku` spare, so its failure is paid for.
 
 ## Rules that must always hold
 1. A month of a transponder's service is lost only once, even when power and hardware both fail.
@@ -28,8 +41,9 @@ The spec is a brief, so each of these was decided here. A real policy's wording 
   are replayed as they're listed, so a failure has to come before its switchover.
 - The month of the report is the first of the remaining months.
 - A spare needs the same power as the transponder that it replaces, and stays there until it fails.
-- A failure is fully covered if its band has an idle spare that no other transponder is waiting for.
-  It can still add to a later loss, since that spare is then gone.
+- A failure is fully covered if its band has an idle spare that no other transponder is waiting for,
+  and that spare is switched in the same month. A report on that month assumes that it will be. The
+  failure can still add to a later loss, since that spare is then gone.
 - If a replaced transponder stops again, it's the spare that has failed, and the event names the spare.
 - Running more than the plan in one month doesn't make up for a loss in another.
 - Where causes overlap, a loss is put down to fuel, then to hardware, and then to power.

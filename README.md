@@ -109,9 +109,11 @@ Proved of two reports, one on a case and one on that case with more news added
   transponder is waiting for, it changes no month's service and no amount in its month's report.
   That holds for a transponder, and for a spare that fails in service. If the spare is switched in
   that same month and no event comes later, no later report's service or amounts change either.
+  If it isn't, the months that it waits count as lost, and can be paid for.
 - **The warning comes true.** Until the loss is total, a failure or a loss of fuel in the report's
   month is in the warning just if adding it makes the loss total. The warning never names a unit that
-  has already failed, or more fuel than is left.
+  has already failed, or more fuel than is left. It doesn't cover a loss of part of an array's power,
+  or a higher burn.
 
 Where the proofs stop, and tests take over:
 - **They take the satellite's state from the code.** That a failure stops its unit, that a switchover
