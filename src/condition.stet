@@ -1,8 +1,8 @@
 // The state of the whole satellite in one month, and what it can run then and later.
 import ./demand { Demand, Watts, most_that_fit }
-import ./event { Event, Failure, Switchover }
+import ./event { Event }
 import ./fuel { Kg, Tank }
-import ./payload { Payload, SparesCounted, only_outages_change_needs }
+import ./payload { Payload, SparesCounted }
 import ./refusal { Refusal }
 import ./satellite { Satellite, Unit }
 import ./solar { ArrayState, watts_to_share }
@@ -218,27 +218,4 @@ fn Condition.capacity_after(self, months: Size, demand: Demand) -> Capacity {
     powered: demand.most_that_run(solar.supply(@arrays, @platform_watts, @age + months)),
     has_fuel: months < @tank.months_left(),
   }
-}
-
-pub proof fn a_covered_switchover_restores_capacity(
-  before: Condition,
-  failed: Condition,
-  after: Condition,
-  failure: Failure,
-  switchover: Switchover,
-) {
-  require before.covers(:failure(failure)) and before.serves(failure.unit, switchover.transponder)
-  require identical(before.after(:failure(failure)), some(failed))
-  require identical(failed.after(:switchover(switchover)), some(after))
-  claim every months: Size {
-    every spares: SparesCounted {
-      after.capacity_in(months, spares) == before.capacity_in(months, spares)
-    }
-  }
-
-  prove failed.covers(:switchover(switchover))
-
-  only_outages_change_needs(
-    before.payload, :as_switched, after.payload, :as_switched, before.payload.transponders.size,
-  )
 }

@@ -23,14 +23,10 @@ spec fn Case.condition_at(self, age: Int) -> Condition? {
   after_events(@start_of(age), @events_in(age))
 }
 
-// A past month had only its own switchovers. The rest are forecast from the report's month.
+// A past month follows from the events up to it. The rest are forecast from the report's month.
 spec fn Case.capacity_of(self, age: Int, now: Int) -> Capacity? {
   condition = @condition_at(min(age, now)) else return none
-  if age < now {
-    condition.capacity_in(0, :as_switched)
-  } else {
-    condition.capacity_in(age - now, :all_usable)
-  }
+  condition.capacity_in(max(age - now, 0), :all_usable)
 }
 
 spec fn Case.has_plan(self, entries: [Entry]) -> Bool {
@@ -42,7 +38,7 @@ spec fn Case.has_plan(self, entries: [Entry]) -> Bool {
 spec fn Case.has_past(self, entries: [Entry], now: Int) -> Bool {
   every age, entry in entries {
     age >= now
-      or (@condition_at(age) is some(then) and entry.records(then.capacity_in(0, :as_switched)))
+      or (@condition_at(age) is some(then) and entry.records(then.capacity_in(0, :all_usable)))
   }
 }
 

@@ -1,4 +1,5 @@
-// Rules that compare two reports: one on a case, and one on that case with one more piece of news.
+// Rules that compare two reports: on one case in two months, or on a case with and without more
+// news.
 part of standing
 
 // `next` is `case` with these added to the ends of its lists.
@@ -75,33 +76,52 @@ pub proof fn a_covered_failure_pays_nothing(case: Case, next: Case, event: Event
   }
 }
 
-// If the spare is switched in that same month, and nothing happens later, no later report changes
-// either.
-pub proof fn a_prompt_switchover_never_pays(
+// If nothing follows a covered failure but its own switchover, however late, or nothing at all, it
+// changes no month and no amount in any report.
+pub proof fn a_covered_failure_never_pays(
   case: Case,
   next: Case,
   failure: Failure,
-  switchover: Switchover,
+  switchover: Switchover?,
   as_of: YearMonth,
 ) {
-  spec then = case.plan.age_of(failure.month)
-
-  require is_case_with(next, case, [:failure(failure), :switchover(switchover)], [])
-  require case.plan.first_month <= failure.month <= as_of and switchover.month == failure.month
-  require every event in case.events { event.month() <= failure.month }
-  require case.condition_at(then) is some(condition)
-    and condition.covers(:failure(failure))
-    and condition.serves(failure.unit, switchover.transponder)
+  require ends_with_covered_failure(next, case, failure, switchover)
 
   claim if assess(case, as_of) returns before and assess(next, as_of) returns after {
     after.entries() == before.entries()
       and after.verdict == before.verdict
       and after.settlement == before.settlement
   }
+}
 
-  if assess(case, as_of) returns before and assess(next, as_of) returns after {
-    now = case.plan.age_of(as_of)
-    a_prompt_switchover_keeps_capacity(case, next, failure, switchover, now)
-    same_capacity_same_months(case, before, next, after, now)
+// `next` is `case` with a covered failure after all of its events, and then any switchover that
+// replaces the failed unit.
+spec fn ends_with_covered_failure(
+  next: Case,
+  case: Case,
+  failure: Failure,
+  switchover: Switchover?,
+) -> Bool {
+  condition = case.condition_at(case.plan.age_of(failure.month)) else return false
+  case.plan.first_month <= failure.month
+    and (every event in case.events { event.month() <= failure.month })
+    and condition.covers(:failure(failure))
+    and match switchover {
+      none => is_case_with(next, case, [:failure(failure)], [])
+      some(own) => is_case_with(next, case, [:failure(failure), :switchover(own)], [])
+        and own.month >= failure.month
+        and condition.serves(failure.unit, own.transponder)
+    }
+}
+
+// Two reports with no event between them give the same service, verdict and amount owed.
+pub proof fn time_alone_changes_no_loss(case: Case, earlier: YearMonth, later: YearMonth) {
+  require earlier <= later
+  require every event in case.events { event.month() <= earlier or event.month() > later }
+
+  claim if assess(case, earlier) returns before and assess(case, later) returns after {
+    after.entries() == before.entries()
+      and after.verdict == before.verdict
+      and after.settlement.owed == before.settlement.owed
   }
 }

@@ -92,9 +92,18 @@ pub fn unit_serving(case: Case, transponder: Str, as_of: Int) -> Text? {
   none
 }
 
+// The band's idle spares that no transponder is waiting for.
+pub fn free_spares(case: Case, band: Str, as_of: Int) -> List<Text> {
+  facts = facts_in(case, as_of, as_of) else panic("the case is possible")
+  idle = case.satellite.spares.filter(each => each.band == band and facts.is_idle(each.name))
+  down = case.satellite.transponders.count(each => each.band == band and not facts.works(each.name))
+  idle[min(down, idle.size)..].map(spare => copy spare.name)
+}
+
 // Tries every set of transponders, and returns the size of the largest that can run on `watts`.
-fn Facts.largest_set(self, satellite: Satellite, watts: Int, uses_idle_spares: Bool) -> Int {
-  idle = satellite.spares.filter(spare => uses_idle_spares and @is_idle(spare.name))
+// Each idle spare may stand in for one that's down in its band.
+fn Facts.largest_set(self, satellite: Satellite, watts: Int) -> Int {
+  idle = satellite.spares.filter(spare => @is_idle(spare.name))
   works = satellite.transponders.map(transponder => @works(transponder.name))
   var most = 0
   for choice in 0..(1 << satellite.transponders.size) {
@@ -123,7 +132,7 @@ pub fn running(case: Case, number: Int, as_of: Int) -> Int {
 
   satellite = case.satellite
   watts = satellite.arrays.sum(array => facts.output(array, number)) - satellite.platform_watts
-  facts.largest_set(satellite, watts, uses_idle_spares: number >= as_of)
+  facts.largest_set(satellite, watts)
 }
 
 pub fn insured(case: Case, number: Int) -> Int {
@@ -138,7 +147,7 @@ pub fn causes(case: Case, number: Int, as_of: Int) -> Shortfall {
   lost = max(planned - running(case, number, as_of), 0)
   if not facts.has_fuel { return Shortfall { fuel: lost } }
 
-  working = facts.largest_set(case.satellite, Int.max_value(), uses_idle_spares: number >= as_of)
+  working = facts.largest_set(case.satellite, Int.max_value())
   hardware = max(planned - working, 0)
   Shortfall { hardware, power: lost - hardware }
 }

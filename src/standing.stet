@@ -1,7 +1,7 @@
 // The library's entry point. `assess` replays a satellite's history and reports on its loss.
 import json { Json }
 import time { YearMonth }
-import ./condition { Capacity, Condition, a_covered_switchover_restores_capacity, intact }
+import ./condition { Capacity, Condition, intact }
 import ./event { Event, Failure, Switchover }
 import ./flaw { Flaw }
 import ./ledger { Entry, Ledger, lost_under, missing, missing_under }

@@ -223,6 +223,41 @@ fn cover_failure(edit case: Case, unit: Str, transponder: Transponder, spare: St
   expect assess(case, month(as_of + 2)).months == later.months
 }
 
+test "a covered failure changes no report, however late its switchover or with none" (seed: u64) {
+  var rng = random.new(seed)
+  for (case, last) in random_cases.histories(edit rng) {
+    for transponder in case.satellite.transponders {
+      unit = model.unit_serving(case, transponder.name, last) else continue
+      spares = model.free_spares(case, transponder.band, last)
+      spare = rng.choice(spares) else continue
+      failed = with_event(case, failure(last, unit))
+      switched = with_event(failed, switchover(last + rng.below(5), spare, transponder.name))
+      for number in 1..=last + 5 {
+        expected = assess(case, month(number))
+        expect_same_loss(assess(failed, month(number)), expected)
+        expect_same_loss(assess(switched, month(number)), expected)
+      }
+    }
+  }
+}
+
+test "time alone changes no loss" (seed: u64) {
+  var rng = random.new(seed)
+  for (history, earlier) in random_cases.histories(edit rng, months_beyond: 4) {
+    later = earlier + 1 + rng.below(6)
+    var case = copy history
+    case.events.retain(event => event.month() <= month(earlier) or event.month() > month(later))
+    expect_same_loss(assess(case, month(later)), assess(case, month(earlier)))
+  }
+}
+
+fn expect_same_loss(standing: Standing, expected: Standing) {
+  expect standing.loss == expected.loss and standing.months == expected.months
+  expect standing.verdict == expected.verdict and standing.crossings == expected.crossings
+  expect standing.settlement.owed == expected.settlement.owed
+  expect standing.settlement.payable == expected.settlement.payable
+}
+
 test "paying what's payable, month after month, pays for each loss once" (seed: u64) {
   var rng = random.new(seed)
   for (history, as_of) in random_cases.histories(edit rng) {

@@ -106,42 +106,3 @@ proof fn quiet_months_follow_the_forecast(case: Case, from: Int, to: Int, age: S
     quiet_months_follow_the_forecast(case, from, to - 1, age)
   }
 }
-
-proof fn a_prompt_switchover_keeps_capacity(
-  case: Case,
-  next: Case,
-  failure: Failure,
-  switchover: Switchover,
-  now: Size,
-) {
-  spec then = case.plan.age_of(failure.month)
-
-  require is_case_with(next, case, [:failure(failure), :switchover(switchover)], [])
-  require 0 <= then <= now and failure.month == switchover.month
-  require every event in case.events { case.plan.age_of(event.month()) <= then }
-  require case.condition_at(then) is some(condition)
-    and condition.covers(:failure(failure))
-    and condition.serves(failure.unit, switchover.transponder)
-  require case.condition_at(now) is not none and next.condition_at(now) is not none
-
-  claim every age: Size {
-    if case.capacity_of(age, now) is some(a) and next.capacity_of(age, now) is some(b) { a == b }
-  } by {
-    if age >= then {
-      quiet_months_follow_the_forecast(case, then, min(age, now), age)
-      quiet_months_follow_the_forecast(next, then, min(age, now), age)
-    }
-  }
-
-  same_events_same_history(case, next, then - 1)
-  quiet_months_follow_the_forecast(next, then, now, now)
-  prove next.events_in(then)
-    == case.events_in(then) + [:failure(failure)] + [:switchover(switchover)]
-  middle = after_events(next.start_of(then), case.events_in(then) + [:failure(failure)])
-  prove middle is not none
-  if case.condition_at(then) is some(before)
-      and middle is some(failed)
-      and next.condition_at(then) is some(after) {
-    a_covered_switchover_restores_capacity(before, failed, after, failure, switchover)
-  }
-}
