@@ -5,12 +5,6 @@ The spec is a brief, so each of these was decided here. A real policy's wording 
 
 1. **Is the deductible subtracted from a partial loss?** Here it is: a 12% loss with a 10% deductible
    pays 2%. Under a franchise it would pay 12%. A total loss pays the whole sum insured.
-2. **Does a spare count before it's switched in?** For the remaining months it does, since the
-   operator is expected to use it. For past months it doesn't, so the months between a failure and
-   its recorded switchover are lost, and are paid for like any others. So a switchover that's never
-   recorded costs money: if the example's K3 fails in 2023-09 with its spare idle, and nothing else
-   happens, 6,384,615.38 is payable by 2033-09. If the spec's "fully covered" means just that a spare
-   is there, that's wrong, and past months should count idle spares too.
 3. **Is a total loss final?** Here it isn't. If a workaround brings the loss back under the threshold,
    it's partial again, and anything paid beyond what's now owed is reported as overpaid. A refund
    can't be recorded, except by lowering the payment. A report on a month before the workaround still
@@ -29,21 +23,31 @@ The spec is a brief, so each of these was decided here. A real policy's wording 
 
 ## Rules that must always hold
 1. A month of a transponder's service is lost only once, even when power and hardware both fail.
-2. One spare replaces at most one unit.
-3. A failure fully covered by a spare pays nothing.
+2. In any one month, past or remaining, one spare replaces at most one unit.
+3. A failure fully covered by a spare pays nothing. With no event after it but its own switchover, it
+   pays nothing in any report, however late that switchover is or if there's none.
 4. No transponder is counted as lost if it could run, or as running if there's no power for it.
 5. Nothing is owed until the loss passes the deductible, and the whole sum is owed once it's total.
 6. Nothing is paid twice, and the payments never come to more than the sum insured.
 7. The warning names every single further failure that would make the loss total, and no other.
+8. Time alone changes no loss. If no event falls after one report's month and up to a later report's,
+   both give the same service in every month, the same verdict and the same amount owed.
 
 ## Other rules
 - An event counts from the start of its month. Months may be listed in any order, and a month's events
   are replayed as they're listed, so a failure has to come before its switchover.
 - The month of the report is the first of the remaining months.
-- A spare needs the same power as the transponder that it replaces, and stays there until it fails.
+- A spare needs the same power as the transponder that it replaces or stands in for.
 - A failure is fully covered if its band has an idle spare that no other transponder is waiting for,
-  and that spare is switched in the same month. A report on that month assumes that it will be. The
-  failure can still add to a later loss, since that spare is then gone.
+  whether its switchover is recorded that month, later or never. It can still add to the loss from a
+  later failure, since its band is then a spare short.
+- In every month, past or remaining, after that month's events, each band's idle spares stand in for
+  its transponders that are down, those that need least power first.
+- Standing in records nothing. The spare is still idle, so it may stand in for another transponder in
+  a later month, be switched over to any that's down in its band, or fail. If it fails, the months
+  that it covered stay covered.
+- A recorded switchover ties the spare to that transponder from its month until the spare fails, even
+  where another choice would run more. It changes no earlier month.
 - If a replaced transponder stops again, it's the spare that has failed, and the event names the spare.
 - Running more than the plan in one month doesn't make up for a loss in another.
 - Where causes overlap, a loss is put down to fuel, then to hardware, and then to power.

@@ -59,10 +59,13 @@ are whole, kilograms have up to three decimal places, and money and percentages 
 | Event | Fields | What happened |
 |-|-|-|
 | `failure` | `unit` | A transponder, a spare or an array stopped for good. |
-| `switchover` | `spare`, `transponder` | A spare took over from a failed transponder. |
+| `switchover` | `spare`, `transponder` | A spare took over from a failed transponder, and is tied to it from then on. |
 | `power_loss`, `power_recovery` | `array`, `watts` | An array lost some output, or a workaround won some back. |
 | `fuel_loss` | `kg` | Fuel leaked or was wasted. |
 | `burn_change` | `monthly_burn_kg` | Keeping position now takes less fuel, or more. |
+
+A spare counts even if no switchover is recorded. In every month, past or remaining, each band's idle
+spares stand in for its transponders that are down, those that need least power first.
 
 The loss is the planned transponder-months that haven't run or won't. Once it's above the deductible,
 the share of the plan beyond the deductible is owed, as a share of the sum insured. Once it reaches
@@ -89,27 +92,29 @@ Proved of every `Standing` that `assess` returns:
   that the plan insures. The loss is the sum of the planned transponders that don't run in those
   months, and each of them is put down to one cause: fuel, then hardware, then power.
 - **Each month follows from the events so far,** taken month by month and then as they're listed. A
-  past month has only the switchovers made by then, and no later event changes it. The remaining
-  months are forecast from the report's month.
+  past month counts the spares that were idle then, as well as those switched in, and no later event
+  changes it. The remaining months are forecast from the report's month.
 - **What runs has fuel and power for that month,** and no other choice among the transponders that
   have hardware runs more.
-- **One spare replaces at most one unit,** in its own band, both in the history and in the forecast.
-  A band's idle spares go to the transponders that need least, and none is left down that one of them
-  could replace.
+- **One spare replaces at most one unit,** in its own band, in any one month, past or remaining.
+  A band's idle spares stand in for the transponders that need least, and none is left down that one
+  of them could replace.
 - **The verdict and the amount follow the policy exactly,** rounded down to the cent, and a larger
   loss never pays less. The months in which the verdict changed are all listed, and no others.
 - **The amount payable is what's owed less every payment in the case,** whatever their months. Paying
   it never takes the payments above the sum insured.
 
-Proved of two reports, one on a case and one on that case with more news added
-([src/laws.stet](src/laws.stet)):
+Proved of two reports, on one case in two months, or on a case with and without more news at the end
+of its lists ([src/laws.stet](src/laws.stet)):
+- **Time alone changes no loss.** If no event falls after one report's month and up to a later
+  report's, both give the same service in every month, the same verdict and the same amount owed.
 - **Nothing is paid twice.** Once the amount payable is recorded as a payment, at any date, that
   month's report has nothing more to pay.
 - **A failure that's fully covered pays nothing.** If its band has an idle spare that no other
   transponder is waiting for, it changes no month's service and no amount in its month's report.
-  That holds for a transponder, and for a spare that fails in service. If the spare is switched in
-  that same month and no event comes later, no later report's service or amounts change either.
-  If it isn't, the months that it waits count as lost, and can be paid for.
+  That holds for a transponder, and for a spare that fails in service. If no event comes after it
+  but its own switchover, it changes none in any other report either, however late that switchover
+  is or if there's none.
 - **The warning comes true.** Until the loss is total, a failure or a loss of fuel in the report's
   month is in the warning just if adding it makes the loss total. The warning never names a unit that
   has already failed, or more fuel than is left. It doesn't cover a loss of part of an array's power,

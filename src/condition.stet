@@ -2,7 +2,7 @@
 import ./demand { Demand, Watts, most_that_fit }
 import ./event { Event }
 import ./fuel { Kg, Tank }
-import ./payload { Payload, SparesCounted }
+import ./payload { Payload }
 import ./refusal { Refusal }
 import ./satellite { Satellite, Unit }
 import ./solar { ArrayState, watts_to_share }
@@ -52,9 +52,14 @@ pub fn Condition.new(satellite: Satellite) -> Condition {
 pub spec fn Condition.covers(self, event: Event) -> Bool {
   match event {
     :failure(failure) => @band_of(failure.unit) is some(band) and @payload.surplus(band) > 0
-    :switchover(names) => @band_of(names.spare) is some(band) and @payload.surplus(band) >= 0
+    :switchover(names) => @has_spares_for(names.transponder)
     else => false
   }
+}
+
+// Whether this unit's band has an idle spare for every transponder that's waiting.
+pub spec fn Condition.has_spares_for(self, unit: Text) -> Bool {
+  @band_of(unit) is some(band) and @payload.surplus(band) >= 0
 }
 
 // Whether the unit is this transponder itself, or the spare that replaces it.
@@ -91,9 +96,7 @@ pub fn Condition.apply(edit self, event: Event) {
   }
 
   claim if succeeds and (old self).covers(event) {
-    every months: Size {
-      @capacity_in(months, :all_usable) == (old self).capacity_in(months, :all_usable)
-    }
+    every months: Size { @capacity_in(months) == (old self).capacity_in(months) }
   }
 
   match event {
@@ -155,11 +158,7 @@ fn Condition.array_named(self, name: Str) -> Size {
 pub fn Condition.end_month(edit self) {
   // The forecast comes true if nothing happens.
   claim @age == old @age + 1
-  claim every months: Size {
-    every spares: SparesCounted {
-      @capacity_in(months, spares) == (old self).capacity_in(months + 1, spares)
-    }
-  }
+  claim every months: Size { @capacity_in(months) == (old self).capacity_in(months + 1) }
 
   @tank.end_month()
   @age += 1
@@ -181,8 +180,8 @@ pub fn Condition.a_month_later(take self) -> Condition? {
 }
 
 // The capacity `months` from now if nothing else happens, on that month's own power and fuel.
-pub spec fn Condition.capacity_in(self, months: Int, spares: SparesCounted) -> Capacity {
-  needs = @payload.needs(spares)
+pub spec fn Condition.capacity_in(self, months: Int) -> Capacity {
+  needs = @payload.needs(:all_usable)
   Capacity {
     working: needs.size,
     powered: most_that_fit(needs, watts_to_share(@arrays, @platform_watts, @age + months)),
@@ -191,22 +190,15 @@ pub spec fn Condition.capacity_in(self, months: Int, spares: SparesCounted) -> C
 }
 
 pub spec fn Condition.running_in(self, months: Int) -> Int {
-  capacity = @capacity_in(months, :all_usable)
+  capacity = @capacity_in(months)
   if capacity.has_fuel { capacity.powered } else { 0 }
-}
-
-// The current month's capacity, with only the switchovers that have been made.
-pub fn Condition.capacity(self) -> Capacity {
-  claim result == @capacity_in(0, :as_switched)
-
-  @capacity_after(0, @payload.demand())
 }
 
 // The capacity of `count` months from the current one, if nothing else fails and every idle spare
 // that can help is used.
 pub fn Condition.forecast(self, count: Size) -> List<Capacity> {
   claim result.size == count
-  claim every months, capacity in result { capacity == @capacity_in(months, :all_usable) }
+  claim every months, capacity in result { capacity == @capacity_in(months) }
 
   demand = @payload.demand_with_idle_spares()
   List.filled_by(count, months => @capacity_after(months, demand))

@@ -12,10 +12,9 @@ fn running(condition: Condition) -> List<Size> {
   condition.forecast(3).map(capacity => capacity.running())
 }
 
-test "the forecast counts on an idle spare, but the month's own capacity doesn't" {
-  waiting = after([failure(1, "K1")])
-  expect waiting.capacity().running() == 3 and running(waiting) == [4, 4, 4]
-  expect after([failure(1, "K1"), switchover(1, "KS", "K1")]).capacity().running() == 4
+test "a spare counts from the current month on, whether it's idle or switched in" {
+  expect running(after([failure(1, "K1")])) == [4, 4, 4]
+  expect running(after([failure(1, "K1"), switchover(1, "KS", "K1")])) == [4, 4, 4]
 }
 
 test "each kind of event changes what can run" {

@@ -26,7 +26,7 @@ spec fn Case.condition_at(self, age: Int) -> Condition? {
 // A past month follows from the events up to it. The rest are forecast from the report's month.
 spec fn Case.capacity_of(self, age: Int, now: Int) -> Capacity? {
   condition = @condition_at(min(age, now)) else return none
-  condition.capacity_in(max(age - now, 0), :all_usable)
+  condition.capacity_in(max(age - now, 0))
 }
 
 spec fn Case.has_plan(self, entries: [Entry]) -> Bool {
@@ -37,8 +37,7 @@ spec fn Case.has_plan(self, entries: [Entry]) -> Bool {
 
 spec fn Case.has_past(self, entries: [Entry], now: Int) -> Bool {
   every age, entry in entries {
-    age >= now
-      or (@condition_at(age) is some(then) and entry.records(then.capacity_in(0, :all_usable)))
+    age >= now or (@condition_at(age) is some(then) and entry.records(then.capacity_in(0)))
   }
 }
 

@@ -30,7 +30,7 @@ pub proof fn a_recorded_payment_is_not_payable_again(
 
     // A payment is no part of the satellite's history.
     same_events_same_history(case, next, now)
-    same_capacity_same_months(case, before, next, after, now)
+    same_capacity_same_months(case, before, next, after, now, now)
   }
 }
 
@@ -72,7 +72,7 @@ pub proof fn a_covered_failure_pays_nothing(case: Case, next: Case, event: Event
       case.capacity_of(age, now) == next.capacity_of(age, now)
     }
 
-    same_capacity_same_months(case, before, next, after, now)
+    same_capacity_same_months(case, before, next, after, now, now)
   }
 }
 
@@ -91,6 +91,17 @@ pub proof fn a_covered_failure_never_pays(
     after.entries() == before.entries()
       and after.verdict == before.verdict
       and after.settlement == before.settlement
+  }
+
+  if assess(case, as_of) returns before and assess(next, as_of) returns after {
+    now = case.plan.age_of(as_of)
+    prove every age in 0..case.plan.life_months {
+      case.capacity_of(age, now) == next.capacity_of(age, now)
+    } by {
+      a_covered_failure_keeps_capacity(case, next, failure, switchover, min(age, now), age)
+    }
+
+    same_capacity_same_months(case, before, next, after, now, now)
   }
 }
 
@@ -123,5 +134,19 @@ pub proof fn time_alone_changes_no_loss(case: Case, earlier: YearMonth, later: Y
     after.entries() == before.entries()
       and after.verdict == before.verdict
       and after.settlement.owed == before.settlement.owed
+  }
+
+  if assess(case, earlier) returns before and assess(case, later) returns after {
+    then = case.plan.age_of(earlier)
+    now = case.plan.age_of(later)
+    prove every age in 0..case.plan.life_months {
+      case.capacity_of(age, then) == case.capacity_of(age, now)
+    } by {
+      if age > then {
+        quiet_months_follow_the_forecast(case, then, min(age, now), age)
+      }
+    }
+
+    same_capacity_same_months(case, before, case, after, then, now)
   }
 }

@@ -29,7 +29,7 @@ pub spec fn Ledger.has_same_plan(self, other: Ledger) -> Bool {
 // From the condition's month on, each entry is what that condition would run.
 pub spec fn Ledger.has_forecast(self, condition: Condition) -> Bool {
   every age, entry in @entries {
-    age < condition.age or entry.records(condition.capacity_in(age - condition.age, :all_usable))
+    age < condition.age or entry.records(condition.capacity_in(age - condition.age))
   }
 }
 
@@ -61,20 +61,6 @@ pub fn Ledger.loss(self) -> Loss {
   claim result.lost == @entries.sum(entry => missing(entry))
 
   Loss { lost: @lost, planned: @planned }
-}
-
-// Replaces the forecast for the condition's month with what really ran.
-pub fn Ledger.record_actual(edit self, condition: Condition) {
-  claim @has_same_plan(old self)
-  claim every age, entry in @entries {
-    if age == condition.age {
-      entry.records(condition.capacity_in(0, :as_switched))
-    } else {
-      entry == (old @entries)[age]
-    }
-  }
-
-  if condition.age < @entries.size { @record(condition.age, condition.capacity()) }
 }
 
 // Replaces the entries from the condition's month on.

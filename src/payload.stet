@@ -178,6 +178,12 @@ pub fn Payload.use_idle_spares(edit self) {
     (state != :down) == (old self).can_work(transponder)
   }
 
+  // The only way back into service is by a spare that was idle, and each of those serves just one.
+  claim every transponder, state in @transponder_states {
+    state == (old @transponder_states)[transponder]
+      or (state is :replaced_by(spare) and (old @spare_states).get(spare) == :idle)
+  }
+
   claim @transponders == old @transponders
 
   spec before = self
@@ -194,6 +200,15 @@ pub fn Payload.use_idle_spares(edit self) {
       } else {
         state == before.transponder_states[at]
       }
+    }
+
+    invariant every at, state in @transponder_states {
+      state == before.transponder_states[at]
+        or (state is :replaced_by(spare) and before.spare_states.get(spare) == :idle)
+    }
+
+    invariant every spare, state in @spare_states {
+      state != :idle or before.spare_states[spare] == :idle
     }
 
     invariant every band: Text {
@@ -248,7 +263,7 @@ fn Payload.idle_spare_for(self, transponder: Size) -> Size? {
 }
 
 // The needs of the transponders that have working hardware, whether it's their own or a spare.
-pub fn Payload.demand(self) -> Demand {
+fn Payload.demand(self) -> Demand {
   claim result.needs == @needs(:as_switched)
 
   var needs = List<Watts>()
@@ -261,7 +276,7 @@ pub fn Payload.demand(self) -> Demand {
   Demand(needs)
 }
 
-// The same, once the idle spares have been handed out.
+// The same, with the idle spares standing in. That records nothing, so they stay idle.
 pub fn Payload.demand_with_idle_spares(self) -> Demand {
   claim result.needs == @needs(:all_usable)
 
@@ -271,8 +286,8 @@ pub fn Payload.demand_with_idle_spares(self) -> Demand {
   repaired.demand()
 }
 
-// The spares that count: those that have been switched in for a past month, and all that can help
-// for a remaining one.
+// The spares that count: just those that have been switched in, or the idle ones too, as they do in
+// every month's service.
 pub type SparesCounted = as_switched | all_usable
 
 pub spec fn Payload.has_hardware(self, transponder: Int, spares: SparesCounted) -> Bool {

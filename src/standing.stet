@@ -180,7 +180,7 @@ fn Case.replay(self, now: Size) -> Replayed {
     invariant ledger.has_forecast(condition)
     invariant @has_crossings(crossings, age - 1)
 
-    // The forecast only changes when something happens.
+    // The forecast only changes when something happens. A month that passes keeps its entry.
     if schedule.get(age) is some(positions) {
       for done, at in positions {
         invariant condition.age == age
@@ -195,10 +195,7 @@ fn Case.replay(self, now: Size) -> Replayed {
 
     prove identical(@condition_at(age), some(condition))
     @note_crossing(edit crossings, ledger, age)
-    if age < now {
-      ledger.record_actual(condition)
-      condition.end_month()
-    }
+    if age < now { condition.end_month() }
   }
 
   Replayed { condition, ledger, crossings }

@@ -30,11 +30,11 @@ test "a month is lost once when power and hardware both fail" {
   expect lost([failure(3, "C1"), power_loss(3, "north", 100), fuel_loss(3, 6)]) == 7 + 4
 }
 
-test "a spare covers a failure, apart from the months before it was switched in" {
+test "a spare covers a failure, whether it's switched in that month, later or never" {
   expect lost([failure(3, "K1")], as_of: 3) == 0
   expect lost([failure(3, "K1"), switchover(3, "KS", "K1")]) == 0
-  expect lost([failure(3, "K1")], as_of: 5) == 2
-  expect lost([failure(3, "K1"), switchover(5, "KS", "K1")]) == 2
+  expect lost([failure(3, "K1")], as_of: 5) == 0
+  expect lost([failure(3, "K1"), switchover(5, "KS", "K1")]) == 0
 }
 
 test "a spare that fails in service is covered by another" {
@@ -47,13 +47,19 @@ test "a spare that fails in service is covered by another" {
 }
 
 test "one spare covers one of two failures" {
-  expect lost([failure(3, "K1"), failure(3, "K2")], as_of: 3) == 8
+  expect lost([failure(3, "K1"), failure(3, "K2")], as_of: each(3, 7, 11)) == 8
   expect lost([
     failure(3, "K1"),
     failure(3, "K2"),
     switchover(3, "KS", "K1"),
     switchover(4, "KS", "K2"),
   ]) fails :refused_event(4, :spare_in_use)
+}
+
+test "a spare that has stood in for one transponder can be switched over to another" {
+  events = [failure(2, "K1"), failure(6, "K2"), switchover(6, "KS", "K2")]
+  expect assess(small_case(events), month(10)).months.map(each => each.running)
+    == [4, 4, 4, 4, 4, 3, 3, 3, 3, 3]
 }
 
 test "losing fuel costs nothing until the margin is gone" {
@@ -103,7 +109,7 @@ test "payments count up to the sum insured exactly, whatever their months and or
 }
 
 test "months may be listed in any order, but a month's events are taken as listed" {
-  expect lost([switchover(5, "KS", "K1"), failure(3, "K1")]) == 2
+  expect lost([switchover(5, "KS", "K1"), failure(3, "K1")]) == 0
   expect lost([switchover(3, "KS", "K1"), failure(3, "K1")]) fails :refused_event(
     1,
     :transponder_in_service,
@@ -207,11 +213,13 @@ test "a failure that a spare fully covers pays nothing" (seed: u64) {
   }
 }
 
-// The spare is added with the failure, so no earlier failure was counting on it.
+// The new spare may have stood in for earlier failures. So it's in the case that's compared with
+// too, where it's lost in the month of this one.
 fn cover_failure(edit case: Case, unit: Str, transponder: Transponder, spare: Str, as_of: Int) {
-  before = assess(case, month(as_of))
-  later = assess(case, month(as_of + 2))
   case.satellite.spares.push(Spare { name: spare, band: transponder.band })
+  without_spare = with_event(case, failure(as_of, spare))
+  before = assess(without_spare, month(as_of))
+  later = assess(without_spare, month(as_of + 2))
   case.events.push(failure(as_of, unit))
   expect assess(case).settlement.payable <= before.settlement.payable
 

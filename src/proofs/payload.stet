@@ -23,7 +23,7 @@ proof fn place_in_line(payload: Payload, queue: [Size], place: Int, band: Text) 
   prove queue[place..].count(at => payload.is_waiting(at, band) and is_ahead(all, at, next)) == 0
 }
 
-pub proof fn only_outages_change_needs(
+proof fn only_outages_change_needs(
   a: Payload,
   a_spares: SparesCounted,
   b: Payload,

@@ -57,10 +57,20 @@ proof fn one_more_event(case: Case, next: Case, event: Event, now: Int) {
   same_events_same_history(case, next, now - 1)
 }
 
-proof fn same_capacity_same_months(a: Case, first: Standing, b: Case, second: Standing, now: Int) {
+proof fn same_capacity_same_months(
+  a: Case,
+  first: Standing,
+  b: Case,
+  second: Standing,
+  a_now: Int,
+  b_now: Int,
+) {
   require a.plan == b.plan and a.satellite == b.satellite
-  require a.is_service(first.entries(), now) and b.is_service(second.entries(), now)
-  require every age in 0..a.plan.life_months { a.capacity_of(age, now) == b.capacity_of(age, now) }
+  require a.is_service(first.entries(), a_now) and b.is_service(second.entries(), b_now)
+  require every age in 0..a.plan.life_months {
+    a.capacity_of(age, a_now) == b.capacity_of(age, b_now)
+  }
+
   claim first.entries() == second.entries()
   claim first.months.sum(each => each.planned) == second.months.sum(each => each.planned)
   claim first.months.sum(each => max(each.planned - each.running, 0))
@@ -92,11 +102,10 @@ proof fn same_past_gives_the_loss(
 
 proof fn quiet_months_follow_the_forecast(case: Case, from: Int, to: Int, age: Size) {
   require 0 <= from <= to <= age
-  require every event in case.events { case.plan.age_of(event.month()) <= from }
+  require every event in case.events { not from < case.plan.age_of(event.month()) <= to }
   claim if case.condition_at(to) is some(later) {
     case.condition_at(from) is some(earlier)
-      and later.capacity_in(age - to, :as_switched) == earlier.capacity_in(age - from, :as_switched)
-      and later.capacity_in(age - to, :all_usable) == earlier.capacity_in(age - from, :all_usable)
+      and later.capacity_in(age - to) == earlier.capacity_in(age - from)
   }
 
   decreases to
@@ -104,5 +113,55 @@ proof fn quiet_months_follow_the_forecast(case: Case, from: Int, to: Int, age: S
   if from < to {
     prove case.events_in(to).is_empty()
     quiet_months_follow_the_forecast(case, from, to - 1, age)
+  }
+}
+
+// Month by month, the two histories have the same forecast. Until the switchover comes, its band
+// has an idle spare for every transponder that's waiting.
+proof fn a_covered_failure_keeps_capacity(
+  case: Case,
+  next: Case,
+  failure: Failure,
+  switchover: Switchover?,
+  now: Int,
+  age: Size,
+) {
+  spec then = case.plan.age_of(failure.month)
+
+  require ends_with_covered_failure(next, case, failure, switchover) and 0 <= now <= age
+
+  claim if case.condition_at(now) is some(a) and next.condition_at(now) is some(b) {
+    a.capacity_in(age - now) == b.capacity_in(age - now)
+  }
+
+  claim if next.condition_at(now) is some(b) and switchover is some(own) {
+    if then <= now < case.plan.age_of(own.month) { b.has_spares_for(own.transponder) }
+  }
+
+  decreases now
+
+  if now < then {
+    same_events_same_history(case, next, now)
+  } else if now == then {
+    same_events_same_history(case, next, then - 1)
+    up_to_failure = case.events_in(then) + [:failure(failure)]
+    prove identical(
+      after_events(next.start_of(then), up_to_failure),
+      case.condition_at(then)?.after(:failure(failure)),
+    )
+
+    if switchover is some(own) and case.plan.age_of(own.month) == now {
+      prove next.events_in(now) == up_to_failure + [:switchover(own)]
+    } else {
+      prove next.events_in(now) == up_to_failure
+    }
+  } else {
+    a_covered_failure_keeps_capacity(case, next, failure, switchover, now - 1, age)
+    prove case.events_in(now).is_empty()
+    if switchover is some(own) and case.plan.age_of(own.month) == now {
+      prove next.events_in(now) == [:switchover(own)]
+    } else {
+      prove next.events_in(now).is_empty()
+    }
   }
 }
