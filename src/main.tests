@@ -210,6 +210,17 @@ test "a mistake in the case exits with 1, and says where it is" with scenarios {
   })
 }
 
+test "a slip in a band's spelling is refused, with both spellings" with scenarios {
+  with_tool(() => {
+    var case = first_failure_alone()
+    case.satellite.transponders[6].band = "KU"
+    expect run_command("-", input: json.encode(case))
+      == refused(`the bands "Ku" and "KU" differ only in capitals or in spaces at either end`)
+    expect run_command("-", input: wren.replace(`"Ku", "watts": 300`, `"Ku ", "watts": 300`))
+      == refused(`the bands "Ku" and "Ku " differ only in capitals or in spaces at either end`)
+  })
+}
+
 test "a wrong command line or a missing file exits with 2" with scenarios {
   with_tool(() => {
     expect run_command("nothing")
