@@ -52,6 +52,15 @@ fn add_unit(edit units: Map<Text, Unit>, name: Str, unit: Unit) {
   units[name] = unit
 }
 
+// Two spellings with the same key are taken to be meant for one band.
+fn band_key(band: Str) -> Text { band.trim_chars(" ").lower_ascii() }
+
+internal spec fn Satellite.spells_each_band_one_way(self) -> Bool {
+  every a in @transponders {
+    every b in @transponders { a.band == b.band or band_key(a.band) != band_key(b.band) }
+  }
+}
+
 internal fn Satellite.validate(self) {
   if @transponders.is_empty() { fail Flaw.no_transponders }
 

@@ -76,6 +76,9 @@ pub fn assess(case: Case, as_of: YearMonth? = none) -> Standing fails Flaw {
 
   claim if succeeds { case.has_right_warning(result) }
 
+  // No transponder is parted from its band's spares by a slip in the spelling.
+  claim if succeeds { case.satellite.spells_each_band_one_way() }
+
   // Whatever the report's month, only what no payment has covered is payable, and paying it never
   // takes the payments above the sum insured.
   claim if succeeds {
