@@ -18,8 +18,7 @@ The spec is a brief, so each of these was decided here. A real policy's wording 
    warning may be about a month long past, and a year mistyped as 2204 moves the report beyond the
    planned life. The library has no clock to tell that a date is in the future.
 8. **Should entries that look like slips be refused?** Here they're taken as written, since each could
-   be true. A loss of power or fuel, or a payment, that's listed twice counts twice. A transponder
-   whose band is spelled `KU` gets no `Ku` spare, so its failure is paid for.
+   be true. A loss of power or fuel, or a payment, that's listed twice counts twice.
 
 ## Rules that must always hold
 1. A month of a transponder's service is lost only once, even when power and hardware both fail.
@@ -57,6 +56,9 @@ The spec is a brief, so each of these was decided here. A real policy's wording 
 - A further failure is one whole transponder, spare or array, or one loss of fuel, in the report's month.
 - A case is refused if it has an unknown field, two units with one name, or a spare whose band has no
   transponder. Names and bands have to match exactly.
+- A case is refused if two transponders' bands aren't identical, but differ only in the case of the
+  letters A to Z, in spaces at either end, or in both. The message gives both spellings in quotes. Any
+  other difference makes two bands.
 - A plan is refused if it insures nothing, ends after the year 9999, has a step outside its life or
   two in one month, or asks for more than the satellite could run with no failures.
 - An impossible event is refused, by its number in the list, counting from 1. That includes one before

@@ -56,6 +56,10 @@ are whole, kilograms have up to three decimal places, and money and percentages 
 | `payments` | The `month` and `amount` of each payment that the insurer has made. |
 | `events` | Each one's `month` and `type`, and the fields below. |
 
+Spell each band in one way. A case is refused if two transponders' bands differ only in the case of the
+letters A to Z, in spaces at either end, or in both, as `Ku` and `KU` do. No other slip is caught:
+`Kv`, `K u`, or `Ku` with a tab after it, is a band of its own, and gets none of `Ku`'s spares.
+
 | Event | Fields | What happened |
 |-|-|-|
 | `failure` | `unit` | A transponder, a spare or an array stopped for good. |
@@ -99,6 +103,8 @@ Proved of every `Standing` that `assess` returns:
 - **One spare replaces at most one unit,** in its own band, in any one month, past or remaining.
   A band's idle spares stand in for the transponders that need least, and none is left down that one
   of them could replace.
+- **No two transponders' bands differ only in capitals or in spaces at either end.** Which spellings
+  count as differing just in that way is only tested.
 - **The verdict and the amount follow the policy exactly,** rounded down to the cent, and a larger
   loss never pays less. The months in which the verdict changed are all listed, and no others.
 - **The amount payable is what's owed less every payment in the case,** whatever their months. Paying
@@ -126,7 +132,7 @@ Where the proofs stop, and tests take over:
   the start, that an event changes nothing else, what a power loss, a recovery or a change of burn
   does, and that a satellite which has run out of fuel stays retired.
 - **They're about the cases that are accepted.** That a valid case is accepted as a whole, and that a
-  flawed one is refused, is only tested.
+  flawed one is refused, is only tested, except as said above.
 - **That giving scarce spares to those that need least lets the most run** is only tested.
 - **The percentages,** and that the default month is no later than the latest news, are only tested.
 - **Reading the JSON and printing the report** are only tested, by examples.

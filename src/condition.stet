@@ -36,6 +36,8 @@ pub fn Condition.new(satellite: Satellite) -> Condition {
       and satellite.arrays.all(each => result.can_fail(each.name))
   }
 
+  claim if succeeds { satellite.spells_each_band_one_way() }
+
   satellite.validate()
   Condition {
     units: Frozen.of(satellite.units()),

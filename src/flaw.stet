@@ -5,6 +5,7 @@ import ./refusal { Refusal }
 pub type Flaw =
   | no_transponders
   | repeated_name(Text)
+  | band_spelled_two_ways(first: Text, second: Text)
   | spare_without_band(Text)
   | too_much_power
   | life_too_long
@@ -20,6 +21,8 @@ pub fn Flaw.message(self) -> Text {
   match self {
     :no_transponders => "the satellite has no transponders"
     :repeated_name(name) => "two units are named \"{name}\""
+    :band_spelled_two_ways(first, second) =>
+      "the bands \"{first}\" and \"{second}\" differ only in capitals or in spaces at either end"
     :spare_without_band(name) => "no transponder is in the band of the spare \"{name}\""
     :too_much_power => "the arrays' watts are too large to add up"
     :life_too_long => "the planned life ends after the year 9999"

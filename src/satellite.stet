@@ -65,10 +65,26 @@ internal fn Satellite.validate(self) {
   if @transponders.is_empty() { fail Flaw.no_transponders }
 
   // A misspelled band would leave a spare unused, and the insurer paying for what it covers.
+  @check_band_spellings()
   bands = Set.of(@transponders.map(transponder => transponder.band))
   for spare in @spares {
     if not bands.has(spare.band) { fail Flaw.spare_without_band(spare.name) }
   }
 
   if @arrays.sum(array => i128(array.watts)) > Int.max_value() { fail Flaw.too_much_power }
+}
+
+fn Satellite.check_band_spellings(self) {
+  claim succeeds == @spells_each_band_one_way()
+
+  var spellings = Map<Text, Text>()
+  for at, transponder in @transponders {
+    invariant every each in @transponders[..at] { spellings.get(band_key(each.band)) == each.band }
+    invariant every key, band in spellings {
+      band_key(band) == key and @transponders.any(each => each.band == band)
+    }
+
+    first = spellings.get_or_insert(band_key(transponder.band), transponder.band)
+    if first != transponder.band { fail Flaw.band_spelled_two_ways(first, transponder.band) }
+  }
 }

@@ -165,6 +165,7 @@ fn Case.replay(self, now: Size) -> Replayed {
       and @has_past(result.ledger.entries, now)
       and result.ledger.has_forecast(result.condition)
       and @has_crossings(result.crossings, now)
+      and @satellite.spells_each_band_one_way()
   }
 
   var condition = Condition(@satellite), crossings = List<Crossing>()
