@@ -1,24 +1,7 @@
 # Notes
 
 ## Open questions about the spec
-The spec is a brief, so each of these was decided here. A real policy's wording may differ.
-
-1. **Is the deductible subtracted from a partial loss?** Here it is: a 12% loss with a 10% deductible
-   pays 2%. Under a franchise it would pay 12%. A total loss pays the whole sum insured.
-3. **Is a total loss final?** Here it isn't. If a workaround brings the loss back under the threshold,
-   it's partial again, and anything paid beyond what's now owed is reported as overpaid. A refund
-   can't be recorded, except by lowering the payment. A report on a month before the workaround still
-   shows the total loss, and whatever of it is unpaid as payable.
-4. **When does cover end?** Here it runs for the whole planned life. There's no shorter policy period.
-5. **Are all transponders worth the same?** Here they are. The plan is a count for each month, so
-   when power is short, those that need least are the ones that run.
-6. **Does a satellite survive a month without power for its platform?** Here it does, and a
-   `power_recovery` brings it back. It could be retired for good, as it is when the fuel runs out.
-7. **Should a report default to today's month?** Here it's that of the latest event or payment, so the
-   warning may be about a month long past, and a year mistyped as 2204 moves the report beyond the
-   planned life. The library has no clock to tell that a date is in the future.
-8. **Should entries that look like slips be refused?** Here they're taken as written, since each could
-   be true. A loss of power or fuel, or a payment, that's listed twice counts twice.
+None.
 
 ## Rules that must always hold
 1. A month of a transponder's service is lost only once, even when power and hardware both fail.
@@ -35,7 +18,17 @@ The spec is a brief, so each of these was decided here. A real policy's wording 
 ## Other rules
 - An event counts from the start of its month. Months may be listed in any order, and a month's events
   are replayed as they're listed, so a failure has to come before its switchover.
-- The month of the report is the first of the remaining months.
+- An event or payment that's listed twice is taken as written. So a loss of power or fuel, or a
+  payment, counts twice, and a second failure of one unit is refused as impossible.
+- The report's month is by default that of the latest event or payment, however far off that is. It's
+  the first of the remaining months.
+- Cover runs for the whole planned life, and all transponders are worth the same. The plan is a count
+  for each month, so when power is short, those that need least are the ones that run.
+- The deductible is subtracted from a partial loss: a 12% loss with a 10% deductible pays 2%.
+- A total loss can become partial again, and what was paid beyond what's then owed is reported as
+  overpaid. A refund can't be recorded, except by lowering the payment.
+- A report on an earlier month shows the loss as it then stood, even if a workaround has since lowered
+  it, and whatever of that is unpaid as payable.
 - A spare needs the same power as the transponder that it replaces or stands in for.
 - A failure is fully covered if its band has an idle spare that no other transponder is waiting for,
   whether its switchover is recorded that month, later or never. It can still add to the loss from a
@@ -51,6 +44,7 @@ The spec is a brief, so each of these was decided here. A real policy's wording 
 - Running more than the plan in one month doesn't make up for a loss in another.
 - Where causes overlap, a loss is put down to fuel, then to hardware, and then to power.
 - Nothing runs in a month whose whole burn isn't in the tank, or ever after.
+- A satellite survives months without power for its platform, and a `power_recovery` brings it back.
 - An array's output never falls below zero. A recovery can undo a `power_loss`, but not ageing.
 - The percentage that's shown is rounded down, and the verdict uses the exact loss.
 - A further failure is one whole transponder, spare or array, or one loss of fuel, in the report's month.
@@ -66,4 +60,5 @@ The spec is a brief, so each of these was decided here. A real policy's wording 
   aren't replayed, so they aren't checked in this way.
 - Events after the planned life lose nothing. Payments before or after it still count.
 - A case is refused if its payments add up to more than the sum insured, whatever the report's month.
-- A payment after the report's month never counts as overpaid, since it may be for a later loss.
+- Every payment is deducted, whatever its month. One after the report's month never counts as
+  overpaid, since it may be for a later loss.
