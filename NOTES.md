@@ -8,22 +8,39 @@ None.
 2. In any one month, past or remaining, one spare replaces at most one unit.
 3. A failure fully covered by a spare pays nothing. With no event after it but its own switchover, it
    pays nothing in any report, however late that switchover is or if there's none.
-4. No transponder is counted as lost if it could run, or as running if there's no power for it.
+4. No transponder is counted as lost if it could run, or as running if there's no power for it. After
+   a cover has ended, the power is that of the satellite as the cover left it, with later workarounds.
 5. Nothing is owed until the loss passes the deductible, and the whole sum is owed once it's total.
 6. Nothing is paid twice, and the payments never come to more than the sum insured.
 7. The warning names every single further failure that would make the loss total, and no other.
 8. Time alone changes no loss. If no event falls after one report's month and up to a later report's,
    both give the same service in every month, the same verdict and the same amount owed.
+9. Covers that don't overlap never charge for the same service twice. In reports for one month, their
+   losses in each month of the life add up to no more than that month's loss with no cover given.
+10. A cover with no event in its months loses nothing, whatever happens before or after it.
+11. Once a cover has ended, its loss never rises from one month's report to the next.
 
 ## Other rules
 - An event counts from the start of its month. Months may be listed in any order, and a month's events
   are replayed as they're listed, so a failure has to come before its switchover.
 - An event or payment that's listed twice is taken as written. So a loss of power or fuel, or a
   payment, counts twice, and a second failure of one unit is refused as impossible.
-- The report's month is by default that of the latest event or payment, however far off that is. It's
-  the first of the remaining months.
-- Cover runs for the whole planned life, and all transponders are worth the same. The plan is a count
-  for each month, so when power is short, those that need least are the ones that run.
+- The report's month is by default that of the latest event or payment, however far off that is, or
+  the cover's first month if that's later. It's the first of the remaining months.
+- A policy that gives no cover is charged for the whole planned life.
+- All transponders are worth the same. The plan is a count for each month, so when power is short,
+  those that need least are the ones that run.
+- With a cover, each month from its first insures the lesser of the plan's count and what the satellite
+  was forecast to run as the cover began, before that month's events. Earlier months insure 0, and
+  still show what ran. No later event changes these counts, not even a workaround.
+- After a cover's last month, failures, switchovers and losses of fuel are left out. Each array's lost
+  power, and the burn, count as the lowest that they've really been at the end of the cover or after
+  all of a later month's events. So a workaround that's undone within its month counts for nothing,
+  and one that's undone in a later month, even by its array failing, still counts.
+- Once a cover has ended, the warning names nothing, since no further failure is this policy's.
+- A cover is refused if it starts outside the planned life, ends before it starts, or has nothing to
+  insure, whether that's from earlier damage or because the plan's counts are 0 from then on. So is a
+  report for a month before it starts.
 - The deductible is subtracted from a partial loss: a 12% loss with a 10% deductible pays 2%.
 - A total loss can become partial again, and what was paid beyond what's then owed is reported as
   overpaid. A refund can't be recorded, except by lowering the payment.
@@ -56,9 +73,10 @@ None.
 - A plan is refused if it insures nothing, ends after the year 9999, has a step outside its life or
   two in one month, or asks for more than the satellite could run with no failures.
 - An impossible event is refused, by its number in the list, counting from 1. That includes one before
-  the first month, and a loss of more power or fuel than there is. Events after the report's month
-  aren't replayed, so they aren't checked in this way.
+  the first month, and a loss of more power or fuel than there is. It's checked against the real
+  satellite, whatever the cover. Events after the report's month aren't replayed, so they aren't
+  checked in this way.
 - Events after the planned life lose nothing. Payments before or after it still count.
 - A case is refused if its payments add up to more than the sum insured, whatever the report's month.
-- Every payment is deducted, whatever its month. One after the report's month never counts as
-  overpaid, since it may be for a later loss.
+- Every payment is deducted, whatever its month, even one from before the cover. One after the
+  report's month never counts as overpaid, since it may be for a later loss.
