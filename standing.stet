@@ -2,6 +2,7 @@
 pub module
 
 import time { YearMonth }
+import ./src/cover
 import ./src/demand
 import ./src/event
 import ./src/flaw
@@ -16,7 +17,7 @@ import ./src/standing
 import ./src/tipping
 
 // Reports the standing in the month `as_of`, leaving out later events. Without it, the month is
-// that of the latest event or payment.
+// that of the latest event or payment, or the cover's first if that's later.
 pub fn assess(case: Case, as_of: YearMonth? = none) -> Standing fails Flaw {
   // So all that's proved of that function holds of this one.
   claim if succeeds {
@@ -36,6 +37,7 @@ pub type Fuel = fuel.Fuel
 pub type Plan = plan.Plan
 pub type Step = plan.Step
 pub type Policy = policy.Policy
+pub type Cover = cover.Cover
 pub type Payment = standing.Payment
 
 // Its events.
@@ -48,6 +50,7 @@ pub type BurnChange = event.BurnChange
 
 // The answer and its parts.
 pub type Standing = standing.Standing
+pub type CoverSummary = cover.CoverSummary
 pub type Loss = policy.Loss
 pub type Verdict = policy.Verdict
 pub type Settlement = policy.Settlement

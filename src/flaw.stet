@@ -16,6 +16,10 @@ pub type Flaw =
   | refused_event(number: Size, Refusal)  // The first event in the list is number 1.
   | paid_above_sum_insured
   | assessed_too_early(first_month: YearMonth)
+  | cover_outside_life(from: YearMonth)
+  | cover_ends_before_start(from: YearMonth, to: YearMonth)
+  | assessed_before_cover(from: YearMonth)
+  | nothing_left_to_cover
 
 pub fn Flaw.message(self) -> Text {
   match self {
@@ -34,5 +38,9 @@ pub fn Flaw.message(self) -> Text {
     :refused_event(number, refusal) => "event {number}: {refusal.message()}"
     :paid_above_sum_insured => "the payments add up to more than the sum insured"
     :assessed_too_early(first_month) => "there's no standing before the first month, {first_month}"
+    :cover_outside_life(from) => "the cover starts in {from}, which is outside the planned life"
+    :cover_ends_before_start(from, to) => "the cover ends in {to}, before it starts in {from}"
+    :assessed_before_cover(from) => "there's no standing before the cover starts, in {from}"
+    :nothing_left_to_cover => "nothing is left to insure when the cover starts"
   }
 }

@@ -10,7 +10,7 @@ import ./standing { Case }
 // Reports a satellite's insured loss, the amount payable, and what would make the loss total.
 data Options {
   file: cli.FileOrDash,  // the case as JSON, or - for standard input
-  as_of: YearMonth?,     // the month to report on, if not that of the latest event or payment
+  as_of: YearMonth?,     // the month to report on, if not the latest event, payment or cover start
   as_json: Bool,         // print JSON, with every month of the planned life
 }
 

@@ -21,6 +21,7 @@ test "the example, as text and as JSON" with scenarios {
     printed = run_command("case.json --json").stdout
     expect json.decode_strict<Standing>(printed) == standing.assess(json.decode<Case>(aurora))
     expect printed.contains(`"tipping":{"units":["north wing"],"fuel_kg":197.201}`)
+    expect printed.contains(`"cover":null`)
   })
 }
 
@@ -192,6 +193,114 @@ test "an idle spare moves to a smaller need, until a switchover ties it" with sc
       No single further failure would make the loss total.
 
       """
+  })
+}
+
+// The example with a cover, and without the payment that an earlier policy made.
+fn aurora_from_2026() -> Text {
+  edited(`70}`, `70, "cover": {"from": "2026-07", "to": "2027-06"}}`)
+    .replace(`{"month": "2024-08", "amount": 7538461.53}`, "")
+}
+
+test "a policy isn't charged for damage from before its cover" with scenarios {
+  with_tool(() => {
+    expect run_command("-", input: aurora_from_2026()).stdout == """
+      Aurora 3, as of 2027-01: partial loss
+      Cover 2026-07 to 2027-06, excluding 412 transponder-months for earlier damage
+      Lost 76 of 656 transponder-months (11.58%): 0 past and 76 to come
+
+      Owed in all  11,853,658.53
+      Paid                  0.00
+      Payable now  11,853,658.53
+
+      When the verdict changed
+      2026-11  19.51%  partial loss
+
+      Remaining months, with every usable spare switched in
+      From     To       Planned  Can run  Lost each month
+      2027-01  2035-02        5        5  none
+      2035-03  2036-05        4        4  none
+      2036-06  2037-12        4        0  4 to fuel
+
+      Any one of these would make the loss total
+      - north wing fails
+      - 175.201 kg of fuel or more is lost
+
+      """
+    expect run_command("- --json", input: aurora_from_2026()).stdout
+      .contains(`"cover":{"from":"2026-07","to":"2027-06","excluded":412}`)
+  })
+}
+
+const lark = `
+  {
+    "satellite": {
+      "name": "Lark",
+      "transponders": [
+        {"name": "K1", "band": "Ku", "watts": 100},
+        {"name": "K2", "band": "Ku", "watts": 100},
+        {"name": "K3", "band": "Ku", "watts": 100},
+        {"name": "K4", "band": "Ku", "watts": 100}
+      ],
+      "spares": [{"name": "S1", "band": "Ku"}],
+      "arrays": [{"name": "north", "watts": 250}, {"name": "south", "watts": 250}],
+      "platform_watts": 100,
+      "fuel": {"kg": 48, "monthly_burn_kg": 2}
+    },
+    "plan": {"first_month": "2026-01", "life_months": 24},
+    "policy": {
+      "sum_insured": 1000000, "deductible_percent": 5, "total_loss_percent": 75,
+      "cover": {"from": "FROM", "to": "TO"}
+    },
+    "events": [EVENTS],
+    "payments": []
+  }
+  `
+
+fn lark_with(from: Str, to: Str, events: [Str]) -> Text {
+  lark.replace("FROM", from).replace("TO", to).replace("EVENTS", events.join(", "))
+}
+
+test "a cover that starts after the latest event, and outlasts the life" with scenarios {
+  with_tool(() => {
+    input = lark_with("2027-01", "2028-06", [
+      `{"month": "2026-02", "type": "power_loss", "array": "south", "watts": 100}`,
+      `{"month": "2026-09", "type": "fuel_loss", "kg": 4}`,
+    ])
+    expect run_command("-", input: input).stdout == """
+      Lark, as of 2027-01: within the deductible
+      Cover 2027-01 to 2028-06, excluding 18 transponder-months for earlier damage
+      Lost 0 of 30 transponder-months (0.00%): 0 past and 0 to come
+
+      Owed in all  0.00
+      Paid         0.00
+      Payable now  0.00
+
+      Remaining months, with every usable spare switched in
+      From     To       Planned  Can run  Lost each month
+      2027-01  2027-10        3        3  none
+      2027-11  2027-12        0        0  none
+
+      Any one of these would make the loss total
+      - north fails
+      - 14.001 kg of fuel or more is lost
+
+      """
+  })
+}
+
+test "each refusal of a cover exits with 1, and names the cover" with scenarios {
+  with_tool(() => {
+    expect run_command("-", input: lark_with("2028-01", "2028-06", []))
+      == refused("the cover starts in 2028-01, which is outside the planned life")
+    expect run_command("-", input: lark_with("2026-07", "2026-06", []))
+      == refused("the cover ends in 2026-06, before it starts in 2026-07")
+    expect run_command("- --as-of 2026-06", input: aurora_from_2026())
+      == refused("there's no standing before the cover starts, in 2026-07")
+
+    leak = `{"month": "2026-06", "type": "fuel_loss", "kg": 37}`
+    expect run_command("-", input: lark_with("2026-07", "2027-06", [leak]))
+      == refused("nothing is left to insure when the cover starts")
   })
 }
 

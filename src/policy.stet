@@ -1,5 +1,6 @@
 // The policy's terms: what a loss of service is worth, and how much of that is still to pay.
 import json { Json }
+import ./cover { Cover }
 
 pub type Money = Decimal(2) where it >= 0
 pub type Percent = Decimal(2) where 0 <= it <= 100
@@ -11,6 +12,8 @@ pub data Policy is Json {
   sum_insured: Money,
   deductible_percent: Percent,
   total_loss_percent: Percent,
+  // Without one, the policy is charged for the whole planned life.
+  cover: Cover? = none,
 } where deductible_percent < total_loss_percent, "the deductible must be below the total loss"
 
 // Both are in transponder-months, over the whole planned life.

@@ -35,10 +35,17 @@ fn summary(standing: Standing) -> Text {
   if settlement.overpaid > 0 { amounts.push(amount_row("Overpaid", settlement.overpaid)) }
 
   "{name}, as of {standing.as_of}: {describe(standing.verdict)}\n"
+    + cover_line(standing)
     + "Lost {loss.lost.with_commas()} of {loss.planned.with_commas()} transponder-months "
     + "({standing.loss_percent}%): "
     + "{past.with_commas()} past and {(loss.lost - past).with_commas()} to come\n\n"
     + unicode.format_table(amounts, [:left, :right])
+}
+
+fn cover_line(standing: Standing) -> Text {
+  cover = standing.cover else return ""
+  "Cover {cover.from} to {cover.to}, "
+    + "excluding {cover.excluded.with_commas()} transponder-months for earlier damage\n"
 }
 
 fn amount_row(label: Str, amount: Money) -> List<Text> { [label, amount.text().with_commas()] }

@@ -1,4 +1,4 @@
-import ./samples { failure, fuel_loss, month, power_loss, small_case }
+import ./samples { failure, fuel_loss, month, power_loss, small_case, with_cover }
 import ./standing { Payment, assess }
 
 test "a partial loss with every cause" {
@@ -56,4 +56,14 @@ test "a name can't forge a line of the report" {
   case.satellite.name = "A\nPaid"
   case.satellite.arrays[0].name = "B\nPaid"
   expect text(assess(case)).count("\nPaid") == 1
+}
+
+test "the cover's line has one wording, with commas in its number" {
+  expect text(assess(with_cover(small_case([failure(9, "C1")]), 10, 12))).lines()[1]
+    == "Cover 2030-10 to 2030-12, excluding 1 transponder-months for earlier damage"
+
+  var long = with_cover(small_case([failure(1, "C1")]), 2, 2)
+  long.plan.life_months = 1201
+  long.satellite.fuel.kg = 3000
+  expect text(assess(long)).contains("excluding 1,200 transponder-months")
 }

@@ -1,5 +1,6 @@
 // A small satellite and its events, for the other tests. Month 1 is 2030-01.
 import time { YearMonth }
+import ./cover { Cover }
 import ./demand { Watts }
 import ./event { BurnChange, Event, Failure, FuelLoss, PowerChange, Switchover }
 import ./fuel { Burn, Fuel, Kg }
@@ -39,6 +40,11 @@ pub fn small_case(events: [Event]) -> Case {
     policy: Policy { sum_insured: 4000, deductible_percent: 10, total_loss_percent: 75 },
     events,
   }
+}
+
+pub fn with_cover(take case: Case, from: Int, to: Int) -> Case {
+  case.policy.cover = Cover { from: month(from), to: month(to) }
+  case
 }
 
 pub fn with_event(case: Case, event: Event) -> Case {

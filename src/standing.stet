@@ -2,6 +2,7 @@
 import json { Json }
 import time { YearMonth }
 import ./condition { Capacity, Condition, intact }
+import ./cover { CoverSummary, counts_left }
 import ./event { Event, Failure, Switchover }
 import ./flaw { Flaw }
 import ./ledger { Entry, Ledger, lost_under, missing, missing_under }
@@ -22,9 +23,10 @@ pub data Case is Json {
 
 pub data Payment { month: YearMonth, amount: Money }
 
-pub data Standing is Json {
+pub data Standing {
   satellite: Text,
   as_of: YearMonth,
+  cover: CoverSummary? = none,
   loss: Loss,
   loss_percent: Percent,
   verdict: Verdict,
@@ -34,6 +36,8 @@ pub data Standing is Json {
   // The whole planned life. The months before `as_of` are as they were, and the rest are forecast.
   months: List<MonthOfService>,
 }
+
+pub Standing is Json { writes_null = true }
 
 spec fn Standing.entries(self) -> [Entry] { @months.map(each => each.entry()) }
 
@@ -47,7 +51,7 @@ spec fn MonthOfService.entry(self) -> Entry {
 }
 
 // Reports the standing in the month `as_of`, leaving out later events. Without it, the month is
-// that of the latest event or payment.
+// that of the latest event or payment, or the cover's first if that's later.
 pub fn assess(case: Case, as_of: YearMonth? = none) -> Standing fails Flaw {
   claim if succeeds {
     result.verdict == case.policy.verdict(result.loss)
@@ -102,6 +106,7 @@ pub fn assess(case: Case, as_of: YearMonth? = none) -> Standing fails Flaw {
   }
 
   month = as_of else case.latest_month()
+  if case.policy.cover is some(period) { period.validate(case.plan, month) }
   if month < case.plan.first_month { fail Flaw.assessed_too_early(case.plan.first_month) }
   (paid, paid_later) = case.paid_by_and_after(month)
   replayed = case.replay(case.plan.first_month.months_until(month))
@@ -112,6 +117,9 @@ pub fn assess(case: Case, as_of: YearMonth? = none) -> Standing fails Flaw {
   Standing {
     satellite: case.satellite.name,
     as_of: month,
+    cover: case.policy.cover.map(period => {
+      CoverSummary { from: period.from, to: period.to, excluded: replayed.excluded }
+    }),
     loss,
     loss_percent: loss.percent(),
     verdict: case.policy.verdict(loss),
@@ -127,8 +135,11 @@ fn Case.latest_month(self) -> YearMonth {
   claim every event in @events { event.month() <= result }
 
   months = @events.map(event => event.month()) + @payments.map(payment => payment.month)
-  months.filter(month => month > @plan.first_month).max() else @plan.first_month
+  months.filter(month => month > @first_month()).max() else @first_month()
 }
+
+// The first month that the policy is charged for.
+fn Case.first_month(self) -> YearMonth { @policy.cover?.from else @plan.first_month }
 
 spec fn Case.all_cents_paid(self) -> Int { @payments.sum(payment => payment.amount.units) }
 
@@ -154,7 +165,7 @@ fn Case.paid_by_and_after(self, month: YearMonth) -> (Money, Money) {
   (paid, later)
 }
 
-type Replayed { condition: Condition, ledger: Ledger, crossings: List<Crossing> }
+type Replayed { condition: Condition, ledger: Ledger, crossings: List<Crossing>, excluded: Size }
 
 // `now` is the age of the report's month.
 fn Case.replay(self, now: Size) -> Replayed {
@@ -169,10 +180,13 @@ fn Case.replay(self, now: Size) -> Replayed {
   }
 
   var condition = Condition(@satellite), crossings = List<Crossing>()
-  var ledger = Ledger(@plan.monthly_counts(condition))
-  ledger.record_forecast(condition)
-
+  planned = @plan.monthly_counts(condition)
   schedule = @events_by_age()
+  first = @plan.first_month.months_until(@first_month())
+  insured = @insured_counts(planned, schedule)
+
+  var ledger = Ledger(insured)
+  ledger.record_forecast(condition)
   for age in 0..now + 1 {
     invariant condition.age == min(age, now)
     invariant identical(
@@ -186,23 +200,35 @@ fn Case.replay(self, now: Size) -> Replayed {
 
     // The forecast only changes when something happens. A month that passes keeps its entry.
     if schedule.get(age) is some(positions) {
-      for done, at in positions {
-        invariant condition.age == age
-        invariant identical(after_events(@start_of(age), @events_in(age)[..done]), some(condition))
-
-        prove @events_in(age)[done] == @events[at]
-        condition.apply(@events[at]) catch refusal { fail Flaw.refused_event(at + 1, refusal) }
-      }
-
+      @apply_events(edit condition, positions)
       ledger.record_forecast(condition)
     }
 
     prove identical(@condition_at(age), some(condition))
-    @note_crossing(edit crossings, ledger, age)
+    if age >= first { @note_crossing(edit crossings, ledger, age) }
     if age < now { condition.end_month() }
   }
 
-  Replayed { condition, ledger, crossings }
+  Replayed { condition, ledger, crossings, excluded: planned[first..].sum() - insured.sum() }
+}
+
+// The number of transponders that the policy insures in each month of the life.
+fn Case.insured_counts(self, planned: [Size], schedule: Map<Int, List<Size>>) -> List<Size> {
+  period = @policy.cover else return planned
+  var condition = Condition(@satellite)
+  for age in 0..@plan.first_month.months_until(period.from) {
+    if schedule.get(age) is some(positions) { @apply_events(edit condition, positions) }
+    condition.end_month()
+  }
+
+  counts_left(planned, condition)
+}
+
+// `positions` are those of the events in the condition's month.
+fn Case.apply_events(self, edit condition: Condition, positions: [Size]) {
+  for at in positions {
+    condition.apply(@events[at]) catch refusal { fail Flaw.refused_event(at + 1, refusal) }
+  }
 }
 
 fn Case.note_crossing(self, edit crossings: List<Crossing>, ledger: Ledger, age: Size) {

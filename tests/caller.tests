@@ -1,9 +1,9 @@
 // These tests import the library by name, so they see only what another project would.
 import json
 import standing {
-  BurnChange, Case, Crossing, Failure, Fuel, FuelLoss, Loss, Money, MonthOfService, Payment, Plan,
-  Policy, PowerChange, Satellite, Settlement, Shortfall, SolarArray, Spare, Standing, Step,
-  Switchover, Tipping, Transponder,
+  BurnChange, Case, Cover, CoverSummary, Crossing, Failure, Fuel, FuelLoss, Loss, Money,
+  MonthOfService, Payment, Plan, Policy, PowerChange, Satellite, Settlement, Shortfall, SolarArray,
+  Spare, Standing, Step, Switchover, Tipping, Transponder,
 }
 import time { YearMonth }
 
@@ -67,6 +67,12 @@ test "another project can build a whole case in code, and read the whole answer"
       MonthOfService { month: february, planned: 1, running: 1, lost: Shortfall {} },
     ],
   }
+}
+
+test "another project can give a cover, and read what it excludes" {
+  var case = built_in_code()
+  case.policy.cover = Cover { from: february, to: february }
+  expect standing.assess(case).cover == CoverSummary { from: february, to: february, excluded: 0 }
 }
 
 test "another project can tell why a case is refused" {

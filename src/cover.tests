@@ -1,0 +1,65 @@
+import ./event { Event }
+import ./plan { Step }
+import ./samples {
+  burn_change, failure, fuel_loss, month, power_loss, power_recovery, small_case, switchover,
+  with_cover,
+}
+import ./standing { Crossing, Payment, Standing, assess }
+
+fn covered(from: Int, to: Int, events: [Event], as_of: Int = 10) -> Standing {
+  assess(with_cover(small_case(events), from, to), month(as_of))
+}
+
+fn Standing.planned(self) -> List<Size> { @months.map(each => each.planned) }
+fn Standing.running(self) -> List<Size> { @months.map(each => each.running) }
+
+test "earlier damage is neither claimed nor insured" {
+  report = covered(4, 10, [failure(2, "C1"), fuel_loss(3, 8)])
+  expect report.planned() == [0, 0, 0, 3, 3, 3, 3, 3, 0, 0]
+  expect report.running() == [4, 3, 3, 3, 3, 3, 3, 3, 0, 0]
+  expect report.loss.lost == 0
+  expect report.cover == CoverSummary { from: month(4), to: month(10), excluded: 28 - 15 }
+}
+
+test "an event in the cover's first month is claimed" {
+  report = covered(4, 10, [failure(3, "C1"), failure(4, "C2")])
+  expect report.loss.lost == 7 and report.loss.planned == 21
+}
+
+test "a workaround doesn't raise what's insured" {
+  report = covered(4, 10, [power_loss(2, "north", 200), power_recovery(each(4, 5), "north", 200)])
+  expect report.planned() == [0, 0, 0, 2, 2, 2, 2, 2, 2, 2]
+}
+
+test "verdicts start in the cover's first month" {
+  events = [power_loss(1, "north", 300), power_recovery(3, "north", 300), failure(4, "C1")]
+  expect covered(4, 10, events).crossings
+    == [Crossing { month: month(4), verdict: :partial, loss_percent: 25 }]
+}
+
+test "the default month is the cover's first, unless there's later news" {
+  var case = with_cover(small_case([failure(2, "C1")]), 4, 6)
+  case.payments = [Payment { month: month(3), amount: 10 }]
+  expect assess(case).as_of == month(4) and assess(case).settlement.overpaid == 10
+  case.events.push(failure(8, "C2"))
+  expect assess(case).as_of == month(8)
+}
+
+test "a cover has to start within the life, and by the report's month" {
+  expect covered(each(0, 11), 12, [], as_of: 12) fails :cover_outside_life(_)
+  expect covered(4, 3, []) fails :cover_ends_before_start(_, _)
+  expect covered(4, 6, [], as_of: each(3, 0)) fails :assessed_before_cover(_)
+  expect covered(10, each(10, 500), []).loss.planned == 4
+}
+
+test "a cover with nothing to insure is refused" {
+  expect covered(4, 6, [fuel_loss(3, 17), burn_change(4, 0.1)]) fails :nothing_left_to_cover
+
+  var case = with_cover(small_case([]), 4, 6)
+  case.plan.steps = [Step { from: month(4), transponders: 0 }]
+  expect assess(case) fails :nothing_left_to_cover
+}
+
+test "an impossible event is refused before the cover too" {
+  expect covered(4, 6, [switchover(2, "KS", "K1")]) fails :refused_event(1, :transponder_in_service)
+}
