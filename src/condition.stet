@@ -157,6 +157,15 @@ fn Condition.array_named(self, name: Str) -> Size {
   at
 }
 
+// For the satellite as a cover left it. The real one's workarounds help it, but no damage does
+// harm.
+pub fn Condition.take_workarounds(edit self, real: Condition) {
+  require real.arrays.size == @arrays.size
+
+  for at, array in real.arrays { @arrays[at].take_recoveries(array) }
+  @tank.take_savings(real.tank)
+}
+
 pub fn Condition.end_month(edit self) {
   // The forecast comes true if nothing happens.
   claim @age == old @age + 1

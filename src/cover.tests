@@ -5,6 +5,7 @@ import ./samples {
   with_cover,
 }
 import ./standing { Crossing, Payment, Standing, assess }
+import ./tipping { Tipping }
 
 fn covered(from: Int, to: Int, events: [Event], as_of: Int = 10) -> Standing {
   assess(with_cover(small_case(events), from, to), month(as_of))
@@ -62,4 +63,58 @@ test "a cover with nothing to insure is refused" {
 
 test "an impossible event is refused before the cover too" {
   expect covered(4, 6, [switchover(2, "KS", "K1")]) fails :refused_event(1, :transponder_in_service)
+}
+
+test "damage counts up to the cover's last month, and no later" {
+  later = [failure(5, "C2"), failure(5, "south"), power_loss(6, "north", 300), fuel_loss(7, 12)]
+  expect covered(1, 4, [failure(4, "C1")] + later).running() == [4, 4, 4, 3, 3, 3, 3, 3, 3, 3]
+}
+
+test "a spare that was idle when the cover ended stands in, whatever became of it" {
+  fate = each(failure(5, "KS"), switchover(5, "KS", "K2"))
+  expect covered(1, 4, [failure(2, "K1"), failure(5, "K2"), fate]).loss.lost == 0
+}
+
+test "a recovery after the cover undoes a later loss first, and a later loss doesn't undo it" {
+  events = [
+    power_loss(2, "north", 200),
+    power_loss(4, "north", 100),
+    power_recovery(5, "north", 100),
+    power_recovery(7, "north", 100),
+    power_loss(8, "north", 200),
+    failure(9, "north"),
+  ]
+  expect covered(1, 3, events).running() == [4, 2, 2, 2, 2, 2, 3, 3, 3, 3]
+}
+
+test "one array's recovery isn't set against another's later loss" {
+  events = [
+    power_loss(2, "north", 100),
+    power_loss(4, "south", 200),
+    power_recovery(5, "north", 100),
+  ]
+  expect covered(1, 3, events).loss.lost == 3
+}
+
+test "a workaround that's undone within its month counts for nothing" {
+  power = [power_recovery(5, "north", 100), power_loss(5, "north", 100)]
+  expect covered(1, 3, [power_loss(2, "north", 100)] + power).loss.lost == 9
+  expect covered(1, 3, [fuel_loss(2, 10), burn_change(5, 1), burn_change(5, 2)]).loss.lost == 12
+}
+
+test "the burn counts as the lowest since the cover ended, but can't undo a retirement" {
+  expect covered(1, 3, [fuel_loss(2, 10), burn_change(5, 1), burn_change(6, 3)]).loss.lost == 0
+  expect covered(1, 3, [burn_change(1, 1), burn_change(2, 4), burn_change(4, 5)]).loss.lost == 16
+  expect covered(1, 3, [fuel_loss(2, 11), burn_change(8, 0.1)]).loss.lost == 16
+}
+
+test "events after the cover are checked against the real satellite" {
+  expect covered(1, 3, [failure(5, "C1"), failure(6, "C1")]) fails :refused_event(2, _)
+  expect covered(1, 3, [fuel_loss(4, 10), fuel_loss(4, 10)]) fails :refused_event(2, _)
+  expect covered(1, 3, [failure(5, "K1"), switchover(6, "KS", "K1")]).loss.lost == 0
+}
+
+test "the warning lasts until the cover's last month" {
+  expect covered(1, 1, [], as_of: 1).tipping == Tipping { units: ["north"], fuel_kg: 18.001 }
+  expect covered(1, 1, [], as_of: 2).tipping == Tipping {}
 }

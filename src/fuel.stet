@@ -45,6 +45,9 @@ pub fn Tank.lose(edit self, kg: Kg) {
 
 pub fn Tank.change_burn(edit self, burn: Burn) { @burn = burn }
 
+// Counts the burn as no more than the real tank's.
+pub fn Tank.take_savings(edit self, real: Tank) { @burn = min(@burn, real.burn) }
+
 test "only whole months of fuel count" {
   var tank = Tank(Fuel { kg: 10, monthly_burn_kg: 2.5 })
   expect tank.months_left() == 4

@@ -88,6 +88,10 @@ fn causes(lost: Shortfall) -> Text {
 }
 
 fn warning(standing: Standing) -> Text {
+  if standing.cover is some(cover) and standing.as_of > cover.to {
+    return "Cover has ended, and later damage is left out.\n"
+  }
+
   if standing.verdict == :total { return "" }
 
   var lines = standing.tipping.units.map(name => "- {printf.replace_control_chars(name)} fails\n")

@@ -48,6 +48,9 @@ pub fn ArrayState.recover(edit self, watts: Watts) {
   @lost -= watts
 }
 
+// Counts the lost power as no more than the real array's.
+pub fn ArrayState.take_recoveries(edit self, real: ArrayState) { @lost = min(@lost, real.lost) }
+
 // The platform, which keeps the satellite alive, is served before any transponder.
 pub spec fn watts_to_share(arrays: [ArrayState], platform_watts: Watts, age: Int) -> Int {
   max(arrays.sum(array => array.watts_at(age)) - platform_watts, 0)

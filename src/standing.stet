@@ -125,7 +125,11 @@ pub fn assess(case: Case, as_of: YearMonth? = none) -> Standing fails Flaw {
     verdict: case.policy.verdict(loss),
     settlement: case.policy.settle(loss, paid, paid_later),
     crossings: replayed.crossings,
-    tipping: tipping.find(replayed.condition, replayed.ledger, case.policy),
+    tipping: if case.policy.ends_before(month) {
+      Tipping {}
+    } else {
+      tipping.find(replayed.condition, replayed.ledger, case.policy)
+    },
     months,
   }
 }
@@ -179,8 +183,10 @@ fn Case.replay(self, now: Size) -> Replayed {
       and @satellite.spells_each_band_one_way()
   }
 
-  var condition = Condition(@satellite), crossings = List<Crossing>()
-  planned = @plan.monthly_counts(condition)
+  // Events are checked against the real satellite. The report follows `condition`, which is the
+  // same until the cover ends, and then takes only the real one's workarounds.
+  var real = Condition(@satellite), condition = copy real, crossings = List<Crossing>()
+  planned = @plan.monthly_counts(real)
   schedule = @events_by_age()
   first = @plan.first_month.months_until(@first_month())
   insured = @insured_counts(planned, schedule)
@@ -200,13 +206,22 @@ fn Case.replay(self, now: Size) -> Replayed {
 
     // The forecast only changes when something happens. A month that passes keeps its entry.
     if schedule.get(age) is some(positions) {
-      @apply_events(edit condition, positions)
+      @apply_events(edit real, positions)
+      if @policy.ends_before(@plan.month_at(age)) {
+        condition.take_workarounds(real)
+      } else {
+        condition = copy real
+      }
+
       ledger.record_forecast(condition)
     }
 
     prove identical(@condition_at(age), some(condition))
     if age >= first { @note_crossing(edit crossings, ledger, age) }
-    if age < now { condition.end_month() }
+    if age < now {
+      real.end_month()
+      condition.end_month()
+    }
   }
 
   Replayed { condition, ledger, crossings, excluded: planned[first..].sum() - insured.sum() }

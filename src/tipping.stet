@@ -8,7 +8,7 @@ import ./policy { Policy }
 
 part proofs/tipping
 
-// Both are empty if the loss is total already.
+// Both are empty if the loss is total already, or the cover has ended.
 pub data Tipping {
   // The transponders, spares and arrays whose failure would be enough by itself.
   units: List<Text> = [],
