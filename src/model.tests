@@ -1,9 +1,10 @@
 // A slow model of the rules, which random_cases.tests makes cases for. It shares only data types
 // with the library. Months are numbered from 1, as in samples.tests.
+import ./cover { Cover }
 import ./event { Event }
 import ./plan { Shortfall }
 import ./policy { Verdict }
-import ./samples { month }
+import ./samples { month, without_cover }
 import ./satellite { Satellite }
 import ./solar { SolarArray }
 import ./standing { Case }
@@ -19,13 +20,23 @@ data Facts {
 }
 
 // The facts in month `number`, given the events up to `as_of`. None if an event is impossible.
-fn facts_in(case: Case, number: Int, as_of: Int) -> Facts? {
+// They're the real satellite's, unless a cover is given.
+fn facts_in(case: Case, number: Int, as_of: Int, cover: Cover? = none) -> Facts? {
   fuel = case.satellite.fuel
   var facts = Facts { grams: fuel.kg.units, burn: fuel.monthly_burn_kg.units }
   for now in 1..=number {
-    for event in case.events {
-      if now <= as_of and event.month() == month(now) and not facts.learn(case, event, now) {
-        return none
+    if now <= as_of and cover is some(period) and month(now) > period.to {
+      real = try facts_in(case, now, now)
+      for array, watts in real.watts_lost {
+        facts.watts_lost[array] = min(facts.watts_lost.get(array) else 0, watts)
+      }
+
+      facts.burn = min(facts.burn, real.burn)
+    } else {
+      for event in case.events {
+        if now <= as_of and event.month() == month(now) and not facts.learn(case, event, now) {
+          return none
+        }
       }
     }
 
@@ -127,7 +138,7 @@ fn Facts.largest_set(self, satellite: Satellite, watts: Int) -> Int {
 }
 
 pub fn running(case: Case, number: Int, as_of: Int) -> Int {
-  facts = facts_in(case, number, as_of) else panic("the case is possible")
+  facts = facts_in(case, number, as_of, case.policy.cover) else panic("the case is possible")
   if not facts.has_fuel { return 0 }
 
   satellite = case.satellite
@@ -135,14 +146,30 @@ pub fn running(case: Case, number: Int, as_of: Int) -> Int {
   facts.largest_set(satellite, watts)
 }
 
-pub fn insured(case: Case, number: Int) -> Int {
+fn planned_in(case: Case, number: Int) -> Int {
   started = case.plan.steps.filter(step => step.from <= month(number))
   started.max_by(step => step.from)?.transponders else case.satellite.transponders.size
 }
 
+pub fn insured(case: Case, number: Int) -> Int {
+  cover = case.policy.cover else return planned_in(case, number)
+  if month(number) < cover.from { return 0 }
+  month_before = month(1).months_until(cover.from)
+  min(planned_in(case, number), running(without_cover(case), number, as_of: month_before))
+}
+
+pub fn excluded(case: Case, cover: Cover) -> Int {
+  var count = 0
+  for number in 1..=case.plan.life_months {
+    if month(number) >= cover.from { count += planned_in(case, number) - insured(case, number) }
+  }
+
+  count
+}
+
 // Hardware is blamed for what would still be lost with unlimited power.
 pub fn causes(case: Case, number: Int, as_of: Int) -> Shortfall {
-  facts = facts_in(case, number, as_of) else panic("the case is possible")
+  facts = facts_in(case, number, as_of, case.policy.cover) else panic("the case is possible")
   planned = insured(case, number)
   lost = max(planned - running(case, number, as_of), 0)
   if not facts.has_fuel { return Shortfall { fuel: lost } }

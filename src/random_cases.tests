@@ -6,7 +6,10 @@ import ./model
 import ./payload { Spare, Transponder }
 import ./plan { Plan, Step }
 import ./policy { Money, Percent, Policy }
-import ./samples { burn_change, failure, fuel_loss, month, power_loss, power_recovery, switchover }
+import ./samples {
+  burn_change, failure, fuel_loss, month, power_loss, power_recovery, switchover, with_cover,
+  without_cover,
+}
 import ./satellite { Satellite }
 import ./solar { SolarArray }
 import ./standing { Case, Payment }
@@ -154,6 +157,57 @@ pub fn histories(edit rng: Rng, months_beyond: Int = 0, count: Size = 10) -> Lis
   })
 }
 
+// Power and burn go up and down, since they're what still counts after a cover.
+fn add_workarounds(edit rng: Rng, edit case: Case, last: Int) {
+  for _ in 0..rng.below(3 * last) {
+    number = 1 + rng.below(last)
+    array = "A{rng.below(case.satellite.arrays.size)}"
+    case.events.push(match rng.below(5) {
+      0..=1 => power_loss(number, array, rng.below(4))
+      2..=3 => power_recovery(number, array, rng.below(4))
+      else => burn_change(number, Kg.units(1 + rng.below(4)))
+    })
+
+    if not model.is_possible(case, last) { _ = case.events.pop() }
+  }
+}
+
+// A case with no cover, and the last month of its events, which may be just after the life.
+pub fn history_with_workarounds(edit rng: Rng) -> (Case, Int) {
+  var case = intact(edit rng)
+  last = case.plan.life_months + rng.below(2)
+  add_workarounds(edit rng, edit case, last)
+  for _ in 0..rng.below(2 * last) {
+    case.events.push(event(edit rng, case, 1 + rng.below(last)))
+    if not model.is_possible(case, last) { _ = case.events.pop() }
+  }
+
+  add_payments(edit rng, edit case, last)
+  (case, last)
+}
+
+pub fn insures_something(case: Case) -> Bool {
+  month(1)
+    .through(month(case.plan.life_months))
+    .any(each => { model.insured(case, month(1).months_until(each) + 1) > 0 })
+}
+
+// Cases with a cover that's accepted, each with a month to report on, in the cover or after it.
+pub fn covered_histories(edit rng: Rng, count: Size = 5) -> List<(Case, Int)> {
+  var cases = List<(Case, Int)>()
+  while cases.size < count {
+    (history, last) = history_with_workarounds(edit rng)
+    from = 1 + min(rng.below(history.plan.life_months), rng.below(history.plan.life_months))
+    var case = with_cover(history, from, from + rng.below(4))
+    if not insures_something(case) { continue }
+    as_of = from + rng.below(last + 2 - from)
+    if rng.below(3) == 0 { bring_to_the_brink(edit rng, edit case, as_of) }
+    cases.push((case, as_of))
+  }
+
+  cases
+}
+
 // The tests that use these cases would still pass if the cases became dull.
 test "the random histories reach every verdict, cause and kind of warning" {
   var rng = random.new(1), seen = Set<Text>()
@@ -176,5 +230,34 @@ test "the random histories reach every verdict, cause and kind of warning" {
   expect seen.keys().sorted() == [
     "A warning", "S warning", "T warning", "fuel", "fuel warning", "hardware and power",
     "out of order", "overpaid", "partial", "second payment", "steps", "total", "within_deductible",
+  ]
+}
+
+test "the random covers reach earlier damage, later damage and later workarounds" {
+  var rng = random.new(1), seen = Set<Text>()
+  for (case, as_of) in covered_histories(edit rng, count: 300) {
+    report = standing.assess(case, month(as_of))
+    cover = report.cover else panic("the case has a cover")
+    seen.add(report.verdict.name)
+    if cover.excluded > 0 and report.loss.lost > 0 { seen.add("earlier damage") }
+    if not report.tipping.units.is_empty() { seen.add("warning") }
+    if report.as_of <= cover.to { continue }
+
+    real = standing.assess(without_cover(case), report.as_of)
+    if real.months.map(each => each.running) != report.months.map(each => each.running) {
+      seen.add("later damage")
+    }
+
+    at_end = standing.assess(case, cover.to)
+    if report.months.sum(each => each.lost.fuel) < at_end.months.sum(each => each.lost.fuel) {
+      seen.add("later saving")
+    } else if report.loss.lost < at_end.loss.lost {
+      seen.add("later recovery")
+    }
+  }
+
+  expect seen.keys().sorted() == [
+    "earlier damage", "later damage", "later recovery", "later saving", "partial", "total",
+    "warning", "within_deductible",
   ]
 }

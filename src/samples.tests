@@ -47,6 +47,11 @@ pub fn with_cover(take case: Case, from: Int, to: Int) -> Case {
   case
 }
 
+pub fn without_cover(take case: Case) -> Case {
+  case.policy.cover = none
+  case
+}
+
 pub fn with_event(case: Case, event: Event) -> Case {
   Case { ..case, events: case.events + [event] }
 }

@@ -5,7 +5,7 @@ import ./plan { Step }
 import ./random_cases
 import ./samples {
   burn_change, failure, fuel_loss, month, power_loss, power_recovery, small_case, switchover,
-  with_event,
+  with_cover, with_event,
 }
 
 fn lost(events: [Event], as_of: Int = 10) -> Size {
@@ -130,12 +130,20 @@ test "the standing matches the model's" (seed: u64) {
   }
 }
 
+test "the standing under a cover matches the model's" (seed: u64) {
+  var rng = random.new(seed)
+  for (case, as_of) in random_cases.covered_histories(edit rng) { compare_with_model(case, as_of) }
+}
+
 fn compare_with_model(case: Case, as_of: Int) {
   standing = assess(case, month(as_of))
   expected = model.outcome(case, as_of)
   expect standing.loss.lost == expected.lost and standing.loss.planned == expected.planned
   expect standing.loss_percent.units == expected.lost * 10_000 / expected.planned
   expect standing.verdict == expected.verdict
+  expect standing.cover == case.policy.cover.map(cover => {
+    CoverSummary { from: cover.from, to: cover.to, excluded: model.excluded(case, cover) }
+  })
 
   paid = model.cents_paid(case, as_of)
   paid_in_all = case.payments.sum(payment => payment.amount.units)
@@ -157,6 +165,7 @@ fn compare_with_model(case: Case, as_of: Int) {
 
   var changes = List<Crossing>(), previous = Verdict.within_deductible
   for number in 1..=as_of {
+    if case.policy.cover is some(cover) and month(number) < cover.from { continue }
     then = model.outcome(case, number)
     if then.verdict != previous {
       loss_percent = Percent.units(then.lost * 10_000 / then.planned)
@@ -177,6 +186,32 @@ test "an event is refused just when the model finds it impossible" (seed: u64) {
       _ = assess(case)
     } else {
       expect assess(case) fails :refused_event(number, _) and number == case.events.size
+    }
+  }
+}
+
+test "under a cover, an event is refused just when it's really impossible" (seed: u64) {
+  var rng = random.new(seed)
+  for (history, as_of) in random_cases.covered_histories(edit rng) {
+    case = with_event(history, random_cases.event(edit rng, history, as_of))
+    if model.is_possible(case, as_of) {
+      _ = assess(case, month(as_of))
+    } else {
+      expect assess(case, month(as_of)) fails :refused_event(number, _)
+        and number == case.events.size
+    }
+  }
+}
+
+test "a cover is refused just when the model finds nothing to insure" (seed: u64) {
+  var rng = random.new(seed)
+  (history, _) = random_cases.history_with_workarounds(edit rng)
+  for from in 1..=history.plan.life_months {
+    case = with_cover(history, from, from)
+    if random_cases.insures_something(case) {
+      _ = assess(case)
+    } else {
+      expect assess(case) fails :nothing_left_to_cover
     }
   }
 }

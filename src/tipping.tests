@@ -36,6 +36,12 @@ test "the warning is what trying every failure in the model finds" (seed: u64) {
   for (case, as_of) in random_cases.histories(edit rng) { compare_with_model(case, as_of) }
 }
 
+// Once the cover has ended, the model finds that no failure would do it.
+test "the warning under a cover is what the model finds too" (seed: u64) {
+  var rng = random.new(seed)
+  for (case, as_of) in random_cases.covered_histories(edit rng) { compare_with_model(case, as_of) }
+}
+
 fn compare_with_model(case: Case, as_of: Int) {
   var expected = Tipping {}
   if model.outcome(case, as_of).verdict != :total {
