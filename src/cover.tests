@@ -1,5 +1,7 @@
+import random
 import ./event { Event }
 import ./plan { Step }
+import ./random_cases
 import ./samples {
   burn_change, failure, fuel_loss, month, power_loss, power_recovery, small_case, switchover,
   with_cover,
@@ -117,4 +119,50 @@ test "events after the cover are checked against the real satellite" {
 test "the warning lasts until the cover's last month" {
   expect covered(1, 1, [], as_of: 1).tipping == Tipping { units: ["north"], fuel_kg: 18.001 }
   expect covered(1, 1, [], as_of: 2).tipping == Tipping {}
+}
+
+test "covers that don't overlap never charge for the same service twice" (seed: u64) {
+  var rng = random.new(seed)
+  for _ in 0..10 {
+    (case, last) = random_cases.history_with_workarounds(edit rng)
+    as_of = 1 + rng.below(last + 1)
+    var uncharged = assess(case, month(as_of)).months.map(each => Int(each.lost.total()))
+
+    // Most covers start as the one before ends, and some leave a gap.
+    var from = 1 + rng.below(2)
+    while from <= min(as_of, case.plan.life_months) {
+      to = from + rng.below(3)
+      policy = with_cover(case, from, to)
+      if random_cases.insures_something(policy) {
+        for age, each in assess(policy, month(as_of)).months { uncharged[age] -= each.lost.total() }
+      }
+
+      from = to + 1 + rng.below(4) / 3
+    }
+
+    expect uncharged.all(count => count >= 0)
+  }
+}
+
+test "a cover with no event in its months loses nothing" (seed: u64) {
+  var rng = random.new(seed)
+  for _ in 0..10 {
+    (history, last) = random_cases.history_with_workarounds(edit rng)
+    for from in 1..=history.plan.life_months {
+      next_event = history.events.map(event => event.month()).filter(at => at >= month(from)).min()
+      to = month(1).months_until(next_event else month(last + 1))
+      case = with_cover(history, from, to)
+      if to < from or not random_cases.insures_something(case) { continue }
+      for as_of in from..=last + 1 { expect assess(case, month(as_of)).loss.lost == 0 }
+    }
+  }
+}
+
+test "once a cover has ended, its loss never rises" (seed: u64) {
+  var rng = random.new(seed)
+  for (case, _) in random_cases.covered_histories(edit rng, count: 10) {
+    cover = case.policy.cover else panic("the case has a cover")
+    losses = cover.to.through(month(20)).map(as_of => assess(case, as_of).loss.lost)
+    expect losses.reversed().is_sorted()
+  }
 }

@@ -294,6 +294,34 @@ test "time alone changes no loss" (seed: u64) {
   }
 }
 
+test "under a cover too, neither time nor a covered failure changes the loss" (seed: u64) {
+  var rng = random.new(seed)
+  for _ in 0..10 {
+    (history, last) = random_cases.history_with_workarounds(edit rng)
+
+    // The failure comes before the cover, during it or after it, and so may its switchover.
+    then = 1 + rng.below(last)
+    from = 1 + rng.below(history.plan.life_months)
+    var case = with_cover(history, from, from + rng.below(3))
+    case.events.retain(event => event.month() <= month(then))
+    if not random_cases.insures_something(case) { continue }
+    expect_same_loss(assess(case, month(last + 3)), assess(case, month(max(then, from))))
+
+    for transponder in case.satellite.transponders {
+      unit = model.unit_serving(case, transponder.name, then) else continue
+      spares = model.free_spares(case, transponder.band, then)
+      spare = rng.choice(spares) else continue
+      failed = with_event(case, failure(then, unit))
+      switched = with_event(failed, switchover(then + rng.below(5), spare, transponder.name))
+      for number in from..=last + 5 {
+        expected = assess(case, month(number))
+        expect_same_loss(assess(failed, month(number)), expected)
+        expect_same_loss(assess(switched, month(number)), expected)
+      }
+    }
+  }
+}
+
 fn expect_same_loss(standing: Standing, expected: Standing) {
   expect standing.loss == expected.loss and standing.months == expected.months
   expect standing.verdict == expected.verdict and standing.crossings == expected.crossings

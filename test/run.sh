@@ -32,6 +32,14 @@ test "$(grep ' fails$' report)" = '- wing fails'
 
 "$PROGRAM" - --json < case.json | grep -qF '"payable":35050.00'
 
+# A cover for months 240 to 251. The 40 transponders that are down by then aren't insured for the
+# 360 months that remain, and its own 12 failures lose 360, 359, ... 349 months each.
+sed 's/"total_loss_percent": 40/&, "cover": {"from": "2020-01", "to": "2020-12"}/' case.json |
+  "$PROGRAM" - > report
+grep -F 'Cover 2020-01 to 2020-12, excluding 14,400 transponder-months' report
+grep -F 'Lost 4,254 of 345,600 transponder-months' report
+test "$(tail -n 1 report)" = 'Cover has ended, and later damage is left out.'
+
 code=0
 head -c 1000 case.json | "$PROGRAM" - > report 2> error || code=$?
 test "$code" = 1
