@@ -80,6 +80,15 @@ spec fn Condition.band_of(self, name: Text) -> Text? {
   }
 }
 
+// They differ at most in which units serve the same needs.
+pub spec fn Condition.is_like(self, other: Condition) -> Bool {
+  @payload.needs(:all_usable) == other.payload.needs(:all_usable)
+    and @age == other.age
+    and @arrays == other.arrays
+    and @tank == other.tank
+    and @platform_watts == other.platform_watts
+}
+
 // The event is taken to be in the current month.
 pub fn Condition.apply(edit self, event: Event) {
   claim @age == old @age
@@ -98,7 +107,8 @@ pub fn Condition.apply(edit self, event: Event) {
   }
 
   claim if succeeds and (old self).covers(event) {
-    every months: Size { @capacity_in(months) == (old self).capacity_in(months) }
+    @is_like(old self)
+      and every months: Size { @capacity_in(months) == (old self).capacity_in(months) }
   }
 
   match event {
@@ -161,9 +171,25 @@ fn Condition.array_named(self, name: Str) -> Size {
 // harm.
 pub fn Condition.take_workarounds(edit self, real: Condition) {
   require real.arrays.size == @arrays.size
+  claim identical(self, (old self).with_workarounds(real))
 
   for at, array in real.arrays { @arrays[at].take_recoveries(array) }
   @tank.take_savings(real.tank)
+}
+
+pub spec fn Condition.with_workarounds(self, real: Condition) -> Condition {
+  arrays = range_list(0, @arrays.size).map(at => {
+    @arrays[at].with_recoveries(real.arrays.get(at) else @arrays[at])
+  })
+
+  Condition { ..self, arrays, tank: @tank.with_savings(real.tank) }
+}
+
+// Whether the real satellite has no workaround left for this one to take.
+pub spec fn Condition.has_workarounds_of(self, real: Condition) -> Bool {
+  @arrays.size == real.arrays.size
+    and (every at, array in @arrays { array.with_recoveries(real.arrays[at]) == array })
+    and @tank.with_savings(real.tank) == @tank
 }
 
 pub fn Condition.end_month(edit self) {

@@ -24,6 +24,12 @@ internal fn Cover.validate(self, plan: Plan, report_month: YearMonth) {
 // satellite as the cover begins, before that month's events.
 internal fn counts_left(planned: [Size], start: Condition) -> List<Size> {
   require start.age <= planned.size
+  claim if succeeds {
+    result.size == planned.size and every age, count in result {
+      count
+        == if age < start.age { 0 } else { min(planned[age], start.running_in(age - start.age)) }
+    }
+  }
 
   forecast = start.forecast(planned.size - start.age)
   counts: List<Size> = List.filled_by(planned.size, age => {

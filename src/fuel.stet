@@ -48,6 +48,10 @@ pub fn Tank.change_burn(edit self, burn: Burn) { @burn = burn }
 // Counts the burn as no more than the real tank's.
 pub fn Tank.take_savings(edit self, real: Tank) { @burn = min(@burn, real.burn) }
 
+pub spec fn Tank.with_savings(self, real: Tank) -> Tank {
+  if real.burn < @burn { Tank { ..self, burn: real.burn } } else { self }
+}
+
 test "only whole months of fuel count" {
   var tank = Tank(Fuel { kg: 10, monthly_burn_kg: 2.5 })
   expect tank.months_left() == 4

@@ -23,21 +23,62 @@ spec fn Case.condition_at(self, age: Int) -> Condition? {
   after_events(@start_of(age), @events_in(age))
 }
 
+// The age of the first month that the policy is charged for.
+spec fn Case.first_age(self) -> Int {
+  period = @policy.cover else return 0
+  @plan.age_of(period.from)
+}
+
+spec fn Case.is_after_cover(self, age: Int) -> Bool {
+  @policy.cover is some(period) and age > @plan.age_of(period.to)
+}
+
+// The satellite that the report follows. It's the real one until the cover ends, and then it only
+// ages and takes the real one's workarounds.
+spec fn Case.followed_at(self, age: Int) -> Condition? {
+  real = @condition_at(age) else return none
+  if not @is_after_cover(age) { return real }
+  start = @followed_from(age) else return none
+  start.with_workarounds(real)
+}
+
+// The same, before the month's events.
+spec fn Case.followed_from(self, age: Int) -> Condition? {
+  if age <= 0 { return intact(@satellite) }
+  before = @followed_at(age - 1) else return none
+  before.a_month_later()
+}
+
+spec fn Case.planned_at(self, age: Int) -> Int {
+  @plan.insured_at(age, @satellite.transponders.size)
+}
+
+spec fn Case.planned_from_first(self) -> Int {
+  range_list(@first_age(), @plan.life_months).sum(age => @planned_at(age))
+}
+
+// A cover insures no more than was forecast as it began, before that month's events.
+spec fn Case.insured_at(self, age: Int) -> Int {
+  if @policy.cover is none { return @planned_at(age) }
+  if age < @first_age() { return 0 }
+  start = @start_of(@first_age()) else return 0
+  min(@planned_at(age), start.running_in(age - @first_age()))
+}
+
 // A past month follows from the events up to it. The rest are forecast from the report's month.
 spec fn Case.capacity_of(self, age: Int, now: Int) -> Capacity? {
-  condition = @condition_at(min(age, now)) else return none
+  condition = @followed_at(min(age, now)) else return none
   condition.capacity_in(max(age - now, 0))
 }
 
 spec fn Case.has_plan(self, entries: [Entry]) -> Bool {
-  entries.size == @plan.life_months and every age, entry in entries {
-    entry.planned == @plan.insured_at(age, @satellite.transponders.size)
-  }
+  entries.size == @plan.life_months
+    and every age, entry in entries { entry.planned == @insured_at(age) }
 }
 
 spec fn Case.has_past(self, entries: [Entry], now: Int) -> Bool {
   every age, entry in entries {
-    age >= now or (@condition_at(age) is some(then) and entry.records(then.capacity_in(0)))
+    age >= now or (@followed_at(age) is some(then) and entry.records(then.capacity_in(0)))
   }
 }
 
@@ -49,7 +90,10 @@ spec fn Case.is_service(self, entries: [Entry], now: Int) -> Bool {
 
 spec fn Case.has_right_warning(self, standing: Standing) -> Bool {
   warning = standing.tipping
-  if standing.verdict == :total { return warning.units.is_empty() and warning.fuel_kg is none }
+  if standing.verdict == :total or @is_after_cover(@plan.age_of(standing.as_of)) {
+    return warning.units.is_empty() and warning.fuel_kg is none
+  }
+
   condition = @condition_at(@plan.age_of(standing.as_of)) else return false
   warning.is_possible(condition) and warning.is_exact(standing.entries(), condition, @policy)
 }
@@ -58,14 +102,14 @@ spec fn Case.has_right_warning(self, standing: Standing) -> Bool {
 spec fn Case.lost_in(self, age: Int, now: Int) -> Int {
   capacity = @capacity_of(age, now) else return 0
   running = if capacity.has_fuel { capacity.powered } else { 0 }
-  max(@plan.insured_at(age, @satellite.transponders.size) - running, 0)
+  max(@insured_at(age) - running, 0)
 }
 
 spec fn Case.verdict_at(self, now: Int) -> Verdict {
-  if now < 0 { return :within_deductible }
+  if now < @first_age() { return :within_deductible }
   life = range_list(0, @plan.life_months)
   lost = life.sum(age => @lost_in(age, now))
-  planned = life.sum(age => @plan.insured_at(age, @satellite.transponders.size))
+  planned = life.sum(age => @insured_at(age))
   if lost * 10_000 >= @policy.total_loss_percent.units * planned { return :total }
   if lost * 10_000 > @policy.deductible_percent.units * planned {
     :partial

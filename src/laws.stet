@@ -30,7 +30,7 @@ pub proof fn a_recorded_payment_is_not_payable_again(
 
     // A payment is no part of the satellite's history.
     same_events_same_history(case, next, now)
-    same_capacity_same_months(case, before, next, after, now, now)
+    alike_satellites_give_the_same_months(case, before, next, after, now)
   }
 }
 
@@ -45,7 +45,15 @@ pub proof fn the_warning_comes_true(case: Case, next: Case, event: Event) {
   if assess(case, event.month()) returns before and assess(next, event.month()) returns after {
     now = case.plan.age_of(event.month())
     one_more_event(case, next, event, now)
-    if next.condition_at(now) is some(worse) {
+    prove case.insures_the_same_as(next)
+    if case.is_after_cover(now) {
+      prove if next.followed_at(now) is some(same) { identical(case.followed_at(now), some(same)) }
+      prove every age in 0..case.plan.life_months {
+        case.capacity_of(age, now) == next.capacity_of(age, now)
+      }
+
+      same_capacity_same_months(case, before, next, after, now, now)
+    } else if next.condition_at(now) is some(worse) {
       age_is_kept(next, now)
       same_past_gives_the_loss(case, before, next, after, worse)
     }
@@ -68,11 +76,7 @@ pub proof fn a_covered_failure_pays_nothing(case: Case, next: Case, event: Event
 
   if assess(case, event.month()) returns before and assess(next, event.month()) returns after {
     one_more_event(case, next, event, now)
-    prove every age in 0..case.plan.life_months {
-      case.capacity_of(age, now) == next.capacity_of(age, now)
-    }
-
-    same_capacity_same_months(case, before, next, after, now, now)
+    alike_satellites_give_the_same_months(case, before, next, after, now)
   }
 }
 
@@ -95,13 +99,11 @@ pub proof fn a_covered_failure_never_pays(
 
   if assess(case, as_of) returns before and assess(next, as_of) returns after {
     now = case.plan.age_of(as_of)
-    prove every age in 0..case.plan.life_months {
-      case.capacity_of(age, now) == next.capacity_of(age, now)
-    } by {
-      a_covered_failure_keeps_capacity(case, next, failure, switchover, min(age, now), age)
+    prove every age in 0..=now { are_alike(case.condition_at(age), next.condition_at(age)) } by {
+      a_covered_failure_keeps_capacity(case, next, failure, switchover, age)
     }
 
-    same_capacity_same_months(case, before, next, after, now, now)
+    alike_satellites_give_the_same_months(case, before, next, after, now)
   }
 }
 

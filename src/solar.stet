@@ -51,6 +51,10 @@ pub fn ArrayState.recover(edit self, watts: Watts) {
 // Counts the lost power as no more than the real array's.
 pub fn ArrayState.take_recoveries(edit self, real: ArrayState) { @lost = min(@lost, real.lost) }
 
+pub spec fn ArrayState.with_recoveries(self, real: ArrayState) -> ArrayState {
+  if real.lost < @lost { ArrayState { ..self, lost: real.lost } } else { self }
+}
+
 // The platform, which keeps the satellite alive, is served before any transponder.
 pub spec fn watts_to_share(arrays: [ArrayState], platform_watts: Watts, age: Int) -> Int {
   max(arrays.sum(array => array.watts_at(age)) - platform_watts, 0)

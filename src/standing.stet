@@ -68,7 +68,8 @@ pub fn assess(case: Case, as_of: YearMonth? = none) -> Standing fails Flaw {
       }
   }
 
-  // Every month of the life is reported, with what the plan insures and what its history lets run.
+  // Every month of the life is reported, with what the policy insures and what its history lets
+  // run.
   claim if succeeds {
     case.is_service(result.entries(), case.plan.age_of(result.as_of))
       and every age, each in result.months { case.plan.age_of(each.month) == age }
@@ -79,6 +80,20 @@ pub fn assess(case: Case, as_of: YearMonth? = none) -> Standing fails Flaw {
   }
 
   claim if succeeds { case.has_right_warning(result) }
+
+  // The cover is a possible one, and is shown with what it excludes.
+  claim if succeeds {
+    match case.policy.cover {
+      some(period) => 0 <= case.first_age() < case.plan.life_months
+        and period.from <= period.to
+        and period.from <= result.as_of
+        and result.cover is some(shown)
+        and shown.from == period.from
+        and shown.to == period.to
+        and shown.excluded == case.planned_from_first() - result.loss.planned
+      none => result.cover is none
+    }
+  }
 
   // No transponder is parted from its band's spares by a slip in the spelling.
   claim if succeeds { case.satellite.spells_each_band_one_way() }
@@ -173,13 +188,16 @@ type Replayed { condition: Condition, ledger: Ledger, crossings: List<Crossing>,
 
 // `now` is the age of the report's month.
 fn Case.replay(self, now: Size) -> Replayed {
+  proved require 0 <= @first_age() < @plan.life_months and not @is_after_cover(0)
   claim if succeeds {
-    identical(@condition_at(now), some(result.condition))
+    identical(@followed_at(now), some(result.condition))
       and result.condition.age == now
       and @has_plan(result.ledger.entries)
       and @has_past(result.ledger.entries, now)
       and result.ledger.has_forecast(result.condition)
       and @has_crossings(result.crossings, now)
+      and result.excluded
+        == @planned_from_first() - result.ledger.entries.sum(entry => entry.planned)
       and @satellite.spells_each_band_one_way()
   }
 
@@ -194,11 +212,13 @@ fn Case.replay(self, now: Size) -> Replayed {
   var ledger = Ledger(insured)
   ledger.record_forecast(condition)
   for age in 0..now + 1 {
-    invariant condition.age == min(age, now)
+    invariant condition.age == min(age, now) and real.age == condition.age
+    invariant identical(if age <= now { @start_of(age) } else { @condition_at(now) }, some(real))
     invariant identical(
-      if age <= now { @start_of(age) } else { @condition_at(now) },
+      if age <= now { @followed_from(age) } else { @followed_at(now) },
       some(condition),
     )
+    invariant condition.has_workarounds_of(real)
     invariant @has_plan(ledger.entries)
     invariant @has_past(ledger.entries, condition.age)
     invariant ledger.has_forecast(condition)
@@ -216,7 +236,8 @@ fn Case.replay(self, now: Size) -> Replayed {
       ledger.record_forecast(condition)
     }
 
-    prove identical(@condition_at(age), some(condition))
+    prove identical(@condition_at(age), some(real))
+    prove identical(@followed_at(age), some(condition))
     if age >= first { @note_crossing(edit crossings, ledger, age) }
     if age < now {
       real.end_month()
@@ -229,9 +250,17 @@ fn Case.replay(self, now: Size) -> Replayed {
 
 // The number of transponders that the policy insures in each month of the life.
 fn Case.insured_counts(self, planned: [Size], schedule: Map<Int, List<Size>>) -> List<Size> {
+  proved require @is_schedule(schedule, @events.size) and 0 <= @first_age()
+  proved require every age, count in planned { count == @planned_at(age) }
+  claim if succeeds {
+    result.size == planned.size and every age, count in result { count == @insured_at(age) }
+  }
+
   period = @policy.cover else return planned
   var condition = Condition(@satellite)
   for age in 0..@plan.first_month.months_until(period.from) {
+    invariant condition.age == age and identical(@start_of(age), some(condition))
+
     if schedule.get(age) is some(positions) { @apply_events(edit condition, positions) }
     condition.end_month()
   }
@@ -239,14 +268,26 @@ fn Case.insured_counts(self, planned: [Size], schedule: Map<Int, List<Size>>) ->
   counts_left(planned, condition)
 }
 
-// `positions` are those of the events in the condition's month.
 fn Case.apply_events(self, edit condition: Condition, positions: [Size]) {
-  for at in positions {
+  spec events = @events_in(old condition.age)
+
+  proved require @are_positions_of(positions, events)
+  claim if succeeds {
+    condition.age == old condition.age
+      and identical(after_events(old condition, events), some(condition))
+  }
+
+  for done, at in positions {
+    invariant condition.age == old condition.age
+    invariant identical(after_events(old condition, events[..done]), some(condition))
+
+    prove events[done] == @events[at]
     condition.apply(@events[at]) catch refusal { fail Flaw.refused_event(at + 1, refusal) }
   }
 }
 
 fn Case.note_crossing(self, edit crossings: List<Crossing>, ledger: Ledger, age: Size) {
+  proved require age >= @first_age()
   proved require @is_service(ledger.entries, age) and @has_crossings(crossings, age - 1)
   claim @has_crossings(crossings, age)
 

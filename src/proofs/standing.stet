@@ -6,8 +6,12 @@ spec fn Case.is_schedule(self, schedule: Map<Int, List<Size>>, count: Int) -> Bo
   0 <= count <= @events.size and every age: Int {
     positions = schedule.get(age) else []
     events = @events[..count].filter(event => @plan.age_of(event.month()) == age)
-    positions.size == events.size and every i, at in positions { @events.get(at) == events[i] }
+    @are_positions_of(positions, events)
   }
+}
+
+spec fn Case.are_positions_of(self, positions: [Size], events: [Event]) -> Bool {
+  positions.size == events.size and every i, at in positions { @events.get(at) == events[i] }
 }
 
 proof fn entries_add_up(case: Case, entries: [Entry], now: Int) {
@@ -16,8 +20,7 @@ proof fn entries_add_up(case: Case, entries: [Entry], now: Int) {
   require case.is_service(entries, now)
 
   claim entries.sum(entry => missing(entry)) == life.sum(age => case.lost_in(age, now))
-  claim entries.sum(entry => entry.planned)
-    == life.sum(age => case.plan.insured_at(age, case.satellite.transponders.size))
+  claim entries.sum(entry => entry.planned) == life.sum(age => case.insured_at(age))
 }
 
 proof fn age_is_kept(case: Case, age: Int) {
@@ -30,7 +33,9 @@ proof fn age_is_kept(case: Case, age: Int) {
 
 proof fn events_keep_the_age(start: Condition?, events: [Event]) {
   claim if after_events(start, events) is some(condition) {
-    start is some(first) and first.age == condition.age
+    start is some(first)
+      and first.age == condition.age
+      and first.arrays.size == condition.arrays.size
   }
 
   if not events.is_empty() { events_keep_the_age(start, events[..events.size - 1]) }
@@ -40,7 +45,12 @@ proof fn same_events_same_history(a: Case, b: Case, last: Int) {
   require a.satellite == b.satellite
   require every age in 0..=last { a.events_in(age) == b.events_in(age) }
   claim every age in 0..=last { identical(a.condition_at(age), b.condition_at(age)) }
-  claim identical(a.start_of(last + 1), b.start_of(last + 1))
+  claim every age in 0..=last + 1 { identical(a.start_of(age), b.start_of(age)) }
+  claim if a.has_same_terms(b) {
+    identical(a.followed_from(last + 1), b.followed_from(last + 1))
+      and every age in 0..=last { identical(a.followed_at(age), b.followed_at(age)) }
+  }
+
   decreases last + 1
 
   if last >= 0 { same_events_same_history(a, b, last - 1) }
@@ -53,8 +63,87 @@ proof fn one_more_event(case: Case, next: Case, event: Event, now: Int) {
     case.condition_at(now) is some(before) and identical(before.after(event), some(after))
   }
 
+  claim every age in 0..=now { identical(case.start_of(age), next.start_of(age)) }
+  claim every age in 0..now { identical(case.followed_at(age), next.followed_at(age)) }
+  claim identical(case.followed_from(now), next.followed_from(now))
+
   // The earlier months have the same events.
   same_events_same_history(case, next, now - 1)
+}
+
+spec fn Case.insures_the_same_as(self, other: Case) -> Bool {
+  @plan == other.plan
+    and every age in 0..@plan.life_months { @insured_at(age) == other.insured_at(age) }
+}
+
+// This says nothing if either is refused.
+spec fn are_alike(a: Condition?, b: Condition?) -> Bool {
+  first = a else return true
+  second = b else return true
+  first.is_like(second)
+}
+
+spec fn Case.has_same_terms(self, other: Case) -> Bool {
+  @satellite == other.satellite and @plan == other.plan and @policy == other.policy
+}
+
+proof fn alike_satellites_are_followed_alike(a: Case, b: Case, now: Int) {
+  require a.has_same_terms(b) and now >= 0
+  require every age in 0..=now { are_alike(a.condition_at(age), b.condition_at(age)) }
+  claim are_alike(a.followed_at(now), b.followed_at(now))
+  decreases now
+
+  if now > 0 { alike_satellites_are_followed_alike(a, b, now - 1) }
+  prove are_alike(a.followed_from(now), b.followed_from(now))
+}
+
+proof fn alike_satellites_give_the_same_months(
+  a: Case,
+  first: Standing,
+  b: Case,
+  second: Standing,
+  now: Int,
+) {
+  require a.has_same_terms(b) and 0 <= a.first_age() <= now and a.first_age() < a.plan.life_months
+  require a.is_service(first.entries(), now) and b.is_service(second.entries(), now)
+  require every age in 0..=now { are_alike(a.condition_at(age), b.condition_at(age)) }
+
+  claim first.entries() == second.entries()
+  claim first.months.sum(each => each.planned) == second.months.sum(each => each.planned)
+  claim first.months.sum(each => max(each.planned - each.running, 0))
+    == second.months.sum(each => max(each.planned - each.running, 0))
+
+  start = a.first_age()
+  prove a.capacity_of(start, now) is not none and b.capacity_of(start, now) is not none
+  prove a.start_of(start) is not none and b.start_of(start) is not none by {
+    events_keep_the_age(a.start_of(start), a.events_in(start))
+    events_keep_the_age(b.start_of(start), b.events_in(start))
+  }
+
+  prove are_alike(a.start_of(start), b.start_of(start))
+  prove every age in 0..a.plan.life_months {
+    a.capacity_of(age, now) == b.capacity_of(age, now)
+  } by {
+    alike_satellites_are_followed_alike(a, b, min(age, now))
+  }
+
+  same_capacity_same_months(a, first, b, second, now, now)
+}
+
+// After a month's events, the satellite that's followed has all of the real one's workarounds.
+proof fn no_workaround_is_missed(case: Case, age: Int) {
+  require age >= 0
+  claim if case.followed_at(age) is some(followed) {
+    followed.age == age
+      and case.condition_at(age) is some(real)
+      and followed.has_workarounds_of(real)
+  }
+
+  decreases age
+
+  age_is_kept(case, age)
+  if age > 0 { no_workaround_is_missed(case, age - 1) }
+  events_keep_the_age(case.start_of(age), case.events_in(age))
 }
 
 proof fn same_capacity_same_months(
@@ -65,7 +154,7 @@ proof fn same_capacity_same_months(
   a_now: Int,
   b_now: Int,
 ) {
-  require a.plan == b.plan and a.satellite == b.satellite
+  require a.insures_the_same_as(b)
   require a.is_service(first.entries(), a_now) and b.is_service(second.entries(), b_now)
   require every age in 0..a.plan.life_months {
     a.capacity_of(age, a_now) == b.capacity_of(age, b_now)
@@ -86,10 +175,10 @@ proof fn same_past_gives_the_loss(
 ) {
   spec now = worse.age
 
-  require a.plan == b.plan and a.satellite == b.satellite
+  require a.insures_the_same_as(b)
   require a.is_service(first.entries(), now) and b.is_service(second.entries(), now)
-  require every age in 0..now { identical(a.condition_at(age), b.condition_at(age)) }
-  require identical(b.condition_at(now), some(worse))
+  require every age in 0..now { identical(a.followed_at(age), b.followed_at(age)) }
+  require identical(b.followed_at(now), some(worse))
 
   claim second.months.sum(each => max(each.planned - each.running, 0))
     == lost_under(first.entries(), worse)
@@ -103,8 +192,8 @@ proof fn same_past_gives_the_loss(
 proof fn quiet_months_follow_the_forecast(case: Case, from: Int, to: Int, age: Size) {
   require 0 <= from <= to <= age
   require every event in case.events { not from < case.plan.age_of(event.month()) <= to }
-  claim if case.condition_at(to) is some(later) {
-    case.condition_at(from) is some(earlier)
+  claim if case.followed_at(to) is some(later) {
+    case.followed_at(from) is some(earlier)
       and later.capacity_in(age - to) == earlier.capacity_in(age - from)
   }
 
@@ -112,6 +201,8 @@ proof fn quiet_months_follow_the_forecast(case: Case, from: Int, to: Int, age: S
 
   if from < to {
     prove case.events_in(to).is_empty()
+    no_workaround_is_missed(case, to - 1)
+    prove if case.followed_at(to) is some(later) { identical(case.followed_from(to), some(later)) }
     quiet_months_follow_the_forecast(case, from, to - 1, age)
   }
 }
@@ -124,15 +215,12 @@ proof fn a_covered_failure_keeps_capacity(
   failure: Failure,
   switchover: Switchover?,
   now: Int,
-  age: Size,
 ) {
   spec then = case.plan.age_of(failure.month)
 
-  require ends_with_covered_failure(next, case, failure, switchover) and 0 <= now <= age
+  require ends_with_covered_failure(next, case, failure, switchover) and 0 <= now
 
-  claim if case.condition_at(now) is some(a) and next.condition_at(now) is some(b) {
-    a.capacity_in(age - now) == b.capacity_in(age - now)
-  }
+  claim are_alike(case.condition_at(now), next.condition_at(now))
 
   claim if next.condition_at(now) is some(b) and switchover is some(own) {
     if then <= now < case.plan.age_of(own.month) { b.has_spares_for(own.transponder) }
@@ -156,7 +244,7 @@ proof fn a_covered_failure_keeps_capacity(
       prove next.events_in(now) == up_to_failure
     }
   } else {
-    a_covered_failure_keeps_capacity(case, next, failure, switchover, now - 1, age)
+    a_covered_failure_keeps_capacity(case, next, failure, switchover, now - 1)
     prove case.events_in(now).is_empty()
     if switchover is some(own) and case.plan.age_of(own.month) == now {
       prove next.events_in(now) == [:switchover(own)]
