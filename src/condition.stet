@@ -1,11 +1,13 @@
 // The state of the whole satellite in one month, and what it can run then and later.
-import ./demand { Demand, Watts, most_that_fit }
+import ./demand { Demand, Watts, easier_needs_run_no_fewer, is_as_easy_to_run, most_that_fit }
 import ./event { Event }
 import ./fuel { Kg, Tank }
 import ./payload { Payload }
 import ./refusal { Refusal }
 import ./satellite { Satellite, Unit }
 import ./solar { ArrayState, watts_to_share }
+
+part proofs/condition
 
 pub type Condition {
   // The number of months since the first.

@@ -21,6 +21,24 @@ pub spec fn most_that_fit(needs: [Watts], supply: Int) -> Int {
   most_that_fit(needs[..needs.size - 1], supply)
 }
 
+// It has at least as many needs, and place by place they're no larger.
+pub spec fn is_as_easy_to_run(needs: [Watts], others: [Watts]) -> Bool {
+  needs.size >= others.size and every at, other in others { needs[at] <= other }
+}
+
+pub proof fn easier_needs_run_no_fewer(needs: [Watts], more: Int, others: [Watts], less: Int) {
+  require is_as_easy_to_run(needs, others) and more >= less
+  claim most_that_fit(needs, more) >= most_that_fit(others, less)
+  decreases needs.size + others.size
+
+  if needs.size > others.size {
+    easier_needs_run_no_fewer(needs[..needs.size - 1], more, others, less)
+  } else if not others.is_empty() {
+    prove needs.sum() <= others.sum()
+    easier_needs_run_no_fewer(needs, more, others[..others.size - 1], less)
+  }
+}
+
 proof fn fit_ends_at(needs: [Watts], supply: Int, count: Int) {
   require 0 <= count < needs.size and needs[..count].sum() <= supply < needs[..count + 1].sum()
   claim most_that_fit(needs, supply) == count

@@ -52,6 +52,11 @@ pub spec fn Tank.with_savings(self, real: Tank) -> Tank {
   if real.burn < @burn { Tank { ..self, burn: real.burn } } else { self }
 }
 
+// Apart from its burn.
+pub spec fn Tank.is_as_sound_as(self, other: Tank) -> Bool {
+  other.is_retired or (not @is_retired and @left >= other.left)
+}
+
 test "only whole months of fuel count" {
   var tank = Tank(Fuel { kg: 10, monthly_burn_kg: 2.5 })
   expect tank.months_left() == 4

@@ -100,9 +100,12 @@ spec fn Case.has_right_warning(self, standing: Standing) -> Bool {
 
 // The transponder-months that a report in the month `now` counts as lost in the month `age`.
 spec fn Case.lost_in(self, age: Int, now: Int) -> Int {
+  max(@insured_at(age) - @running_in(age, now), 0)
+}
+
+spec fn Case.running_in(self, age: Int, now: Int) -> Int {
   capacity = @capacity_of(age, now) else return 0
-  running = if capacity.has_fuel { capacity.powered } else { 0 }
-  max(@insured_at(age) - running, 0)
+  if capacity.has_fuel { capacity.powered } else { 0 }
 }
 
 spec fn Case.verdict_at(self, now: Int) -> Verdict {

@@ -152,3 +152,45 @@ pub proof fn time_alone_changes_no_loss(case: Case, earlier: YearMonth, later: Y
     same_capacity_same_months(case, before, case, after, then, now)
   }
 }
+
+// From its last month on, a cover's loss never rises from one report to a later one.
+pub proof fn an_ended_cover_never_loses_more(case: Case, earlier: YearMonth, later: YearMonth) {
+  require case.policy.cover is some(period) and period.to <= earlier <= later
+
+  claim if assess(case, earlier) returns before and assess(case, later) returns after {
+    after.loss.lost <= before.loss.lost and after.loss.planned == before.loss.planned
+  }
+
+  if assess(case, earlier) returns before and assess(case, later) returns after {
+    then = case.plan.age_of(earlier)
+    now = case.plan.age_of(later)
+    prove every age in 0..case.plan.life_months {
+      case.lost_in(age, now) <= case.lost_in(age, then)
+    } by {
+      workarounds_only_help(case, then, now, age)
+    }
+
+    months_add_up(case, before, then)
+    months_add_up(case, after, now)
+  }
+}
+
+// A cover with no event in its months loses nothing, whatever happens before or after it.
+pub proof fn a_quiet_cover_loses_nothing(case: Case, period: Cover, as_of: YearMonth) {
+  require case.policy.cover == period
+  require every event in case.events { not period.from <= event.month() <= period.to }
+  claim if assess(case, as_of) returns report {
+    report.loss.lost == 0 and report.settlement.owed == 0
+  }
+
+  if assess(case, as_of) returns report {
+    now = case.plan.age_of(as_of)
+    last = min(now, case.plan.age_of(period.to))
+    prove every age in 0..case.plan.life_months { case.lost_in(age, now) == 0 } by {
+      a_quiet_cover_runs_what_it_insures(case, last, age)
+      if last < now { workarounds_only_help(case, last, now, age) }
+    }
+
+    months_add_up(case, report, now)
+  }
+}

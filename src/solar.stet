@@ -55,6 +55,11 @@ pub spec fn ArrayState.with_recoveries(self, real: ArrayState) -> ArrayState {
   if real.lost < @lost { ArrayState { ..self, lost: real.lost } } else { self }
 }
 
+// Apart from the power that it has lost, which a workaround can win back.
+pub spec fn ArrayState.is_as_sound_as(self, other: ArrayState) -> Bool {
+  @design == other.design and (other.has_failed or not @has_failed)
+}
+
 // The platform, which keeps the satellite alive, is served before any transponder.
 pub spec fn watts_to_share(arrays: [ArrayState], platform_watts: Watts, age: Int) -> Int {
   max(arrays.sum(array => array.watts_at(age)) - platform_watts, 0)

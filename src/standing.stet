@@ -1,8 +1,8 @@
 // The library's entry point. `assess` replays a satellite's history and reports on its loss.
 import json { Json }
 import time { YearMonth }
-import ./condition { Capacity, Condition, intact }
-import ./cover { CoverSummary, counts_left }
+import ./condition { Capacity, Condition, a_better_satellite_runs_no_fewer, intact }
+import ./cover { Cover, CoverSummary, counts_left }
 import ./event { Event, Failure, Switchover }
 import ./flaw { Flaw }
 import ./ledger { Entry, Ledger, lost_under, missing, missing_under }
@@ -11,7 +11,7 @@ import ./policy { Loss, Money, Percent, Policy, Settlement, Verdict }
 import ./satellite { Satellite }
 import ./tipping { Tipping }
 
-part history, laws, proofs/standing
+part history, laws, proofs/covers, proofs/standing
 
 pub data Case is Json {
   satellite: Satellite,

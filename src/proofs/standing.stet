@@ -23,6 +23,18 @@ proof fn entries_add_up(case: Case, entries: [Entry], now: Int) {
   claim entries.sum(entry => entry.planned) == life.sum(age => case.insured_at(age))
 }
 
+proof fn months_add_up(case: Case, report: Standing, now: Int) {
+  spec life = range_list(0, case.plan.life_months)
+
+  require case.is_service(report.entries(), now)
+
+  claim report.months.sum(each => max(each.planned - each.running, 0))
+    == life.sum(age => case.lost_in(age, now))
+  claim report.months.sum(each => each.planned) == life.sum(age => case.insured_at(age))
+
+  entries_add_up(case, report.entries(), now)
+}
+
 proof fn age_is_kept(case: Case, age: Int) {
   require age >= 0
   claim if case.condition_at(age) is some(condition) { condition.age == age }

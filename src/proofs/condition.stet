@@ -1,0 +1,35 @@
+// Lemmas that compare two states of one satellite in the same month.
+part of condition
+
+// It has no damage that the other lacks, apart from lost power and a higher burn.
+pub spec fn Condition.is_as_sound_as(self, other: Condition) -> Bool {
+  @age == other.age
+    and @platform_watts == other.platform_watts
+    and is_as_easy_to_run(@payload.needs(:all_usable), other.payload.needs(:all_usable))
+    and @tank.is_as_sound_as(other.tank)
+    and @arrays.size == other.arrays.size
+    and every at, array in @arrays { array.is_as_sound_as(other.arrays[at]) }
+}
+
+pub spec fn Condition.is_no_worse_than(self, other: Condition) -> Bool {
+  @is_as_sound_as(other) and @has_workarounds_of(other)
+}
+
+pub proof fn a_better_satellite_runs_no_fewer(better: Condition, worse: Condition, months: Int) {
+  require better.is_no_worse_than(worse) and months >= 0
+  claim better.running_in(months) >= worse.running_in(months)
+
+  age = better.age + months
+  prove every at, array in better.arrays { array.watts_at(age) >= worse.arrays[at].watts_at(age) }
+  more = watts_to_share(better.arrays, better.platform_watts, age)
+  less = watts_to_share(worse.arrays, worse.platform_watts, age)
+  prove more >= less
+  easier_needs_run_no_fewer(
+    better.payload.needs(:all_usable),
+    more,
+    worse.payload.needs(:all_usable),
+    less,
+  )
+  prove better.capacity_in(months).powered >= worse.capacity_in(months).powered
+  prove if worse.tank.lasts(months) { better.tank.lasts(months) }
+}
