@@ -1,5 +1,5 @@
 // The state of the whole satellite in one month, and what it can run then and later.
-import ./demand { Demand, Watts, easier_needs_run_no_fewer, is_as_easy_to_run, most_that_fit }
+import ./demand { Demand, Watts, easier_needs_run_no_fewer, most_that_fit }
 import ./event { Event }
 import ./fuel { Kg, Tank }
 import ./payload { Payload }
@@ -112,6 +112,9 @@ pub fn Condition.apply(edit self, event: Event) {
     @is_like(old self)
       and every months: Size { @capacity_in(months) == (old self).capacity_in(months) }
   }
+
+  // Only a recovery or a lower burn can help. Even a switchover is no better than standing in.
+  claim if succeeds { (old self).is_as_sound_as(self) }
 
   match event {
     :failure(failure) => @fail_unit(@unit_named(failure.unit))

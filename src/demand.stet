@@ -39,6 +39,24 @@ pub proof fn easier_needs_run_no_fewer(needs: [Watts], more: Int, others: [Watts
   }
 }
 
+// Of two sorted lists, the easier one has at least as many needs within any limit.
+pub proof fn more_small_needs_are_easier(needs: [Watts], others: [Watts]) {
+  require needs.is_sorted() and others.is_sorted()
+  require every limit in others {
+    needs.count(need => need <= limit) >= others.count(need => need <= limit)
+  }
+
+  claim is_as_easy_to_run(needs, others)
+
+  prove every at, limit in others { at < needs.size and needs[at] <= limit } by {
+    prove others[..at + 1].count(need => need <= limit) == at + 1
+    prove needs.count(need => need <= limit) > at
+    prove if needs[at] > limit { needs[at..].count(need => need <= limit) == 0 }
+  }
+
+  prove others.is_empty() or others[others.size - 1] >= needs[others.size - 1]
+}
+
 proof fn fit_ends_at(needs: [Watts], supply: Int, count: Int) {
   require 0 <= count < needs.size and needs[..count].sum() <= supply < needs[..count + 1].sum()
   claim most_that_fit(needs, supply) == count

@@ -1,9 +1,9 @@
 // The transponders and their spares: which have failed, and which spare replaces which.
 import json { Json }
-import ./demand { Demand, Watts }
+import ./demand { Demand, Watts, is_as_easy_to_run, more_small_needs_are_easier }
 import ./refusal { Refusal }
 
-part proofs/payload
+part proofs/payload, proofs/wear
 
 // If a transponder needed no power, it would count as running on a satellite that had none.
 pub type Need = Watts where it > 0
@@ -62,10 +62,13 @@ pub fn Payload.fail_transponder(edit self, transponder: Size) {
     @needs(:all_usable) == (old self).needs(:all_usable)
   }
 
+  claim if succeeds { (old self).is_as_sound_as(self) }
+
   spec before = self
   if @transponder_states[transponder] != :working { fail Refusal.already_failed }
   @transponder_states[transponder] = :down
   proof a_surplus_covers_the_change(before, self, band)
+  proof a_failure_never_helps(before, self)
 }
 
 pub fn Payload.fail_spare(edit self, spare: Size) {
@@ -76,6 +79,8 @@ pub fn Payload.fail_spare(edit self, spare: Size) {
     @needs(:all_usable) == (old self).needs(:all_usable)
   }
 
+  claim if succeeds { (old self).is_as_sound_as(self) }
+
   spec before = self
   match @spare_states[spare] {
     :idle => {}
@@ -85,6 +90,7 @@ pub fn Payload.fail_spare(edit self, spare: Size) {
 
   @spare_states[spare] = :failed
   proof a_surplus_covers_the_change(before, self, band)
+  proof a_failure_never_helps(before, self)
 }
 
 pub fn Payload.switch_over(edit self, spare: Size, transponder: Size) {
@@ -95,6 +101,8 @@ pub fn Payload.switch_over(edit self, spare: Size, transponder: Size) {
   claim if succeeds and (old self).surplus(@spares[spare].band) >= 0 {
     @needs(:all_usable) == (old self).needs(:all_usable)
   }
+
+  claim if succeeds { (old self).is_as_sound_as(self) }
 
   spec before = self
   match @spare_states[spare] {
@@ -107,6 +115,7 @@ pub fn Payload.switch_over(edit self, spare: Size, transponder: Size) {
   if @spares[spare].band != @transponders[transponder].band { fail Refusal.wrong_band }
   @connect(spare, transponder)
   proof a_surplus_covers_the_change(before, self, @spares[spare].band)
+  proof a_switchover_never_helps(before, self, spare, transponder)
   prove @surplus(@spares[spare].band) == before.surplus(@spares[spare].band)
 }
 
@@ -301,6 +310,11 @@ pub spec fn Payload.needs(self, spares: SparesCounted) -> [Watts] {
   claim result.size <= @transponders.size
 
   @needs_among_first(@transponders.size, spares).sorted()
+}
+
+// So it runs at least as many on any supply of power.
+pub spec fn Payload.is_as_sound_as(self, other: Payload) -> Bool {
+  is_as_easy_to_run(@needs(:all_usable), other.needs(:all_usable))
 }
 
 spec fn Payload.needs_among_first(self, count: Int, spares: SparesCounted) -> [Watts] {

@@ -5,7 +5,7 @@ part of condition
 pub spec fn Condition.is_as_sound_as(self, other: Condition) -> Bool {
   @age == other.age
     and @platform_watts == other.platform_watts
-    and is_as_easy_to_run(@payload.needs(:all_usable), other.payload.needs(:all_usable))
+    and @payload.is_as_sound_as(other.payload)
     and @tank.is_as_sound_as(other.tank)
     and @arrays.size == other.arrays.size
     and every at, array in @arrays { array.is_as_sound_as(other.arrays[at]) }
