@@ -194,3 +194,45 @@ pub proof fn a_quiet_cover_loses_nothing(case: Case, period: Cover, as_of: YearM
     months_add_up(case, report, now)
   }
 }
+
+// Each is `whole` under a policy with a cover, and each cover ends before the next ones start.
+spec fn are_successive_covers(cases: [Case], whole: Case) -> Bool {
+  whole.policy.cover is none and every j, case in cases {
+    case.has_same_history(whole) and case.policy.cover is some(period) and every i in 0..j {
+      cases[i].policy.cover is some(earlier) and earlier.to < period.from
+    }
+  }
+}
+
+// In reports for one month, the losses of any number of covers that don't overlap add up to no more
+// than the loss with no cover, in each month of the life.
+pub proof fn covers_never_charge_twice(
+  whole: Case,
+  cases: [Case],
+  reports: [Standing],
+  as_of: YearMonth,
+) {
+  require are_successive_covers(cases, whole) and reports.size == cases.size
+
+  claim if assess(whole, as_of) returns all
+      and every at, case in cases { assess(case, as_of) returns each and each == reports[at] } {
+    every age in 0..whole.plan.life_months {
+      reports.sum(report => report.lost_in(age)) <= all.lost_in(age)
+    }
+  }
+
+  if assess(whole, as_of) returns all
+      and every at, case in cases { assess(case, as_of) returns each and each == reports[at] } {
+    now = whole.plan.age_of(as_of)
+    prove every at, case in cases { case.is_reported_in(reports[at], now) } by {
+      assess_reports_the_case(case, reports[at], as_of)
+    }
+
+    prove every age in 0..whole.plan.life_months {
+      reports.sum(report => report.lost_in(age)) <= all.lost_in(age)
+    } by {
+      a_month_is_reported(whole, all, now, age)
+      reported_losses_stack(whole, cases, reports, now, age)
+    }
+  }
+}

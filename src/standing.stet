@@ -41,6 +41,11 @@ pub Standing is Json { writes_null = true }
 
 spec fn Standing.entries(self) -> [Entry] { @months.map(each => each.entry()) }
 
+spec fn Standing.lost_in(self, age: Int) -> Int {
+  month = @months.get(age) else return 0
+  max(month.planned - month.running, 0)
+}
+
 // A month whose verdict differs from the month before's.
 pub data Crossing { month: YearMonth, verdict: Verdict, loss_percent: Percent }
 

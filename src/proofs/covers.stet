@@ -37,3 +37,145 @@ proof fn a_quiet_cover_runs_what_it_insures(case: Case, now: Int, age: Size) {
     quiet_months_follow_the_forecast(case, first, min(age, now), age)
   }
 }
+
+proof fn only_workarounds_help(start: Condition?, events: [Event]) {
+  claim if after_events(start, events) is some(condition) {
+    start is some(first) and first.is_as_sound_as(condition)
+  }
+
+  if not events.is_empty() { only_workarounds_help(start, events[..events.size - 1]) }
+}
+
+proof fn a_cover_leaves_no_worse_than_the_real(case: Case, age: Int) {
+  require age >= 0
+  claim if case.followed_at(age) is some(followed) {
+    case.condition_at(age) is some(real) and followed.is_no_worse_than(real)
+  }
+
+  decreases age
+
+  no_workaround_is_missed(case, age)
+  only_workarounds_help(case.start_of(age), case.events_in(age))
+  if age > 0 { a_cover_leaves_no_worse_than_the_real(case, age - 1) }
+  prove if case.followed_from(age) is some(left) and case.start_of(age) is some(real) {
+    left.is_as_sound_as(real)
+  }
+}
+
+// They may differ in their policies and payments.
+spec fn Case.has_same_history(self, other: Case) -> Bool {
+  @satellite == other.satellite and @plan == other.plan and @events == other.events
+}
+
+proof fn a_cover_runs_no_fewer_than_the_real(case: Case, whole: Case, now: Int, age: Int) {
+  require case.has_same_history(whole) and whole.policy.cover is none and now >= 0 and age >= 0
+  require case.capacity_of(age, now) is not none
+  claim case.running_in(age, now) >= whole.running_in(age, now)
+
+  then = min(age, now)
+  same_events_same_history(case, whole, then)
+  a_cover_leaves_no_worse_than_the_real(case, then)
+  if case.followed_at(then) is some(followed) and case.condition_at(then) is some(real) {
+    a_better_satellite_runs_no_fewer(followed, real, age - then)
+  }
+}
+
+// So what a later cover insures is no part of an earlier one's loss.
+proof fn a_cover_runs_what_a_later_one_insures(case: Case, later: Case, now: Int, age: Int) {
+  spec start = later.first_age()
+
+  require case.has_same_history(later) and case.is_after_cover(start) and 0 < start <= now
+  require age >= 0 and case.capacity_of(age, now) is not none
+
+  claim case.running_in(age, now) >= later.insured_at(age)
+
+  if age >= start {
+    workarounds_only_help(case, start - 1, now, age)
+    same_events_same_history(case, later, start - 1)
+    a_cover_leaves_no_worse_than_the_real(case, start - 1)
+    if case.followed_at(start - 1) is some(left) and case.condition_at(start - 1) is some(real) {
+      a_better_satellite_runs_no_fewer(left, real, age - start + 1)
+      prove case.running_in(age, start - 1) == left.running_in(age - start + 1)
+      prove if later.start_of(start) is some(begun) {
+        begun.capacity_in(age - start) == real.capacity_in(age - start + 1)
+      }
+    }
+  }
+}
+
+// The last cover's loss is of what every earlier one runs. So the earlier ones together lose no
+// more than the plan's count less `floor`, which is any number that they all run.
+proof fn losses_stack(whole: Case, cases: [Case], now: Int, age: Int, floor: Int) {
+  require every case in cases {
+    case.insured_at(age) <= whole.planned_at(age) and case.running_in(age, now) >= floor
+  }
+
+  require every j in 0..cases.size {
+    every i in 0..j { cases[i].running_in(age, now) >= cases[j].insured_at(age) }
+  }
+
+  claim cases.sum(case => case.lost_in(age, now)) <= max(whole.planned_at(age) - floor, 0)
+  decreases cases.size
+
+  if cases.last() is some(last) {
+    losses_stack(whole, cases[..cases.size - 1], now, age, max(floor, last.insured_at(age)))
+  }
+}
+
+// What `assess` claims of a report under a cover.
+spec fn Case.is_reported_in(self, report: Standing, now: Int) -> Bool {
+  @policy.cover is some(period)
+    and period.from <= period.to
+    and 0 <= @first_age() <= now
+    and @is_service(report.entries(), now)
+}
+
+proof fn assess_reports_the_case(case: Case, report: Standing, as_of: YearMonth) {
+  require case.policy.cover is not none
+  claim if assess(case, as_of) returns answer and answer == report {
+    case.is_reported_in(report, case.plan.age_of(as_of))
+  }
+
+  if assess(case, as_of) returns answer and answer == report {
+    prove answer.entries() == report.entries()
+  }
+}
+
+proof fn reported_losses_stack(
+  whole: Case,
+  cases: [Case],
+  reports: [Standing],
+  now: Int,
+  age: Int,
+) {
+  require are_successive_covers(cases, whole) and reports.size == cases.size
+  require every at, case in cases { case.is_reported_in(reports[at], now) }
+  require 0 <= age < whole.plan.life_months and now >= 0
+
+  claim reports.sum(report => report.lost_in(age)) <= whole.lost_in(age, now)
+
+  prove every at, case in cases {
+    case.capacity_of(age, now) is not none and reports[at].lost_in(age) == case.lost_in(age, now)
+  } by {
+    a_month_is_reported(case, reports[at], now, age)
+  }
+
+  prove every case in cases { case.running_in(age, now) >= whole.running_in(age, now) } by {
+    a_cover_runs_no_fewer_than_the_real(case, whole, now, age)
+  }
+
+  prove every j in 0..cases.size {
+    every i in 0..j { cases[i].running_in(age, now) >= cases[j].insured_at(age) }
+  } by {
+    a_cover_runs_what_a_later_one_insures(cases[i], cases[j], now, age)
+  }
+
+  losses_stack(whole, cases, now, age, whole.running_in(age, now))
+}
+
+proof fn a_month_is_reported(case: Case, report: Standing, now: Int, age: Int) {
+  require case.is_service(report.entries(), now) and 0 <= age < case.plan.life_months
+  claim case.capacity_of(age, now) is not none and report.lost_in(age) == case.lost_in(age, now)
+
+  prove report.entries()[age] == report.months[age].entry()
+}
