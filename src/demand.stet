@@ -34,7 +34,6 @@ pub proof fn easier_needs_run_no_fewer(needs: [Watts], more: Int, others: [Watts
   if needs.size > others.size {
     easier_needs_run_no_fewer(needs[..needs.size - 1], more, others, less)
   } else if not others.is_empty() {
-    prove needs.sum() <= others.sum()
     easier_needs_run_no_fewer(needs, more, others[..others.size - 1], less)
   }
 }
@@ -50,7 +49,6 @@ pub proof fn more_small_needs_are_easier(needs: [Watts], others: [Watts]) {
 
   prove every at, limit in others { at < needs.size and needs[at] <= limit } by {
     prove others[..at + 1].count(need => need <= limit) == at + 1
-    prove needs.count(need => need <= limit) > at
     prove if needs[at] > limit { needs[at..].count(need => need <= limit) == 0 }
   }
 

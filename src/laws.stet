@@ -224,9 +224,6 @@ pub proof fn covers_never_charge_twice(
   if assess(whole, as_of) returns all
       and every at, case in cases { assess(case, as_of) returns each and each == reports[at] } {
     now = whole.plan.age_of(as_of)
-    prove every at, case in cases { case.is_reported_in(reports[at], now) } by {
-      assess_reports_the_case(case, reports[at], as_of)
-    }
 
     prove every age in 0..whole.plan.life_months {
       reports.sum(report => report.lost_in(age)) <= all.lost_in(age)

@@ -336,6 +336,8 @@ pub fn a_spare_restores_service(before: Payload, transponder: Size, spare: Size)
   var after = copy before
   after.fail_transponder(transponder)
   after.switch_over(spare, transponder)
+
+  // The same transponders have hardware as before.
   proof only_outages_change_needs(
     before, :as_switched, after, :as_switched, before.transponders.size,
   )

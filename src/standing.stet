@@ -283,7 +283,6 @@ fn Case.apply_events(self, edit condition: Condition, positions: [Size]) {
   }
 
   for done, at in positions {
-    invariant condition.age == old condition.age
     invariant identical(after_events(old condition, events[..done]), some(condition))
 
     prove events[done] == @events[at]

@@ -20,16 +20,12 @@ pub proof fn a_better_satellite_runs_no_fewer(better: Condition, worse: Conditio
   claim better.running_in(months) >= worse.running_in(months)
 
   age = better.age + months
-  prove every at, array in better.arrays { array.watts_at(age) >= worse.arrays[at].watts_at(age) }
   more = watts_to_share(better.arrays, better.platform_watts, age)
   less = watts_to_share(worse.arrays, worse.platform_watts, age)
-  prove more >= less
   easier_needs_run_no_fewer(
     better.payload.needs(:all_usable),
     more,
     worse.payload.needs(:all_usable),
     less,
   )
-  prove better.capacity_in(months).powered >= worse.capacity_in(months).powered
-  prove if worse.tank.lasts(months) { better.tank.lasts(months) }
 }

@@ -73,7 +73,6 @@ proof fn a_cover_runs_no_fewer_than_the_real(case: Case, whole: Case, now: Int, 
   claim case.running_in(age, now) >= whole.running_in(age, now)
 
   then = min(age, now)
-  same_events_same_history(case, whole, then)
   a_cover_leaves_no_worse_than_the_real(case, then)
   if case.followed_at(then) is some(followed) and case.condition_at(then) is some(real) {
     a_better_satellite_runs_no_fewer(followed, real, age - then)
@@ -95,7 +94,6 @@ proof fn a_cover_runs_what_a_later_one_insures(case: Case, later: Case, now: Int
     a_cover_leaves_no_worse_than_the_real(case, start - 1)
     if case.followed_at(start - 1) is some(left) and case.condition_at(start - 1) is some(real) {
       a_better_satellite_runs_no_fewer(left, real, age - start + 1)
-      prove case.running_in(age, start - 1) == left.running_in(age - start + 1)
       prove if later.start_of(start) is some(begun) {
         begun.capacity_in(age - start) == real.capacity_in(age - start + 1)
       }
@@ -130,17 +128,6 @@ spec fn Case.is_reported_in(self, report: Standing, now: Int) -> Bool {
     and @is_service(report.entries(), now)
 }
 
-proof fn assess_reports_the_case(case: Case, report: Standing, as_of: YearMonth) {
-  require case.policy.cover is not none
-  claim if assess(case, as_of) returns answer and answer == report {
-    case.is_reported_in(report, case.plan.age_of(as_of))
-  }
-
-  if assess(case, as_of) returns answer and answer == report {
-    prove answer.entries() == report.entries()
-  }
-}
-
 proof fn reported_losses_stack(
   whole: Case,
   cases: [Case],
@@ -156,8 +143,6 @@ proof fn reported_losses_stack(
 
   prove every at, case in cases {
     case.capacity_of(age, now) is not none and reports[at].lost_in(age) == case.lost_in(age, now)
-  } by {
-    a_month_is_reported(case, reports[at], now, age)
   }
 
   prove every case in cases { case.running_in(age, now) >= whole.running_in(age, now) } by {
@@ -176,6 +161,4 @@ proof fn reported_losses_stack(
 proof fn a_month_is_reported(case: Case, report: Standing, now: Int, age: Int) {
   require case.is_service(report.entries(), now) and 0 <= age < case.plan.life_months
   claim case.capacity_of(age, now) is not none and report.lost_in(age) == case.lost_in(age, now)
-
-  prove report.entries()[age] == report.months[age].entry()
 }

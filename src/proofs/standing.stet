@@ -153,7 +153,6 @@ proof fn no_workaround_is_missed(case: Case, age: Int) {
 
   decreases age
 
-  age_is_kept(case, age)
   if age > 0 { no_workaround_is_missed(case, age - 1) }
   events_keep_the_age(case.start_of(age), case.events_in(age))
 }

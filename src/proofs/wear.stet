@@ -38,6 +38,7 @@ proof fn counts_show_soundness(a: Payload, b: Payload) {
     a.needs(:all_usable).count(need => need <= limit)
       >= b.needs(:all_usable).count(need => need <= limit)
   } by {
+    // Each side is that payload's `count_within`.
     sorted_needs_within(a, limit)
     sorted_needs_within(b, limit)
   }
@@ -108,6 +109,8 @@ proof fn the_line_has_no_gap(payload: Payload, transponder: Int, band: Text, pla
       at => payload.is_waiting(at, band) and is_ahead(all, at, transponder),
       at => payload.is_waiting(at, band) and is_ahead(all, at, last),
     )
+
+    // It's one place further forward, so stepping from each to the next visits every place.
     prove payload.is_at_place(last, band, payload.waiting_ahead_of(transponder, band) - 1)
     if place < payload.waiting_ahead_of(last, band) {
       the_line_has_no_gap(payload, last, band, place)
