@@ -32,17 +32,18 @@ Any one of these would make the loss total
 - 197.201 kg of fuel or more is lost
 ```
 
-The report is for the month of the latest event or payment. `--as-of 2024-04` chooses another month,
-and leaves out later events, including workarounds that have since lowered the loss. Later payments
-are shown as "Paid later", and aren't payable again.
+The report is for the month of the latest event or payment, or the cover's first month if that's
+later. `--as-of 2024-04` chooses another month, and leaves out later events, including workarounds
+that have since lowered the loss. Later payments are shown as "Paid later", and aren't payable again.
 
 `--json` prints JSON, with every month of the planned life. Give `-` for the file to read standard
 input. The exit code is 1 for a mistake in the case, 2 for a wrong command line or a file that can't
 be read, and 3 if the output can't be written.
 
 ## Writing a case
-[examples/aurora.json](examples/aurora.json) uses every field. Months are written `2027-01`, watts
-are whole, kilograms have up to three decimal places, and money and percentages have up to two.
+[examples/aurora.json](examples/aurora.json) uses every field but `cover`. Months are written
+`2027-01`, watts are whole, kilograms have up to three decimal places, and money and percentages have
+up to two.
 
 | Field | What it holds |
 |-|-|
@@ -53,7 +54,8 @@ are whole, kilograms have up to three decimal places, and money and percentages 
 | `satellite.fuel` | The `kg` at the start, and the `monthly_burn_kg`. |
 | `plan` | The `first_month` and `life_months`. All transponders are insured, until one of the optional `steps` gives another count. |
 | `policy` | The `sum_insured`, and the `deductible_percent` and `total_loss_percent` of the plan's transponder-months. |
-| `payments` | The `month` and `amount` of each payment that the insurer has made. |
+| `policy.cover` | Optional. The months `from` and `to` of the period of cover, which includes both. |
+| `payments` | The `month` and `amount` of each payment that has been made under this policy. |
 | `events` | Each one's `month` and `type`, and the fields below. |
 
 Spell each band in one way. A case is refused if two transponders' bands differ only in the case of the
@@ -75,6 +77,25 @@ The loss is the planned transponder-months that haven't run or won't. Once it's 
 the share of the plan beyond the deductible is owed, as a share of the sum insured. Once it reaches
 the total loss threshold, the whole sum is owed. What's owed, less what's been paid, is payable.
 
+## A period of cover
+A policy with `"cover": {"from": "2026-07", "to": "2027-06"}` pays for the lifetime effect of what
+happens in those months. The case still lists the satellite's whole history, and every event up to the
+report's month is checked against the real satellite.
+
+- **Earlier damage is neither claimed nor insured.** Each month from `from` on insures the lesser of
+  the plan's count and what the satellite was forecast to run as the cover began. Earlier months insure
+  0. These counts replace the plan's throughout the report, and its second line says how many
+  transponder-months they exclude.
+- **Later damage is left out, but a workaround still lowers the claim.** After `to`, the report follows
+  the satellite as the cover left it, still ageing and burning fuel. Each array's lost power, and the
+  burn, count as the lowest that they've been at the end of the cover or after any later month's
+  events. So the report may show a transponder running that has really stopped. It gives no warning,
+  and ends by saying that the cover has ended.
+
+A cover is refused if it starts outside the planned life, ends before it starts, or has nothing left
+to insure, and so is a report for a month before it starts. In the JSON and the library's answer,
+`cover` has `from`, `to` and `excluded`. It's null if the policy gives no cover.
+
 ## Using the library
 Add it to a Stet project with `stet add DIR SCOPE/standing`, where DIR is this folder, and call
 `assess` in [standing.stet](standing.stet). It takes a `Case`, built in code or read from JSON, and an
@@ -93,11 +114,15 @@ pub fn payable_now(case_json: Str) -> Money {
 ## What's proved, and what's tested
 Proved of every `Standing` that `assess` returns:
 - **A month of service is lost only once.** Each month of the life is reported once, with the count
-  that the plan insures. The loss is the sum of the planned transponders that don't run in those
+  that the policy insures. The loss is the sum of the insured transponders that don't run in those
   months, and each of them is put down to one cause: fuel, then hardware, then power.
+- **A cover insures just what earlier damage left,** and the number that it excludes is the rest of the
+  plan from its first month on. An accepted cover starts within the life, no later than it ends, and
+  no later than the report's month.
 - **Each month follows from the events so far,** taken month by month and then as they're listed. A
   past month counts the spares that were idle then, as well as those switched in, and no later event
-  changes it. The remaining months are forecast from the report's month.
+  changes it. The remaining months are forecast from the report's month. After a cover, only a lower
+  lost power or burn counts, and the next two rules are about the satellite that the cover left.
 - **What runs has fuel and power for that month,** and no other choice among the transponders that
   have hardware runs more.
 - **One spare replaces at most one unit,** in its own band, in any one month, past or remaining.
@@ -106,7 +131,8 @@ Proved of every `Standing` that `assess` returns:
 - **No two transponders' bands differ only in capitals or in spaces at either end.** Which spellings
   count as differing just in that way is only tested.
 - **The verdict and the amount follow the policy exactly,** rounded down to the cent, and a larger
-  loss never pays less. The months in which the verdict changed are all listed, and no others.
+  loss never pays less. The months in which the verdict changed are all listed, from the start of
+  any cover, and no others.
 - **The amount payable is what's owed less every payment in the case,** whatever their months. Paying
   it never takes the payments above the sum insured.
 
@@ -124,23 +150,32 @@ of its lists ([src/laws.stet](src/laws.stet)):
 - **The warning comes true.** Until the loss is total, a failure or a loss of fuel in the report's
   month is in the warning just if adding it makes the loss total. The warning never names a unit that
   has already failed, or more fuel than is left. It doesn't cover a loss of part of an array's power,
-  or a higher burn.
+  or a higher burn. Once a cover has ended, it names nothing.
+
+Proved of covers, in the same file:
+- **Covers that don't overlap never charge for the same service twice.** In reports for one month, the
+  losses of any number of them, in each month of the life, add up to no more than that month's loss
+  with no cover given.
+- **A cover with no event in its months loses nothing,** whatever happens before or after it.
+- **From a cover's last month on, its loss never rises** from one report to a later one.
 
 Where the proofs stop, and tests take over:
 - **They take the satellite's state from the code.** That a failure stops its unit, that a switchover
-  replaces one, and that lost fuel leaves the tank are proved. The rest is only tested: the state at
-  the start, that an event changes nothing else, what a power loss, a recovery or a change of burn
-  does, and that a satellite which has run out of fuel stays retired.
+  replaces one, that lost fuel leaves the tank, and that no event helps except by lowering lost power
+  or the burn are proved. The rest is only tested: the state at the start, that an event changes
+  nothing else, what a power loss, a recovery or a change of burn does, and that a satellite which has
+  run out of fuel stays retired.
 - **They're about the cases that are accepted.** That a valid case is accepted as a whole, and that a
   flawed one is refused, is only tested, except as said above.
 - **That giving scarce spares to those that need least lets the most run** is only tested.
-- **The percentages,** and that the default month is no later than the latest news, are only tested.
+- **The percentages,** and that the default month is no later than the latest news or the cover's
+  start, are only tested.
 - **Reading the JSON and printing the report** are only tested, by examples.
 
-The tests compare whole reports, and the refusal of events and plans, with a brute-force model. Its
-random cases have up to six transponders, three bands, four spares, three arrays and 14 months, with
-several steps, payments, months out of order, and thresholds at and beside losses that can occur.
-One script runs a case with 1,000 transponders.
+The tests compare whole reports, and the refusal of events, plans and covers that insure nothing, with
+a brute-force model. Its random cases have up to six transponders, three bands, four spares, three
+arrays and 14 months, with several steps, payments, covers, months out of order, and thresholds at and
+beside losses that can occur. One script runs a case with 1,000 transponders, with and without a cover.
 
 Arithmetic is checked as the program runs, so an overflow would stop it and not change an amount.
 A case with 100 transponders and 15 years takes under 10 ms, one with 1,000 and 50 years about half
