@@ -1,7 +1,12 @@
 # Notes
 
 ## Open questions about the spec
-None.
+- How should the warning shorten a band when two or more of its working transponders are in it, but
+  not all? That happens when power is short, and those that need most aren't running anyway. The
+  ticket on bands asks for `any Ku transponder fails` there too, but that would name failures that
+  leave the loss partial, against rule 7. So such a band keeps a line for each name, and its warning
+  can still be long. A true short form, such as `any Ku transponder but K3 fails`, is the owner's to
+  choose.
 
 ## Rules that must always hold
 1. A month of a transponder's service is lost only once, even when power and hardware both fail.
@@ -19,6 +24,8 @@ None.
    losses in each month of the life add up to no more than that month's loss with no cover given.
 10. A cover with no event in its months loses nothing, whatever happens before or after it.
 11. Once a cover has ended, its loss never rises from one month's report to the next.
+12. Giving a band one line never makes the warning longer. It changes no other part of the text report,
+    and the JSON and the library's answer list each unit by name.
 
 ## Other rules
 - An event counts from the start of its month. Months may be listed in any order, and a month's events
@@ -65,6 +72,11 @@ None.
 - An array's output never falls below zero. A recovery can undo a `power_loss`, but not ageing.
 - The percentage that's shown is rounded down, and the verdict uses the exact loss.
 - A further failure is one whole transponder, spare or array, or one loss of fuel, in the report's month.
+- In the text report, a band gets the one line `- any BAND transponder fails` if it has two or more
+  working transponders and all of them are in the warning. It stands where the first of them would.
+  Spares, arrays and fuel keep a line each.
+- For that line, a transponder is working unless it has failed by the report's month. One that has no
+  power is still working, and one that a spare has replaced or stands in for isn't.
 - A case is refused if it has an unknown field, two units with one name, or a spare whose band has no
   transponder. Names and bands have to match exactly.
 - A case is refused if two transponders' bands aren't identical, but differ only in the case of the
