@@ -26,7 +26,7 @@ fn main() -> u8 {
   case = json.decode_strict<Case>(input) catch e { return stop(1, "{e}") }
   result = standing.assess(case, options.as_of) catch flaw { return stop(1, flaw.message()) }
 
-  output = if options.as_json { json.encode(result) + "\n" } else { report.text(result) }
+  output = if options.as_json { json.encode(result) + "\n" } else { report.text(case, result) }
   io.with_stdout(add => add(output)) catch e { return stop(3, "the output is incomplete: {e}") }
   0
 }

@@ -1,5 +1,7 @@
 // These tests run the real main on a simulated machine.
 import server/scenarios { CommandResult, run_command }
+import ./cover { Cover }
+import ./payload { Need, Spare, Transponder }
 import ./standing { Standing }
 
 const aurora: [u8] = embed "../examples/aurora.json"
@@ -423,6 +425,291 @@ test "each refusal of a cover exits with 1, and names the cover" with scenarios 
   })
 }
 
+fn transponder(name: Str, band: Str, watts: Need = 100) -> Transponder {
+  Transponder { name, band, watts }
+}
+
+// Lark with no cover or spares, and just enough power for these transponders, of 100 watts each.
+fn lark_carrying(bands_by_name: [(Str, Str)], events: [Str]) -> Case {
+  var case = json.decode<Case>(lark_with("2026-01", "2027-12", events))
+  case.policy.cover = none
+  case.satellite.spares.clear()
+  case.satellite.transponders = bands_by_name.map(((name, band)) => transponder(name, band))
+  for edit array in case.satellite.arrays { array.watts = 50 * (bands_by_name.size + 1) }
+  case
+}
+
+const early_leak = `{"month": "2026-01", "type": "fuel_loss", "kg": 34}`
+const two_bands: [(Str, Str)] = [("K1", "Ku"), ("K2", "Ku"), ("C1", "C"), ("C2", "C")]
+
+const heron = `
+  {
+    "satellite": {
+      "name": "Heron",
+      "transponders": [],
+      "arrays": [
+        {"name": "north", "watts": 5390, "monthly_decay_watts": 2},
+        {"name": "south", "watts": 5390, "monthly_decay_watts": 2}
+      ],
+      "platform_watts": 1500,
+      "fuel": {"kg": 460, "monthly_burn_kg": 2.5}
+    },
+    "plan": {"first_month": "2026-01", "life_months": 180},
+    "policy": {"sum_insured": 250000000, "deductible_percent": 5, "total_loss_percent": 75},
+    "events": [
+      {"month": "2026-04", "type": "fuel_loss", "kg": 335},
+      {"month": "2026-04", "type": "power_loss", "array": "north", "watts": 2000}
+    ]
+  }
+  `
+
+test "a band of 24 gets one line in the warning" with scenarios {
+  with_tool(() => {
+    var case = json.decode<Case>(heron)
+    for n in 1..=24 {
+      case.satellite.transponders.push(transponder("C{n}", "C", 80))
+    }
+
+    for n in 1..=24 {
+      case.satellite.transponders.push(transponder("K{n}", "Ku", if n <= 16 { 250 } else { 320 }))
+    }
+
+    expect run_command("-", input: json.encode(case)).stdout == """
+      Heron, as of 2026-04: partial loss
+      Lost 6,457 of 8,640 transponder-months (74.73%): 0 past and 6,457 to come
+
+      Owed in all  174,334,490.74
+      Paid                   0.00
+      Payable now  174,334,490.74
+
+      When the verdict changed
+      2026-04  74.73%  partial loss
+
+      Remaining months, with every usable spare switched in
+      From     To       Planned  Can run  Lost each month
+      2026-04  2027-09       48       44  4 to power
+      2027-10  2030-02       48       43  5 to power
+      2030-03  2040-12       48        0  48 to fuel
+
+      Any one of these would make the loss total
+      - any C transponder fails
+      - north fails
+      - south fails
+      - 0.001 kg of fuel or more is lost
+
+      """
+  })
+}
+
+test "each band stands where its first name did, and the JSON keeps the names" with scenarios {
+  with_tool(() => {
+    case = lark_carrying(
+      [("K1", "Ku"), ("X1", "X"), ("C1", "C"), ("K2", "Ku"), ("C2", "C")],
+      [early_leak],
+    )
+    expect run_command("-", input: json.encode(case)).stdout == """
+      Lark, as of 2026-01: partial loss
+      Lost 85 of 120 transponder-months (70.83%): 0 past and 85 to come
+
+      Owed in all  658,333.33
+      Paid               0.00
+      Payable now  658,333.33
+
+      When the verdict changed
+      2026-01  70.83%  partial loss
+
+      Remaining months, with every usable spare switched in
+      From     To       Planned  Can run  Lost each month
+      2026-01  2026-07        5        5  none
+      2026-08  2027-12        5        0  5 to fuel
+
+      Any one of these would make the loss total
+      - any Ku transponder fails
+      - X1 fails
+      - any C transponder fails
+      - north fails
+      - south fails
+      - 0.001 kg of fuel or more is lost
+
+      """
+    expect run_command("- --json", input: json.encode(case)).stdout.contains(
+      `"tipping":{"units":["K1","X1","C1","K2","C2","north","south"],"fuel_kg":0.001},"months":`
+    )
+  })
+}
+
+test "spares keep a line each, whether idle or switched in" with scenarios {
+  with_tool(() => {
+    var case = lark_carrying(
+      [("K1", "Ku"), ("C1", "C"), ("K2", "Ku"), ("K3", "Ku"), ("K4", "Ku"), ("C2", "C")],
+      [
+        `{"month": "2026-01", "type": "failure", "unit": "K1"}`,
+        `{"month": "2026-01", "type": "switchover", "spare": "S1", "transponder": "K1"}`,
+        `{"month": "2026-02", "type": "failure", "unit": "K4"}`,
+        `{"month": "2026-02", "type": "fuel_loss", "kg": 34}`,
+      ],
+    )
+    case.satellite.spares = [Spare { name: "S1", band: "Ku" }, Spare { name: "S2", band: "Ku" }]
+    expect run_command("-", input: json.encode(case)).stdout == """
+      Lark, as of 2026-02: partial loss
+      Lost 102 of 144 transponder-months (70.83%): 0 past and 102 to come
+
+      Owed in all  658,333.33
+      Paid               0.00
+      Payable now  658,333.33
+
+      When the verdict changed
+      2026-02  70.83%  partial loss
+
+      Remaining months, with every usable spare switched in
+      From     To       Planned  Can run  Lost each month
+      2026-02  2026-07        6        6  none
+      2026-08  2027-12        6        0  6 to fuel
+
+      Any one of these would make the loss total
+      - any C transponder fails
+      - any Ku transponder fails
+      - S1 fails
+      - S2 fails
+      - north fails
+      - south fails
+      - 0.001 kg of fuel or more is lost
+
+      """
+  })
+}
+
+test "a band's last working transponder keeps its name" with scenarios {
+  with_tool(() => {
+    var case = lark_carrying(two_bands, [`{"month": "2026-03", "type": "failure", "unit": "K1"}`])
+    case.policy.total_loss_percent = 40
+    expect run_command("-", input: json.encode(case)).stdout == """
+      Lark, as of 2026-03: partial loss
+      Lost 22 of 96 transponder-months (22.91%): 0 past and 22 to come
+
+      Owed in all  179,166.66
+      Paid               0.00
+      Payable now  179,166.66
+
+      When the verdict changed
+      2026-03  22.91%  partial loss
+
+      Remaining months, with every usable spare switched in
+      From     To       Planned  Can run  Lost each month
+      2026-03  2027-12        4        3  1 to hardware
+
+      Any one of these would make the loss total
+      - K2 fails
+      - any C transponder fails
+      - north fails
+      - south fails
+      - 10.001 kg of fuel or more is lost
+
+      """
+  })
+}
+
+test "a failure after the report's month doesn't break up its band" with scenarios {
+  with_tool(() => {
+    case = lark_carrying(two_bands, [
+      `{"month": "2026-02", "type": "fuel_loss", "kg": 34}`,
+      `{"month": "2026-06", "type": "failure", "unit": "K1"}`,
+    ])
+    expect run_command("- --as-of 2026-02", input: json.encode(case)).stdout == """
+      Lark, as of 2026-02: partial loss
+      Lost 68 of 96 transponder-months (70.83%): 0 past and 68 to come
+
+      Owed in all  658,333.33
+      Paid               0.00
+      Payable now  658,333.33
+
+      When the verdict changed
+      2026-02  70.83%  partial loss
+
+      Remaining months, with every usable spare switched in
+      From     To       Planned  Can run  Lost each month
+      2026-02  2026-07        4        4  none
+      2026-08  2027-12        4        0  4 to fuel
+
+      Any one of these would make the loss total
+      - any Ku transponder fails
+      - any C transponder fails
+      - north fails
+      - south fails
+      - 0.001 kg of fuel or more is lost
+
+      """
+  })
+}
+
+test "a band gets one line under a cover too" with scenarios {
+  with_tool(() => {
+    var case = lark_carrying(
+      [("K1", "Ku"), ("K2", "Ku"), ("K3", "Ku"), ("L1", "L band"), ("L2", "L band")],
+      [
+        `{"month": "2026-02", "type": "failure", "unit": "K1"}`,
+        `{"month": "2026-08", "type": "failure", "unit": "K2"}`,
+      ],
+    )
+    case.policy.total_loss_percent = 40
+    case.policy.cover = json.decode<Cover>(`{"from": "2026-07", "to": "2027-06"}`)
+    expect run_command("-", input: json.encode(case)).stdout == """
+      Lark, as of 2026-08: partial loss
+      Cover 2026-07 to 2027-06, excluding 18 transponder-months for earlier damage
+      Lost 17 of 72 transponder-months (23.61%): 0 past and 17 to come
+
+      Owed in all  186,111.11
+      Paid               0.00
+      Payable now  186,111.11
+
+      When the verdict changed
+      2026-08  23.61%  partial loss
+
+      Remaining months, with every usable spare switched in
+      From     To       Planned  Can run  Lost each month
+      2026-08  2027-12        4        3  1 to hardware
+
+      Any one of these would make the loss total
+      - K3 fails
+      - any L band transponder fails
+      - north fails
+      - south fails
+      - 6.001 kg of fuel or more is lost
+
+      """
+  })
+}
+
+test "a band with a spare to hand gets no line" with scenarios {
+  with_tool(() => {
+    var case = lark_carrying(two_bands, [early_leak])
+    case.satellite.spares = [Spare { name: "S1", band: "Ku" }]
+    expect run_command("-", input: json.encode(case)).stdout == """
+      Lark, as of 2026-01: partial loss
+      Lost 68 of 96 transponder-months (70.83%): 0 past and 68 to come
+
+      Owed in all  658,333.33
+      Paid               0.00
+      Payable now  658,333.33
+
+      When the verdict changed
+      2026-01  70.83%  partial loss
+
+      Remaining months, with every usable spare switched in
+      From     To       Planned  Can run  Lost each month
+      2026-01  2026-07        4        4  none
+      2026-08  2027-12        4        0  4 to fuel
+
+      Any one of these would make the loss total
+      - any C transponder fails
+      - north fails
+      - south fails
+      - 0.001 kg of fuel or more is lost
+
+      """
+  })
+}
+
 test "a mistake in the case exits with 1, and says where it is" with scenarios {
   with_tool(() => {
     expect run_command("-", input: edited(`"unit": "K1"`, `"unit": "K9"`))
@@ -492,5 +779,5 @@ test "an extreme number in any field is answered or refused, without a panic" {
   input = edited("\"{field}\": {number}", "\"{field}\": {each(Extreme.all).text}")
   case = json.decode_strict<Case>(input) catch _ { return }
   result = standing.assess(case) catch _ { return }
-  expect report.text(result).starts_with("Aurora 3")
+  expect report.text(case, result).starts_with("Aurora 3")
 }

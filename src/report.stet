@@ -1,12 +1,20 @@
 // A Standing as text for people.
 import printf
 import unicode
+import ./payload { Transponder }
 import ./plan { Shortfall }
 import ./policy { Money, Verdict }
-import ./standing { MonthOfService, Standing }
+import ./standing { Case, MonthOfService, Standing }
+import ./warning { Subject, subjects }
 
-pub fn text(standing: Standing) -> Text {
-  sections = [summary(standing), crossings(standing), remaining_months(standing), warning(standing)]
+// `standing` has to be an assessment of `case`.
+pub fn text(case: Case, standing: Standing) -> Text {
+  sections = [
+    summary(standing),
+    crossings(standing),
+    remaining_months(standing),
+    warning(standing, case.working_transponders(standing.as_of)),
+  ]
   sections.filter(section => not section.is_empty()).join("\n")
 }
 
@@ -87,18 +95,25 @@ fn causes(lost: Shortfall) -> Text {
   if parts.is_empty() { "none" } else { parts.join(", ") }
 }
 
-fn warning(standing: Standing) -> Text {
+fn warning(standing: Standing, working: [Transponder]) -> Text {
   if standing.cover is some(cover) and standing.as_of > cover.to {
     return "Cover has ended, and later damage is left out.\n"
   }
 
   if standing.verdict == :total { return "" }
 
-  var lines = standing.tipping.units.map(name => "- {printf.replace_control_chars(name)} fails\n")
+  var lines = subjects(standing.tipping.units, working).map(failure_line)
   if standing.tipping.fuel_kg is some(kg) { lines.push("- {kg} kg of fuel or more is lost\n") }
   if lines.is_empty() {
     return "No single further failure would make the loss total.\n"
   }
 
   "Any one of these would make the loss total\n" + lines.join("")
+}
+
+fn failure_line(subject: Subject) -> Text {
+  match subject {
+    :unit(name) => "- {printf.replace_control_chars(name)} fails\n"
+    :band(band) => "- any {printf.replace_control_chars(band)} transponder fails\n"
+  }
 }

@@ -6,6 +6,7 @@ import ./cover { Cover, CoverSummary, counts_left }
 import ./event { Event, Failure, Switchover }
 import ./flaw { Flaw }
 import ./ledger { Entry, Ledger, lost_under, missing, missing_under }
+import ./payload { Transponder }
 import ./plan { Plan, Shortfall }
 import ./policy { Loss, Money, Percent, Policy, Settlement, Verdict }
 import ./satellite { Satellite }
@@ -164,6 +165,16 @@ fn Case.latest_month(self) -> YearMonth {
 
 // The first month that the policy is charged for.
 fn Case.first_month(self) -> YearMonth { @policy.cover?.from else @plan.first_month }
+
+// The transponders that haven't failed by the end of this month, whether or not they have power.
+internal fn Case.working_transponders(self, month: YearMonth) -> List<Transponder> {
+  var failed = Set<Text>()
+  for event in @events {
+    if event is :failure(failure) and failure.month <= month { failed.add(failure.unit) }
+  }
+
+  @satellite.transponders.filter(each => not failed.has(each.name))
+}
 
 spec fn Case.all_cents_paid(self) -> Int { @payments.sum(payment => payment.amount.units) }
 
