@@ -32,6 +32,12 @@ test "$(grep ' fails$' report)" = '- wing fails'
 
 "$PROGRAM" - --json < case.json | grep -qF '"payable":35050.00'
 
+# With the threshold just above the loss, each band's 175 working transponders share one line.
+sed 's/"total_loss_percent": 40/"total_loss_percent": 5.85/' case.json | "$PROGRAM" - > report
+test "$(grep 'transponder fails' report)" = "$(printf -- '- any B%d transponder fails\n' 0 1 2 3)"
+test "$(grep -c '^- T' report)" = 0
+test "$(grep -c '^- S' report)" = 200
+
 # A cover for months 240 to 251. The 40 transponders that are down by then aren't insured for the
 # 360 months that remain, and its own 12 failures lose 360, 359, ... 349 months each.
 sed 's/"total_loss_percent": 40/&, "cover": {"from": "2020-01", "to": "2020-12"}/' case.json |
