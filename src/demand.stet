@@ -51,8 +51,6 @@ pub proof fn more_small_needs_are_easier(needs: [Watts], others: [Watts]) {
     prove others[..at + 1].count(need => need <= limit) == at + 1
     prove if needs[at] > limit { needs[at..].count(need => need <= limit) == 0 }
   }
-
-  prove others.is_empty() or others[others.size - 1] >= needs[others.size - 1]
 }
 
 proof fn fit_ends_at(needs: [Watts], supply: Int, count: Int) {

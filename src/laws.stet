@@ -228,7 +228,6 @@ pub proof fn covers_never_charge_twice(
     prove every age in 0..whole.plan.life_months {
       reports.sum(report => report.lost_in(age)) <= all.lost_in(age)
     } by {
-      a_month_is_reported(whole, all, now, age)
       reported_losses_stack(whole, cases, reports, now, age)
     }
   }

@@ -157,8 +157,3 @@ proof fn reported_losses_stack(
 
   losses_stack(whole, cases, now, age, whole.running_in(age, now))
 }
-
-proof fn a_month_is_reported(case: Case, report: Standing, now: Int, age: Int) {
-  require case.is_service(report.entries(), now) and 0 <= age < case.plan.life_months
-  claim case.capacity_of(age, now) is not none and report.lost_in(age) == case.lost_in(age, now)
-}
