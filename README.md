@@ -36,6 +36,21 @@ The report is for the month of the latest event or payment, or the cover's first
 later. `--as-of 2024-04` chooses another month, and leaves out later events, including workarounds
 that have since lowered the loss. Later payments are shown as "Paid later", and aren't payable again.
 
+If a band has two or more transponders that haven't failed, and all of them are in the warning, they
+share one line, where the first of them would stand:
+
+```text
+Any one of these would make the loss total
+- any C transponder fails
+- north fails
+- south fails
+- 0.001 kg of fuel or more is lost
+```
+
+If only some of them are in it, as can happen when power is short, those keep their names, since "any"
+would be untrue. Spares, arrays and fuel always keep a line each. The JSON and the library's answer
+list every unit by name.
+
 `--json` prints JSON, with every month of the planned life. Give `-` for the file to read standard
 input. The exit code is 1 for a mistake in the case, 2 for a wrong command line or a file that can't
 be read, and 3 if the output can't be written.
@@ -159,6 +174,11 @@ Proved of covers, in the same file:
 - **A cover with no event in its months loses nothing,** whatever happens before or after it.
 - **From a cover's last month on, its loss never rises** from one report to a later one.
 
+Proved of the choice of lines for the text report's warning ([src/warning.stet](src/warning.stet)):
+- **Giving a band one line loses no unit, adds none, and never makes more lines.** A band gets one in
+  place of its names just if it has two or more working transponders and all are in the warning.
+  Finding which are working, and the lines' order and wording, are only tested.
+
 Where the proofs stop, and tests take over:
 - **They take the satellite's state from the code.** That a failure stops its unit, that a switchover
   replaces one, that lost fuel leaves the tank, and that no event helps except by lowering lost power
@@ -170,7 +190,8 @@ Where the proofs stop, and tests take over:
 - **That giving scarce spares to those that need least lets the most run** is only tested.
 - **The percentages,** and that the default month is no later than the latest news or the cover's
   start, are only tested.
-- **Reading the JSON and printing the report** are only tested, by examples.
+- **Reading the JSON and printing the report** are only tested, by examples. The warning's lines are
+  also compared with the model's, on random cases.
 
 The tests compare whole reports, and the refusal of events, plans and covers that insure nothing, with
 a brute-force model. Its random cases have up to six transponders, three bands, four spares, three
