@@ -131,28 +131,29 @@ Proved of every `Standing` that `assess` returns:
 - **A month of service is lost only once.** Each month of the life is reported once, with the count
   that the policy insures. The loss is the sum of the insured transponders that don't run in those
   months, and each of them is put down to one cause: fuel, then hardware, then power.
-- **A cover insures just what earlier damage left,** and the number that it excludes is the rest of the
-  plan from its first month on. An accepted cover starts within the life, no later than it ends, and
-  no later than the report's month.
+- **A cover insures just what earlier damage left.** From its first month on, the rest of the plan is
+  reported as excluded. An accepted cover starts within the life, no later than it ends, and no later
+  than the report's month.
 - **Each month follows from the events so far,** taken month by month and then as they're listed. A
   past month counts the spares that were idle then, as well as those switched in, and no later event
-  changes it. The remaining months are forecast from the report's month. After a cover, only a lower
-  lost power or burn counts, and the next two rules are about the satellite that the cover left.
+  changes it. The remaining months are forecast from the report's month. Once a cover has ended, only
+  power that's won back or a lower burn counts, and the next two rules are about the satellite as the
+  cover left it, not the real one.
 - **What runs has fuel and power for that month,** and no other choice among the transponders that
   have hardware runs more.
 - **One spare replaces at most one unit,** in its own band, in any one month, past or remaining.
   A band's idle spares stand in for the transponders that need least, and none is left down that one
   of them could replace.
-- **No two transponders' bands differ only in capitals or in spaces at either end.** Which spellings
-  count as differing just in that way is only tested.
+- **No band is spelled in two ways.** Which spellings count as one band is only tested. Just the slips
+  under "Writing a case" are caught.
 - **The verdict and the amount follow the policy exactly,** rounded down to the cent, and a larger
   loss never pays less. The months in which the verdict changed are all listed, from the start of
   any cover, and no others.
 - **The amount payable is what's owed less every payment in the case,** whatever their months. Paying
   it never takes the payments above the sum insured.
 
-Proved of two reports, on one case in two months, or on a case with and without more news at the end
-of its lists ([src/laws.stet](src/laws.stet)):
+Proved by comparing two reports ([src/laws.stet](src/laws.stet)). Where a rule adds an event or a
+payment to a case, the proof adds it at the end of its list:
 - **Time alone changes no loss.** If no event falls after one report's month and up to a later
   report's, both give the same service in every month, the same verdict and the same amount owed.
 - **Nothing is paid twice.** Once the amount payable is recorded as a payment, at any date, that
@@ -161,23 +162,26 @@ of its lists ([src/laws.stet](src/laws.stet)):
   transponder is waiting for, it changes no month's service and no amount in its month's report.
   That holds for a transponder, and for a spare that fails in service. If no event comes after it
   but its own switchover, it changes none in any other report either, however late that switchover
-  is or if there's none.
+  is or if there's none. It does use up a spare, so a later failure may cost more.
 - **The warning comes true.** Until the loss is total, a failure or a loss of fuel in the report's
   month is in the warning just if adding it makes the loss total. The warning never names a unit that
   has already failed, or more fuel than is left. It doesn't cover a loss of part of an array's power,
-  or a higher burn. Once a cover has ended, it names nothing.
+  a higher burn, or a switchover that ties a spare to a transponder with no power to run. Once a cover
+  has ended, it names nothing.
 
 Proved of covers, in the same file:
 - **Covers that don't overlap never charge for the same service twice.** In reports for one month, the
   losses of any number of them, in each month of the life, add up to no more than that month's loss
-  with no cover given.
+  with no cover given. They may add up to less, which leaves some of the loss to no cover. This is
+  about service and not money: two covers can each be a total loss, and each owe its whole sum.
 - **A cover with no event in its months loses nothing,** whatever happens before or after it.
 - **From a cover's last month on, its loss never rises** from one report to a later one.
 
 Proved of the choice of lines for the text report's warning ([src/warning.stet](src/warning.stet)):
-- **Giving a band one line loses no unit, adds none, and never makes more lines.** A band gets one in
-  place of its names just if it has two or more working transponders and all are in the warning.
-  Finding which are working, and the lines' order and wording, are only tested.
+- **Giving a band one line loses no unit, adds none, and never makes more lines.** A band's line
+  replaces its names just if it has two or more working transponders and all are in the warning.
+  That the line appears only once is only tested, and so are finding which transponders are working,
+  and the lines' order and wording.
 
 Where the proofs stop, and tests take over:
 - **They take the satellite's state from the code.** That a failure stops its unit, that a switchover
