@@ -56,3 +56,49 @@ deductible and a total loss at 70%.
 11. **One transponder without power keeps its band's warning long.** This is NOTES.md's open question.
     With 47 transponders of 100 W, one of 300 W, 300 W lost in the first month and a total loss at 4%,
     the warning has 49 lines. The ticket's words ask for one line for the band, which would be untrue.
+
+## 2027-01-08, second review, at 471933e: no bug found
+
+### What was tried
+The first review's random cases were small, and checked only the warning and the amount payable in the
+text. This one looked at the rest of the text, and at satellites of real size.
+- 6,000 random cases through the built program, with 12 to 96 transponders, up to six bands, eight
+  arrays and 20 years, and sums up to 10^15. Of those, 108 with a cover were refused, and 760 had a
+  band's line. All of these held for the 5,892 that were accepted:
+  - The text above the warning matched, byte for byte, one written separately from the JSON.
+  - Against a build from before the ticket on bands (588f5a6), that text and the JSON were the same,
+    and the warning no longer. Its lines stood for just the JSON's units, and none was repeated.
+  - Failing each of up to four units made the loss total just if the warning said so. Each of 4,111
+    changes of verdict had the verdict and percentage of that month's own report.
+  - No answer changed on shuffling the lists, moving every date, scaling the watts by 10^9, splitting
+    losses in two, dropping events after the report's month, or adding a cover for the whole life.
+- The 23 given cases in examples.jsonl and ticket.jsonl: the output and exit code matched.
+- The library: saving a `Case` or a `Standing` as JSON and reading it back gave the same value.
+- examples/aurora.json cut short at each of its 1,604 bytes was always refused, with no report. Also a
+  slow pipe, closed standard input and output, Windows line ends, odd file names, and 24 odd numbers,
+  months and fields.
+- Other shapes of size: 500 arrays, 1,000 bands, or 500 spares standing in each took under 0.5 s.
+  An event in every month of 1,000 years took 2.6 s.
+
+### More gaps for the owner to decide
+As above, each follows README.md or NOTES.md, and "the small case" is the same, with 120 kg of fuel and
+a burn of 1 kg a month. Gaps 1 to 11 are still open.
+
+12. **A one-month dip at renewal leaves a healthy satellite almost uninsured.** In the small case, 300 W
+    is lost in 2020-12 and recovered in 2021-01. K1, K2 and K3 fail in 2021-06. The cover for 2021
+    owes 0, and the cover for 2020 owes 6,250. Without the dip, the cover for 2021 owes 1,000,000.
+    Unlike in gap 2, all the power was back from the cover's first month. If the dip is 400 W, the
+    cover for 2021 is refused, with "nothing is left to insure".
+13. **A lower burn on a satellite that's already dead cancels an earlier claim.** In the small case,
+    60 kg is lost in 2020-06, and the last 46 kg in 2021-03, which retires it. The cover for 2020 owes
+    500,000. Record a burn of 0.001 kg in 2021-06, as an analyst might for a drifting satellite, since
+    0 is refused. That cover then owes 0, though no real service was won back.
+14. **A cover can pay for earlier failures, when its only event is a switchover.** Take gap 5's
+    satellite and its events of 2020-01, with the total loss at 70%, and record the switchover to K3 in
+    2021-01. The cover for 2021 owes 500,000, though nothing failed in it.
+15. **A failure with a mistyped year pays nothing.** In the small case, K1 failing in 2022-03 is owed
+    195,833.33. Dated 2032-03, after the life, it's accepted and 0 is owed. The only signs are the
+    report's month and "The planned life is over." Gap 9 is the same slip in a payment.
+16. **Thresholds written as fractions make a small loss total.** In the small case, K1 fails in 2029-01,
+    a loss of 2.50%. With thresholds of 5 and 70, nothing is owed. With 0.05 and 0.7, as a spreadsheet
+    stores those percentages, 1,000,000 is. Neither the text nor the JSON shows the thresholds.
