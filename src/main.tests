@@ -710,6 +710,47 @@ test "a band with a spare to hand gets no line" with scenarios {
   })
 }
 
+// "The small case" of REVIEWS.md.
+const small = `
+  {
+    "satellite": {
+      "name": "Small",
+      "transponders": [
+        {"name": "K1", "band": "Ku", "watts": 100},
+        {"name": "K2", "band": "Ku", "watts": 100},
+        {"name": "K3", "band": "Ku", "watts": 100},
+        {"name": "K4", "band": "Ku", "watts": 100}
+      ],
+      "arrays": [{"name": "wing", "watts": 500}],
+      "platform_watts": 100,
+      "fuel": {"kg": 120, "monthly_burn_kg": 1}
+    },
+    "plan": {"first_month": "2020-01", "life_months": 120},
+    "policy": {"sum_insured": 1000000, TERMS},
+    "events": [EVENTS],
+    "payments": []
+  }
+  `
+
+fn small_with(terms: Str, events: [Str]) -> Text {
+  small.replace("TERMS", terms).replace("EVENTS", events.join(", "))
+}
+
+fn thresholds(deductible: Str, total_loss: Str) -> Text {
+  "\"deductible_percent\": {deductible}, \"total_loss_percent\": {total_loss}"
+}
+
+// In the small case, that's a loss of 2.5%.
+const late_failure = `{"month": "2029-01", "type": "failure", "unit": "K1"}`
+const not_a_percentage = `"policy.total_loss_percent": must be above 1, since 70% is written 70`
+
+test "thresholds of 0.05 and 0.7 don't make a small loss total" with scenarios {
+  with_tool(() => {
+    expect run_command("-", input: small_with(thresholds("0.05", "0.7"), [late_failure]))
+      == refused(not_a_percentage)
+  })
+}
+
 test "a mistake in the case exits with 1, and says where it is" with scenarios {
   with_tool(() => {
     expect run_command("-", input: edited(`"unit": "K1"`, `"unit": "K9"`))
