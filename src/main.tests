@@ -2,6 +2,7 @@
 import server/scenarios { CommandResult, run_command }
 import ./cover { Cover }
 import ./payload { Need, Spare, Transponder }
+import ./policy { Percent }
 import ./standing { Standing }
 
 const aurora: [u8] = embed "../examples/aurora.json"
@@ -748,6 +749,25 @@ test "thresholds of 0.05 and 0.7 don't make a small loss total" with scenarios {
   with_tool(() => {
     expect run_command("-", input: small_with(thresholds("0.05", "0.7"), [late_failure]))
       == refused(not_a_percentage)
+  })
+}
+
+type WholePercent = Int where 2 <= it <= 100
+
+test "any threshold is accepted as a percentage, and refused as a fraction" (
+  total: WholePercent,
+  below: u8,
+) with scenarios {
+  with_tool(() => {
+    deductible = Int(below) % total
+    as_meant = small_with(thresholds("{deductible}", "{total}"), [late_failure])
+    expect run_command("-", input: as_meant).exit_code == 0
+
+    // The deductible may have been written either way.
+    for written in ["{deductible}", "{Percent.units(deductible)}"] {
+      slip = small_with(thresholds(written, "{Percent.units(total)}"), [late_failure])
+      expect run_command("-", input: slip) == refused(not_a_percentage)
+    }
   })
 }
 

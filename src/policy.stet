@@ -53,6 +53,9 @@ pub fn Policy.verdict(self, loss: Loss) -> Verdict {
   claim (result == :within_deductible)
     == (loss.lost * 10_000 <= @deductible_percent.units * loss.planned)
 
+  // Under no policy is a satellite written off while it gives 99% of its service.
+  claim if result == :total { loss.lost * 100 > loss.planned }
+
   if loss.excess_over(@total_loss_percent) >= 0 { return :total }
   if loss.excess_over(@deductible_percent) > 0 { :partial } else { :within_deductible }
 }
