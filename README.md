@@ -68,7 +68,7 @@ up to two.
 | `satellite.platform_watts` | The power that's used before any transponder gets some. |
 | `satellite.fuel` | The `kg` at the start, and the `monthly_burn_kg`. |
 | `plan` | The `first_month` and `life_months`. All transponders are insured, until one of the optional `steps` gives another count. |
-| `policy` | The `sum_insured`, and the `deductible_percent` and `total_loss_percent` of the plan's transponder-months. |
+| `policy` | The `sum_insured`, and the `deductible_percent` and `total_loss_percent` of the plan's transponder-months. 70% is written 70, so a `total_loss_percent` of 1 or less is refused. |
 | `policy.cover` | Optional. The months `from` and `to` of the period of cover, which includes both. |
 | `payments` | The `month` and `amount` of each payment that has been made under this policy. |
 | `events` | Each one's `month` and `type`, and the fields below. |
@@ -147,8 +147,8 @@ Proved of every `Standing` that `assess` returns:
 - **No band is spelled in two ways.** Which spellings count as one band is only tested. Just the slips
   under "Writing a case" are caught.
 - **The verdict and the amount follow the policy exactly,** rounded down to the cent, and a larger
-  loss never pays less. The months in which the verdict changed are all listed, from the start of
-  any cover, and no others.
+  loss never pays less. A loss of 1% or less is never total. The months in which the verdict changed
+  are all listed, from the start of any cover, and no others.
 - **The amount payable is what's owed less every payment in the case,** whatever their months. Paying
   it never takes the payments above the sum insured.
 

@@ -66,6 +66,7 @@ pub type Refusal = refusal.Refusal
 // Quantities.
 pub type Money = policy.Money
 pub type Percent = policy.Percent
+pub type TotalLossPercent = policy.TotalLossPercent
 pub type Watts = demand.Watts
 pub type Need = payload.Need
 pub type Kg = fuel.Kg

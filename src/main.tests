@@ -752,6 +752,15 @@ test "thresholds of 0.05 and 0.7 don't make a small loss total" with scenarios {
   })
 }
 
+test "a total loss threshold has to be above 1, but a deductible needn't be" with scenarios {
+  with_tool(() => {
+    expect run_command("-", input: small_with(thresholds("0", each("0", "1")), []))
+      == refused(not_a_percentage)
+    expect run_command("-", input: small_with(thresholds(each("0.05", "1"), "1.01"), [])).exit_code
+      == 0
+  })
+}
+
 type WholePercent = Int where 2 <= it <= 100
 
 test "any threshold is accepted as a percentage, and refused as a fraction" (

@@ -6,13 +6,16 @@ import ./cover { Cover }
 pub type Money = Decimal(2) where it >= 0
 pub type Percent = Decimal(2) where 0 <= it <= 100
 
+// Any threshold that's written as a fraction is 1 or less, and would make a small loss total.
+pub type TotalLossPercent = Percent where it > 1, "must be above 1, since 70% is written 70"
+
 // 100%, in a Percent's units.
 const whole = 10_000
 
 pub data Policy is Json {
   sum_insured: Money,
   deductible_percent: Percent,
-  total_loss_percent: Percent,
+  total_loss_percent: TotalLossPercent,
   // Without one, the policy is charged for the whole planned life.
   cover: Cover? = none,
 } where deductible_percent < total_loss_percent, "the deductible must be below the total loss"

@@ -68,7 +68,7 @@ fn threshold(edit rng: Rng, planned: Int) -> Int {
 }
 
 fn policy(edit rng: Rng, planned: Int) -> Policy {
-  total_loss = max(max(threshold(edit rng, planned), threshold(edit rng, planned)), 1)
+  total_loss = max(max(threshold(edit rng, planned), threshold(edit rng, planned)), 101)
   deductible = min(threshold(edit rng, planned), threshold(edit rng, planned))
   Policy {
     sum_insured: Money.units(rng.below(if rng.below(4) == 0 { 10 } else { 1_000_000 })),
