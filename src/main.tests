@@ -780,6 +780,14 @@ test "any threshold is accepted as a percentage, and refused as a fraction" (
   })
 }
 
+test "an earlier policy's payment is refused, and not deducted" with scenarios {
+  with_tool(() => {
+    input = edited(`70}`, `70, "cover": {"from": "2026-11", "to": "2027-10"}}`)
+    expect run_command("-", input: input)
+      == refused("the payment in 2024-08 is before the cover starts, in 2026-11")
+  })
+}
+
 test "a mistake in the case exits with 1, and says where it is" with scenarios {
   with_tool(() => {
     expect run_command("-", input: edited(`"unit": "K1"`, `"unit": "K9"`))
