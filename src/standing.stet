@@ -111,6 +111,12 @@ pub fn assess(case: Case, as_of: YearMonth? = none) -> Standing fails Flaw {
       and case.all_cents_paid() + result.settlement.payable.units <= case.policy.sum_insured.units
   }
 
+  // Nothing that was paid before a cover began is taken off what it owes.
+  claim if succeeds and case.policy.cover is some(period) {
+    result.settlement.payable.units
+      == max(result.settlement.owed.units - cents_paid_from(case.payments, period.from), 0)
+  }
+
   // Every payment is shown, as made by the report's month or as made later.
   claim if succeeds {
     result.settlement.paid.units == cents_paid(case.payments, result.as_of)
@@ -180,6 +186,10 @@ spec fn Case.all_cents_paid(self) -> Int { @payments.sum(payment => payment.amou
 
 spec fn cents_paid(payments: [Payment], month: YearMonth) -> Int {
   payments.sum(payment => if payment.month <= month { payment.amount.units } else { 0 })
+}
+
+spec fn cents_paid_from(payments: [Payment], month: YearMonth) -> Int {
+  payments.sum(payment => if payment.month >= month { payment.amount.units } else { 0 })
 }
 
 fn Case.paid_by_and_after(self, month: YearMonth) -> (Money, Money) {
