@@ -88,7 +88,9 @@
   the first month, and a loss of more power or fuel than there is. It's checked against the real
   satellite, whatever the cover. Events after the report's month aren't replayed, so they aren't
   checked in this way.
-- Events after the planned life lose nothing. Payments before or after it still count.
+- Events after the planned life lose nothing. Payments after it still count, and with no cover, so do
+  those before it.
 - A case is refused if its payments add up to more than the sum insured, whatever the report's month.
-- Every payment is deducted, whatever its month, even one from before the cover. One after the
+- A payment dated before the cover is refused, whatever the report's month, and the message gives the
+  month of the first that's listed. Every other payment is deducted, whatever its month. One after the
   report's month never counts as overpaid, since it may be for a later loss.

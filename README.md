@@ -108,7 +108,8 @@ report's month is checked against the real satellite.
   and ends by saying that the cover has ended.
 
 A cover is refused if it starts outside the planned life, ends before it starts, or has nothing left
-to insure, and so is a report for a month before it starts. In the JSON and the library's answer,
+to insure. So is a report for a month before it starts, and a payment dated before it starts, which
+would be an earlier policy's. In the JSON and the library's answer,
 `cover` has `from`, `to` and `excluded`. It's null if the policy gives no cover.
 
 ## Using the library
@@ -150,14 +151,15 @@ Proved of every `Standing` that `assess` returns:
   loss never pays less. A loss of 1% or less is never total. The months in which the verdict changed
   are all listed, from the start of any cover, and no others.
 - **The amount payable is what's owed less every payment in the case,** whatever their months. Paying
-  it never takes the payments above the sum insured.
+  it never takes the payments above the sum insured. Nothing that was paid before a cover began is
+  taken off what it owes.
 
 Proved by comparing two reports ([src/laws.stet](src/laws.stet)). Where a rule adds an event or a
 payment to a case, the proof adds it at the end of its list:
 - **Time alone changes no loss.** If no event falls after one report's month and up to a later
   report's, both give the same service in every month, the same verdict and the same amount owed.
-- **Nothing is paid twice.** Once the amount payable is recorded as a payment, at any date, that
-  month's report has nothing more to pay.
+- **Nothing is paid twice.** Once the amount payable is recorded as a payment, at any date that's
+  accepted, that month's report has nothing more to pay.
 - **A failure that's fully covered pays nothing.** If its band has an idle spare that no other
   transponder is waiting for, it changes no month's service and no amount in its month's report.
   That holds for a transponder, and for a spare that fails in service. If no event comes after it

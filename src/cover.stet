@@ -11,12 +11,18 @@ pub data Cover is Json { from: YearMonth, to: YearMonth }
 // `excluded` is the plan's transponder-months from `from` on, less those that are insured.
 pub data CoverSummary is Json { from: YearMonth, to: YearMonth, excluded: Size }
 
-internal fn Cover.validate(self, plan: Plan, report_month: YearMonth) {
+internal fn Cover.validate(self, plan: Plan, paid_in: [YearMonth], report_month: YearMonth) {
   if not 0 <= plan.first_month.months_until(@from) < plan.life_months {
     fail Flaw.cover_outside_life(@from)
   }
 
   if @to < @from { fail Flaw.cover_ends_before_start(@from, @to) }
+
+  // It would be an earlier policy's, and deducting it would leave this one's claim short.
+  if paid_in.first_where(month => month < @from) is some(month) {
+    fail Flaw.paid_before_cover(month, @from)
+  }
+
   if report_month < @from { fail Flaw.assessed_before_cover(@from) }
 }
 

@@ -42,10 +42,23 @@ test "verdicts start in the cover's first month" {
 
 test "the default month is the cover's first, unless there's later news" {
   var case = with_cover(small_case([failure(2, "C1")]), 4, 6)
-  case.payments = [Payment { month: month(3), amount: 10 }]
+  expect assess(case).as_of == month(4)
+  case.payments = [Payment { month: month(4), amount: 10 }]
   expect assess(case).as_of == month(4) and assess(case).settlement.overpaid == 10
   case.events.push(failure(8, "C2"))
   expect assess(case).as_of == month(8)
+}
+
+test "the first listed payment from before the cover is refused, whatever the report's month" {
+  var case = with_cover(small_case([]), 4, 6)
+  case.payments = [4, 7, 2, 1, 3].map(number => Payment { month: month(number), amount: 1000 })
+  expect assess(case, month(each(1, 4, 9))) fails flaw
+    and flaw == :paid_before_cover(month(2), month(4))
+
+  case.payments.truncate(2)
+  expect assess(case).settlement.paid == 2000
+  case.payments.push(Payment { month: month(3), amount: 0 })
+  expect assess(case) fails :paid_before_cover(_, _)
 }
 
 test "a cover has to start within the life, and by the report's month" {
@@ -132,7 +145,7 @@ test "covers that don't overlap never charge for the same service twice" (seed: 
     var from = 1 + rng.below(2)
     while from <= min(as_of, case.plan.life_months) {
       to = from + rng.below(3)
-      policy = with_cover(case, from, to)
+      policy = random_cases.under_cover(case, from, to)
       if random_cases.insures_something(policy) {
         for age, each in assess(policy, month(as_of)).months { uncharged[age] -= each.lost.total() }
       }
@@ -151,7 +164,7 @@ test "a cover with no event in its months loses nothing" (seed: u64) {
     for from in 1..=history.plan.life_months {
       next_event = history.events.map(event => event.month()).filter(at => at >= month(from)).min()
       to = month(1).months_until(next_event else month(last + 1))
-      case = with_cover(history, from, to)
+      case = random_cases.under_cover(history, from, to)
       if to < from or not random_cases.insures_something(case) { continue }
       for as_of in from..=last + 1 { expect assess(case, month(as_of)).loss.lost == 0 }
     }

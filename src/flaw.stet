@@ -18,6 +18,7 @@ pub type Flaw =
   | assessed_too_early(first_month: YearMonth)
   | cover_outside_life(from: YearMonth)
   | cover_ends_before_start(from: YearMonth, to: YearMonth)
+  | paid_before_cover(month: YearMonth, from: YearMonth)
   | assessed_before_cover(from: YearMonth)
   | nothing_left_to_cover
 
@@ -40,6 +41,8 @@ pub fn Flaw.message(self) -> Text {
     :assessed_too_early(first_month) => "there's no standing before the first month, {first_month}"
     :cover_outside_life(from) => "the cover starts in {from}, which is outside the planned life"
     :cover_ends_before_start(from, to) => "the cover ends in {to}, before it starts in {from}"
+    :paid_before_cover(month, from) =>
+      "the payment in {month} is before the cover starts, in {from}"
     :assessed_before_cover(from) => "there's no standing before the cover starts, in {from}"
     :nothing_left_to_cover => "nothing is left to insure when the cover starts"
   }

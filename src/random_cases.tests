@@ -186,6 +186,12 @@ pub fn history_with_workarounds(edit rng: Rng) -> (Case, Int) {
   (case, last)
 }
 
+// The history with this cover, and without the payments that an earlier policy made.
+pub fn under_cover(history: Case, from: Int, to: Int) -> Case {
+  payments = history.payments.filter(payment => payment.month >= month(from))
+  with_cover(Case { ..history, payments }, from, to)
+}
+
 pub fn insures_something(case: Case) -> Bool {
   month(1)
     .through(month(case.plan.life_months))
@@ -198,7 +204,7 @@ pub fn covered_histories(edit rng: Rng, count: Size = 5) -> List<(Case, Int)> {
   while cases.size < count {
     (history, last) = history_with_workarounds(edit rng)
     from = 1 + min(rng.below(history.plan.life_months), rng.below(history.plan.life_months))
-    var case = with_cover(history, from, from + rng.below(4))
+    var case = under_cover(history, from, from + rng.below(4))
     if not insures_something(case) { continue }
     as_of = from + rng.below(last + 2 - from)
     if rng.below(3) == 0 { bring_to_the_brink(edit rng, edit case, as_of) }

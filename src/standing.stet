@@ -133,7 +133,10 @@ pub fn assess(case: Case, as_of: YearMonth? = none) -> Standing fails Flaw {
   }
 
   month = as_of else case.latest_month()
-  if case.policy.cover is some(period) { period.validate(case.plan, month) }
+  if case.policy.cover is some(period) {
+    period.validate(case.plan, case.payments.map(payment => payment.month), month)
+  }
+
   if month < case.plan.first_month { fail Flaw.assessed_too_early(case.plan.first_month) }
   (paid, paid_later) = case.paid_by_and_after(month)
   replayed = case.replay(case.plan.first_month.months_until(month))

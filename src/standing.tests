@@ -207,7 +207,7 @@ test "a cover is refused just when the model finds nothing to insure" (seed: u64
   var rng = random.new(seed)
   (history, _) = random_cases.history_with_workarounds(edit rng)
   for from in 1..=history.plan.life_months {
-    case = with_cover(history, from, from)
+    case = random_cases.under_cover(history, from, from)
     if random_cases.insures_something(case) {
       _ = assess(case)
     } else {
@@ -302,7 +302,7 @@ test "under a cover too, neither time nor a covered failure changes the loss" (s
     // The failure comes before the cover, during it or after it, and so may its switchover.
     then = 1 + rng.below(last)
     from = 1 + rng.below(history.plan.life_months)
-    var case = with_cover(history, from, from + rng.below(3))
+    var case = random_cases.under_cover(history, from, from + rng.below(3))
     case.events.retain(event => event.month() <= month(then))
     if not random_cases.insures_something(case) { continue }
     expect_same_loss(assess(case, month(last + 3)), assess(case, month(max(then, from))))
