@@ -788,6 +788,24 @@ test "an earlier policy's payment is refused, and not deducted" with scenarios {
   })
 }
 
+// The small case, with a cover for one calendar year.
+fn small_in(year: Int, events: [Str]) -> Text {
+  cover = `"cover": {"from": "YEAR-01", "to": "YEAR-12"}`.replace("YEAR", "{year}")
+  small_with("{thresholds("0", "70")}, {cover}", events)
+}
+
+test "a lower burn on a dead satellite doesn't cancel an earlier claim" with scenarios {
+  with_tool(() => {
+    input = small_in(2020, [
+      `{"month": "2020-06", "type": "fuel_loss", "kg": 60}`,
+      `{"month": "2021-03", "type": "fuel_loss", "kg": 46}`,
+      `{"month": "2021-06", "type": "burn_change", "monthly_burn_kg": 0.001}`,
+    ])
+    expect run_command("-", input: input)
+      == refused("event 3: the satellite is dead, since it ran short of fuel in an earlier month")
+  })
+}
+
 test "a mistake in the case exits with 1, and says where it is" with scenarios {
   with_tool(() => {
     expect run_command("-", input: edited(`"unit": "K1"`, `"unit": "K9"`))
