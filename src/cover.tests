@@ -4,7 +4,7 @@ import ./plan { Step }
 import ./random_cases
 import ./samples {
   burn_change, failure, fuel_loss, month, power_loss, power_recovery, small_case, switchover,
-  with_cover,
+  with_cover, with_event,
 }
 import ./standing { Crossing, Payment, Standing, assess }
 import ./tipping { Tipping }
@@ -177,5 +177,22 @@ test "once a cover has ended, its loss never rises" (seed: u64) {
     cover = case.policy.cover else panic("the case has a cover")
     losses = cover.to.through(month(20)).map(as_of => assess(case, as_of).loss.lost)
     expect losses.reversed().is_sorted()
+  }
+}
+
+test "nothing that's recorded of a dead satellite changes an earlier cover's loss" (seed: u64) {
+  var rng = random.new(seed)
+  for (history, _) in random_cases.covered_histories(edit rng) {
+    cover = history.policy.cover else panic("the case has a cover")
+    after_cover = month(0).months_until(cover.to) + 1
+    (dead, since) = random_cases.killed(edit rng, history, after_cover)
+    as_of = month(since + 2)
+    loss = assess(dead, as_of).loss
+    for _ in 0..10 {
+      next =
+        with_event(dead, random_cases.workaround_or_setback(edit rng, dead, since + rng.below(3)))
+      report = assess(next, as_of) catch :refused_event(_, _) { continue }
+      expect report.loss == loss
+    }
   }
 }

@@ -92,6 +92,12 @@ fn Facts.output(self, array: SolarArray, now: Int) -> Int {
 
 pub fn is_possible(case: Case, as_of: Int) -> Bool { facts_in(case, as_of, as_of) is not none }
 
+// Both are in grams, after the month's events.
+pub fn fuel_and_burn(case: Case, as_of: Int) -> (Int, Int) {
+  facts = facts_in(case, as_of, as_of) else panic("the case is possible")
+  (facts.grams, facts.burn)
+}
+
 // The transponder itself or the spare that replaces it, unless it's down.
 pub fn unit_serving(case: Case, transponder: Str, as_of: Int) -> Text? {
   facts = facts_in(case, as_of, as_of) else panic("the case is possible")

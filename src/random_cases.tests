@@ -8,7 +8,7 @@ import ./plan { Plan, Step }
 import ./policy { Money, Percent, Policy }
 import ./samples {
   burn_change, failure, fuel_loss, month, power_loss, power_recovery, switchover, with_cover,
-  without_cover,
+  with_event, without_cover,
 }
 import ./satellite { Satellite }
 import ./solar { SolarArray }
@@ -158,16 +158,19 @@ pub fn histories(edit rng: Rng, months_beyond: Int = 0, count: Size = 10) -> Lis
 }
 
 // Power and burn go up and down, since they're what still counts after a cover.
+pub fn workaround_or_setback(edit rng: Rng, case: Case, number: Int) -> Event {
+  array = "A{rng.below(case.satellite.arrays.size)}"
+  match rng.below(5) {
+    0..=1 => power_loss(number, array, rng.below(4))
+    2..=3 => power_recovery(number, array, rng.below(4))
+    else => burn_change(number, Kg.units(1 + rng.below(4)))
+  }
+}
+
 fn add_workarounds(edit rng: Rng, edit case: Case, last: Int) {
   for _ in 0..rng.below(3 * last) {
     number = 1 + rng.below(last)
-    array = "A{rng.below(case.satellite.arrays.size)}"
-    case.events.push(match rng.below(5) {
-      0..=1 => power_loss(number, array, rng.below(4))
-      2..=3 => power_recovery(number, array, rng.below(4))
-      else => burn_change(number, Kg.units(1 + rng.below(4)))
-    })
-
+    case.events.push(workaround_or_setback(edit rng, case, number))
     if not model.is_possible(case, last) { _ = case.events.pop() }
   }
 }
@@ -184,6 +187,25 @@ pub fn history_with_workarounds(edit rng: Rng) -> (Case, Int) {
 
   add_payments(edit rng, edit case, last)
   (case, last)
+}
+
+// Ends the history in month `number`, in one of the three ways that a satellite dies. It also
+// returns the first month in which a further event finds it dead.
+pub fn killed(edit rng: Rng, take case: Case, number: Int) -> (Case, Int) {
+  case.events.retain(event => event.month() <= month(number))
+  (grams, burn) = model.fuel_and_burn(case, number)
+  match rng.below(3) {
+    0 => (with_event(case, fuel_loss(number, Kg.units(max(grams - burn + 1, 0)))), number + 1)
+    1 => (with_event(case, fuel_loss(number, Kg.units(grams))), number)
+    else => {
+      for array in copy case.satellite.arrays {
+        case.events.push(failure(number, array.name))
+        if not model.is_possible(case, number) { _ = case.events.pop() }
+      }
+
+      (case, number)
+    }
+  }
 }
 
 // The history with this cover, and without the payments that an earlier policy made.
