@@ -85,9 +85,10 @@
 - A plan is refused if it insures nothing, ends after the year 9999, has a step outside its life or
   two in one month, or asks for more than the satellite could run with no failures.
 - An impossible event is refused, by its number in the list, counting from 1. That includes one before
-  the first month, and a loss of more power or fuel than there is. It's checked against the real
-  satellite, whatever the cover. Events after the report's month aren't replayed, so they aren't
-  checked in this way.
+  the first month, a loss of more power or fuel than there is, and any `burn_change` or
+  `power_recovery` on a satellite that's dead by that point in its month's events. It's checked against
+  the real satellite, whatever the cover. Events after the report's month aren't replayed, so they
+  aren't checked in this way.
 - Events after the planned life lose nothing. Payments after it still count, and with no cover, so do
   those before it.
 - A case is refused if its payments add up to more than the sum insured, whatever the report's month.

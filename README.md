@@ -85,6 +85,10 @@ letters A to Z, in spaces at either end, or in both, as `Ku` and `KU` do. No oth
 | `fuel_loss` | `kg` | Fuel leaked or was wasted. |
 | `burn_change` | `monthly_burn_kg` | Keeping position now takes less fuel, or more. |
 
+A `burn_change` or a `power_recovery` is refused, by its number, if the satellite is dead by then: it
+has run short of fuel in an earlier month, its tank is empty, or every array has failed. It counts as
+dead in only those three ways, and not because every transponder has failed or all its power is lost.
+
 A spare counts even if no switchover is recorded. In every month, past or remaining, each band's idle
 spares stand in for its transponders that are down, those that need least power first.
 
@@ -145,6 +149,8 @@ Proved of every `Standing` that `assess` returns:
 - **One spare replaces at most one unit,** in its own band, in any one month, past or remaining.
   A band's idle spares stand in for the transponders that need least, and none is left down that one
   of them could replace.
+- **No event lowers a dead satellite's lost power or its burn,** and one that could still run a
+  transponder never counts as dead. That each of the three ways does count is only tested.
 - **No band is spelled in two ways.** Which spellings count as one band is only tested. Just the slips
   under "Writing a case" are caught.
 - **The verdict and the amount follow the policy exactly,** rounded down to the cent, and a larger

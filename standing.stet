@@ -62,6 +62,7 @@ pub type Shortfall = plan.Shortfall
 // Why a case, or one of its events, is refused.
 pub type Flaw = flaw.Flaw
 pub type Refusal = refusal.Refusal
+pub type Death = refusal.Death
 
 // Quantities.
 pub type Money = policy.Money

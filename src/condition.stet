@@ -3,7 +3,7 @@ import ./demand { Demand, Watts, easier_needs_run_no_fewer, most_that_fit }
 import ./event { Event }
 import ./fuel { Kg, Tank }
 import ./payload { Payload }
-import ./refusal { Refusal }
+import ./refusal { Death, Refusal }
 import ./satellite { Satellite, Unit }
 import ./solar { ArrayState, watts_to_share }
 
@@ -116,6 +116,14 @@ pub fn Condition.apply(edit self, event: Event) {
   // Only a recovery or a lower burn can help. Even a switchover is no better than standing in.
   claim if succeeds { (old self).is_as_sound_as(self) }
 
+  // No event of any kind lowers a dead satellite's lost power or its burn.
+  claim if succeeds and (old self).death() is not none { (old self).has_workarounds_of(self) }
+
+  // It would win back no service, but would still lower an earlier cover's claim.
+  if event is :power_recovery(_) | :burn_change(_) and @death() is some(death) {
+    fail Refusal.satellite_dead(death)
+  }
+
   match event {
     :failure(failure) => @fail_unit(@unit_named(failure.unit))
     :switchover(names) => {
@@ -129,6 +137,17 @@ pub fn Condition.apply(edit self, event: Event) {
     :fuel_loss(loss) => @lose_fuel(loss.kg)
     :burn_change(change) => @tank.change_burn(change.monthly_burn_kg)
   }
+}
+
+fn Condition.death(self) -> Death? {
+  // A satellite that could still run anything, in any month, isn't dead.
+  claim if result is not none {
+    every months: Size { @running_in(months) == 0 }
+  }
+
+  if @tank.is_retired { return :ran_short }
+  if @tank.left == 0 { return :empty_tank }
+  if @arrays.all(array => array.has_failed) { :arrays_failed } else { none }
 }
 
 pub spec fn Condition.without_fuel(self, kg: Kg) -> Condition {

@@ -120,7 +120,10 @@ test "a workaround that's undone within its month counts for nothing" {
 test "the burn counts as the lowest since the cover ended, but can't undo a retirement" {
   expect covered(1, 3, [fuel_loss(2, 10), burn_change(5, 1), burn_change(6, 3)]).loss.lost == 0
   expect covered(1, 3, [burn_change(1, 1), burn_change(2, 4), burn_change(4, 5)]).loss.lost == 16
-  expect covered(1, 3, [fuel_loss(2, 11), burn_change(8, 0.1)]).loss.lost == 16
+  expect covered(1, 3, [fuel_loss(2, 11), burn_change(8, 0.1)]) fails :refused_event(
+    2,
+    :satellite_dead(:ran_short),
+  )
 }
 
 test "events after the cover are checked against the real satellite" {

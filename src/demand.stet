@@ -16,6 +16,7 @@ pub fn Demand.new(needs: [Watts]) -> Demand {
 // How many are left when the last needs are dropped until the supply is enough.
 pub spec fn most_that_fit(needs: [Watts], supply: Int) -> Int {
   claim 0 <= result <= needs.size
+  claim result == 0 or needs[0] <= supply
 
   if needs.is_empty() or needs.sum() <= supply { return needs.size }
   most_that_fit(needs[..needs.size - 1], supply)

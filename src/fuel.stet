@@ -9,7 +9,7 @@ pub data Fuel is Json { kg: Kg, monthly_burn_kg: Burn }
 
 // `left` is the fuel at the start of the current month. A satellite that has once run short is
 // retired, and a later saving doesn't bring it back.
-pub type Tank { pub readonly left: Kg, burn: Burn, is_retired: Bool = false }
+pub type Tank { pub readonly left: Kg, burn: Burn, pub readonly is_retired: Bool = false }
 
 pub fn Tank.new(fuel: Fuel) -> Tank { Tank { left: fuel.kg, burn: fuel.monthly_burn_kg } }
 

@@ -48,6 +48,9 @@ fn facts_in(case: Case, number: Int, as_of: Int, cover: Cover? = none) -> Facts?
 }
 
 fn Facts.learn(edit self, case: Case, event: Event, now: Int) -> Bool {
+  // `has_fuel` is still as the month before left it.
+  is_alive =
+    @has_fuel and @grams > 0 and case.satellite.arrays.any(each => not @failed.has(each.name))
   match event {
     :failure(it) => {
       if @failed.has(it.unit) { return false }
@@ -64,6 +67,7 @@ fn Facts.learn(edit self, case: Case, event: Event, now: Int) -> Bool {
       if @failed.has(it.array) or it.watts > @output(array, now) { return false }
       @watts_lost.get_or_insert(it.array, 0) += it.watts
     }
+    :power_recovery(_) | :burn_change(_) if not is_alive => return false
     :power_recovery(it) => {
       if @failed.has(it.array) or it.watts > (@watts_lost.get(it.array) else 0) { return false }
       @watts_lost.get_or_insert(it.array, 0) -= it.watts

@@ -307,7 +307,7 @@ pub spec fn Payload.has_hardware(self, transponder: Int, spares: SparesCounted) 
 }
 
 pub spec fn Payload.needs(self, spares: SparesCounted) -> [Watts] {
-  claim result.size <= @transponders.size
+  claim result.size <= @transponders.size and every need in result { need > 0 }
 
   @needs_among_first(@transponders.size, spares).sorted()
 }
@@ -318,7 +318,7 @@ pub spec fn Payload.is_as_sound_as(self, other: Payload) -> Bool {
 }
 
 spec fn Payload.needs_among_first(self, count: Int, spares: SparesCounted) -> [Watts] {
-  claim result.size <= max(count, 0)
+  claim result.size <= max(count, 0) and every need in result { need > 0 }
 
   if not 0 < count <= @transponders.size { return [] }
   earlier = @needs_among_first(count - 1, spares)

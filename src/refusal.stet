@@ -16,6 +16,13 @@ pub type Refusal =
   | more_than_output(Watts)
   | more_than_power_lost(Watts)
   | more_than_fuel_left(Kg)
+  | satellite_dead(Death)
+
+pub table Death | reason: Str {
+  ran_short     | "it ran short of fuel in an earlier month"
+  empty_tank    | "its tank is empty"
+  arrays_failed | "every array has failed"
+}
 
 pub fn Refusal.message(self) -> Text {
   match self {
@@ -32,5 +39,6 @@ pub fn Refusal.message(self) -> Text {
     :more_than_output(watts) => "that array gives only {watts} W in that month"
     :more_than_power_lost(watts) => "that array has only {watts} W of losses to recover"
     :more_than_fuel_left(kg) => "only {kg} kg of fuel is left in that month"
+    :satellite_dead(death) => "the satellite is dead, since {death.reason}"
   }
 }

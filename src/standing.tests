@@ -67,6 +67,34 @@ test "losing fuel costs nothing until the margin is gone" {
   expect lost([fuel_loss(2, 10), burn_change(4, 1)]) == 0
 }
 
+test "a dead satellite has no workaround, and no other change of burn" {
+  dip = [power_loss(1, "north", 100)]
+  late = each(power_recovery(4, "north", 100), burn_change(4, 0.1), burn_change(4, 3))
+  expect lost(dip + [fuel_loss(3, 19), late]) fails :refused_event(3, :satellite_dead(:ran_short))
+  expect lost(dip + [fuel_loss(each(3, 4), 18), late]) fails :refused_event(
+    3,
+    :satellite_dead(:empty_tank),
+  )
+  expect lost(dip + [failure(2, "south"), failure(4, "north"), late]) fails :refused_event(
+    4,
+    :satellite_dead(:arrays_failed),
+  )
+}
+
+test "a workaround counts up to the moment that the satellite dies" {
+  expect lost([fuel_loss(3, 19), burn_change(3, 0.125)]) == 0
+  expect lost([fuel_loss(3, 17), burn_change(4, 0.125)]) == 0
+  expect lost([burn_change(4, 1), fuel_loss(4, 18)]) == 28
+  expect lost([failure(2, "south"), power_loss(2, "north", 300), power_recovery(4, "north", 300)])
+    == 2 * 4 + 7 * 2
+}
+
+test "a dead satellite can still be damaged, and later events aren't checked" {
+  expect lost([fuel_loss(3, 19), failure(5, "C1"), power_loss(5, "north", 1), fuel_loss(5, 1)])
+    == 32
+  expect lost([fuel_loss(3, 19), burn_change(5, 1)], as_of: 4) == 32
+}
+
 test "each crossing of a threshold is dated, in either direction" {
   events = [
     power_loss(2, "north", 300),

@@ -63,7 +63,7 @@ test "a reader of the warning is right about every transponder that could fail" 
 // The tests above would still pass if the cases became dull.
 test "the random cases reach whole bands, partly warned bands and earlier failures" {
   var seen = Set<Text>()
-  for (case, as_of) in cases_from(1, 500) {
+  for (case, as_of) in cases_from(1, 2000) {
     units = assess(case, month(as_of)).tipping.units
     for band, members in case.satellite.transponders.group_by(each => copy each.band) {
       warned = members.count(each => units.has(each.name))
