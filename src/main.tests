@@ -806,6 +806,126 @@ test "a lower burn on a dead satellite doesn't cancel an earlier claim" with sce
   })
 }
 
+test "power that's won back as a cover starts is insured" with scenarios {
+  with_tool(() => {
+    input = small_in(2021, [
+      `{"month": "2020-12", "type": "power_loss", "array": "wing", "watts": 300}`,
+      `{"month": "2021-01", "type": "power_recovery", "array": "wing", "watts": 300}`,
+      `{"month": "2021-06", "type": "failure", "unit": "K1"}`,
+      `{"month": "2021-06", "type": "failure", "unit": "K2"}`,
+      `{"month": "2021-06", "type": "failure", "unit": "K3"}`,
+    ])
+    expect run_command("-", input: input).stdout == """
+      Small, as of 2021-06: total loss
+      Cover 2021-01 to 2021-12, excluding 0 transponder-months for earlier damage
+      Lost 309 of 432 transponder-months (71.52%): 0 past and 309 to come
+
+      Owed in all  1,000,000.00
+      Paid                 0.00
+      Payable now  1,000,000.00
+
+      When the verdict changed
+      2021-06  71.52%  total loss
+
+      Remaining months, with every usable spare switched in
+      From     To       Planned  Can run  Lost each month
+      2021-06  2029-12        4        1  3 to hardware
+
+      """
+  })
+}
+
+test "power that's won back and lost again in a cover is claimed" with scenarios {
+  with_tool(() => {
+    input = small_in(2021, [
+      `{"month": "2020-06", "type": "power_loss", "array": "wing", "watts": 300}`,
+      `{"month": "2021-03", "type": "power_recovery", "array": "wing", "watts": 300}`,
+      `{"month": "2021-04", "type": "power_loss", "array": "wing", "watts": 300}`,
+    ])
+    expect run_command("-", input: input).stdout == """
+      Small, as of 2021-04: total loss
+      Cover 2021-01 to 2021-12, excluding 6 transponder-months for earlier damage
+      Lost 315 of 426 transponder-months (73.94%): 0 past and 315 to come
+
+      Owed in all  1,000,000.00
+      Paid                 0.00
+      Payable now  1,000,000.00
+
+      When the verdict changed
+      2021-04  73.94%  total loss
+
+      Remaining months, with every usable spare switched in
+      From     To       Planned  Can run  Lost each month
+      2021-04  2029-12        4        1  3 to power
+
+      """
+  })
+}
+
+test "a cover that starts with nothing to insure gains what's won back" with scenarios {
+  with_tool(() => {
+    input = small_in(2021, [
+      `{"month": "2020-12", "type": "power_loss", "array": "wing", "watts": 400}`,
+      `{"month": "2021-02", "type": "failure", "unit": "K1"}`,
+      `{"month": "2021-03", "type": "power_recovery", "array": "wing", "watts": 400}`,
+    ])
+      .replace(": 70,", ": 1.01,")
+      .replace("[]", `[{"month": "2021-01", "amount": 1000}]`)
+    expect run_command("-", input: input).stdout == """
+      Small, as of 2021-03: total loss
+      Cover 2021-01 to 2021-12, excluding 8 transponder-months for earlier damage
+      Lost 106 of 424 transponder-months (25.00%): 0 past and 106 to come
+
+      Owed in all  1,000,000.00
+      Paid             1,000.00
+      Payable now    999,000.00
+
+      When the verdict changed
+      2021-03  25.00%  total loss
+
+      Remaining months, with every usable spare switched in
+      From     To       Planned  Can run  Lost each month
+      2021-03  2029-12        4        3  1 to hardware
+
+      """
+  })
+}
+
+test "workarounds add to what's insured up to the cover's last month, and no later" with scenarios {
+  with_tool(() => {
+    input = small_in(2021, [
+      `{"month": "2020-06", "type": "power_loss", "array": "wing", "watts": 200}`,
+      `{"month": "2020-06", "type": "fuel_loss", "kg": 30}`,
+      `{"month": "2021-03", "type": "failure", "unit": "K1"}`,
+      `{"month": "2021-03", "type": "failure", "unit": "K2"}`,
+      `{"month": "2021-03", "type": "failure", "unit": "K3"}`,
+      `{"month": "2021-12", "type": "power_recovery", "array": "wing", "watts": 100}`,
+      `{"month": "2021-12", "type": "burn_change", "monthly_burn_kg": 0.9}`,
+      `{"month": "2022-01", "type": "power_recovery", "array": "wing", "watts": 100}`,
+    ])
+    expect run_command("-", input: input).stdout == """
+      Small, as of 2022-01: partial loss
+      Cover 2021-01 to 2021-12, excluding 188 transponder-months for earlier damage
+      Lost 157 of 244 transponder-months (64.34%): 11 past and 146 to come
+
+      Owed in all  643,442.62
+      Paid               0.00
+      Payable now  643,442.62
+
+      When the verdict changed
+      2021-03  48.71%  partial loss
+
+      Remaining months, with every usable spare switched in
+      From     To       Planned  Can run  Lost each month
+      2022-01  2028-01        3        1  2 to hardware
+      2028-02  2029-12        0        0  none
+
+      Cover has ended, and later damage is left out.
+
+      """
+  })
+}
+
 test "a mistake in the case exits with 1, and says where it is" with scenarios {
   with_tool(() => {
     expect run_command("-", input: edited(`"unit": "K1"`, `"unit": "K9"`))
