@@ -6,7 +6,7 @@ import ./samples {
   burn_change, failure, fuel_loss, month, power_loss, power_recovery, small_case, switchover,
   with_cover, with_event,
 }
-import ./standing { Crossing, Payment, Standing, assess }
+import ./standing { Case, Crossing, Payment, Standing, assess }
 import ./tipping { Tipping }
 
 fn covered(from: Int, to: Int, events: [Event], as_of: Int = 10) -> Standing {
@@ -158,6 +158,28 @@ test "covers that don't overlap never charge for the same service twice" (seed: 
 
     expect uncharged.all(count => count >= 0)
   }
+}
+
+test "a renewal leaves no loss uninsured" (seed: u64) {
+  var rng = random.new(seed)
+  for _ in 0..10 {
+    (case, last) = random_cases.history_with_workarounds(edit rng)
+    for renewal in 2..=case.plan.life_months {
+      as_of = renewal + rng.below(last + 2 - renewal)
+      earlier = monthly_losses(random_cases.under_cover(case, 1, renewal - 1), as_of)
+      later = monthly_losses(random_cases.under_cover(case, renewal, as_of + rng.below(2)), as_of)
+      for age, lost in monthly_losses(case, as_of) { expect earlier[age] + later[age] == lost }
+    }
+  }
+}
+
+// A cover with nothing to insure loses nothing.
+fn monthly_losses(case: Case, as_of: Int) -> List<Size> {
+  report = assess(case, month(as_of)) catch :nothing_left_to_cover {
+    return List.filled(case.plan.life_months, Size(0))
+  }
+
+  report.months.map(each => each.lost.total())
 }
 
 test "a cover with no event in its months loses nothing" (seed: u64) {

@@ -232,3 +232,34 @@ pub proof fn covers_never_charge_twice(
     }
   }
 }
+
+// If one cover starts with the plan, and a second starts the month after it ends, then in reports
+// for any month of the second, their losses add up to exactly the loss with no cover, in each month
+// of the life.
+pub proof fn a_renewal_leaves_no_loss_uninsured(
+  whole: Case,
+  first: Case,
+  second: Case,
+  as_of: YearMonth,
+) {
+  require is_renewal(whole, first, second)
+  require second.policy.cover is some(period) and as_of <= period.to
+
+  claim if assess(whole, as_of) returns all
+      and assess(first, as_of) returns earlier
+      and assess(second, as_of) returns later {
+    every age in 0..whole.plan.life_months {
+      earlier.lost_in(age) + later.lost_in(age) == all.lost_in(age)
+    }
+  }
+}
+
+spec fn is_renewal(whole: Case, first: Case, second: Case) -> Bool {
+  earlier = first.policy.cover else return false
+  later = second.policy.cover else return false
+  whole.policy.cover is none
+    and first.has_same_history(whole)
+    and second.has_same_history(whole)
+    and earlier.from == whole.plan.first_month
+    and whole.plan.age_of(later.from) == whole.plan.age_of(earlier.to) + 1
+}
