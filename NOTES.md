@@ -26,6 +26,9 @@
 11. Once a cover has ended, its loss never rises from one month's report to the next.
 12. Giving a band one line never makes the warning longer. It changes no other part of the text report,
     and the JSON and the library's answer list each unit by name.
+13. A renewal leaves no loss uninsured. If one cover starts with the plan, and a second starts the month
+    after it ends, then in reports for any month of the second, their losses in each month of the life
+    add up to exactly the loss with no cover given.
 
 ## Other rules
 - An event counts from the start of its month. Months may be listed in any order, and a month's events
@@ -38,16 +41,22 @@
 - All transponders are worth the same. The plan is a count for each month, so when power is short,
   those that need least are the ones that run.
 - With a cover, each month from its first insures the lesser of the plan's count and what the satellite
-  was forecast to run as the cover began, before that month's events. Earlier months insure 0, and
-  still show what ran. No later event changes these counts, not even a workaround.
+  could run as the cover found it, before that month's events, given the workarounds in the cover so
+  far. It still ages and burns fuel, with idle spares standing in, and takes no other event. Earlier
+  months insure 0, and still show what ran.
+- For those counts, each array's lost power, and the burn, are the lowest that they've really been, as
+  the cover began or after all of a month's events in it. A workaround changes no earlier month's count,
+  and one after the cover changes none.
+- A report, with what it excludes, uses the counts as of its month, and each earlier verdict uses those
+  as of its own. An earlier verdict with nothing insured is within the deductible.
 - After a cover's last month, failures, switchovers and losses of fuel are left out. Each array's lost
   power, and the burn, count as the lowest that they've really been at the end of the cover or after
   all of a later month's events. So a workaround that's undone within its month counts for nothing,
   and one that's undone in a later month, even by its array failing, still counts.
 - Once a cover has ended, the warning names nothing, since no further failure is this policy's.
 - A cover is refused if it starts outside the planned life, ends before it starts, or has nothing to
-  insure, whether that's from earlier damage or because the plan's counts are 0 from then on. So is a
-  report for a month before it starts.
+  insure as of the report's month, whether that's from earlier damage or because the plan's counts are
+  0 from then on. So is a report for a month before it starts.
 - The deductible is subtracted from a partial loss: a 12% loss with a 10% deductible pays 2%.
 - A total loss can become partial again, and what was paid beyond what's then owed is reported as
   overpaid. A refund can't be recorded, except by lowering the payment.

@@ -102,9 +102,13 @@ happens in those months. The case still lists the satellite's whole history, and
 report's month is checked against the real satellite.
 
 - **Earlier damage is neither claimed nor insured.** Each month from `from` on insures the lesser of
-  the plan's count and what the satellite was forecast to run as the cover began. Earlier months insure
-  0. These counts replace the plan's throughout the report, and its second line says how many
-  transponder-months they exclude.
+  the plan's count and what the satellite could run as the cover found it, still ageing and burning
+  fuel. Earlier months insure 0. These counts replace the plan's throughout the report, and its second
+  line says how many transponder-months they exclude.
+- **What a workaround wins back during the cover is insured,** from its month on. For the insured
+  counts, each array's lost power, and the burn, are the lowest that they've been as the cover began or
+  after any month's events in it. A report uses the counts as of its month, and each earlier verdict
+  uses those as of its own. A workaround after `to` changes no count.
 - **Later damage is left out, but a workaround still lowers the claim.** After `to`, the report follows
   the satellite as the cover left it, still ageing and burning fuel. Each array's lost power, and the
   burn, count as the lowest that they've been at the end of the cover or after any later month's
@@ -112,9 +116,16 @@ report's month is checked against the real satellite.
   and ends by saying that the cover has ended.
 
 A cover is refused if it starts outside the planned life, ends before it starts, or has nothing left
-to insure. So is a report for a month before it starts, and a payment dated before it starts, which
-would be an earlier policy's. In the JSON and the library's answer,
-`cover` has `from`, `to` and `excluded`. It's null if the policy gives no cover.
+to insure as of the report's month. So is a report for a month before it starts, and a payment dated
+before it starts, which would be an earlier policy's. In the JSON and the library's answer, `cover` has
+`from`, `to` and `excluded`. It's null if the policy gives no cover.
+
+There are two limits to know of:
+- **A workaround after a cover ends can leave some loss to no cover.** A transponder that fails while
+  earlier damage leaves it no power costs its cover nothing. If the power comes back after that cover
+  ends, the earlier claim falls, and no cover is charged for the transponder.
+- **A workaround during a cover can raise its loss, with no warning.** If that power comes back in the
+  cover, the failed transponder becomes insured and lost. That can even make the loss total.
 
 ## Using the library
 Add it to a Stet project with `stet add DIR SCOPE/standing`, where DIR is this folder, and call

@@ -26,22 +26,16 @@ internal fn Cover.validate(self, plan: Plan, paid_in: [YearMonth], report_month:
   if report_month < @from { fail Flaw.assessed_before_cover(@from) }
 }
 
-// What earlier damage leaves of the plan's count in each month of the life. `start` is the
-// satellite as the cover begins, before that month's events.
-internal fn counts_left(planned: [Size], start: Condition) -> List<Size> {
-  require start.age <= planned.size
-  claim if succeeds {
-    result.size == planned.size and every age, count in result {
-      count
-        == if age < start.age { 0 } else { min(planned[age], start.running_in(age - start.age)) }
-    }
+// What earlier damage leaves of the plan's counts, from `found`'s month to the end of the life.
+// `found` is the satellite as the cover found it, with the workarounds in the cover so far.
+internal fn counts_left(planned: [Size], found: Condition) -> List<Size> {
+  claim result.size == max(planned.size - found.age, 0)
+  claim every months, count in result {
+    count == min(planned[found.age + months], found.running_in(months))
   }
 
-  forecast = start.forecast(planned.size - start.age)
-  counts: List<Size> = List.filled_by(planned.size, age => {
-    if age < start.age { 0 } else { min(planned[age], forecast[age - start.age].running()) }
+  forecast = found.forecast(max(planned.size - found.age, 0))
+  List.filled_by(forecast.size, months => {
+    min(planned[found.age + months], forecast[months].running())
   })
-
-  if counts.all(count => count == 0) { fail Flaw.nothing_left_to_cover }
-  counts
 }

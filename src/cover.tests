@@ -1,5 +1,6 @@
 import random
 import ./event { Event }
+import ./model
 import ./plan { Step }
 import ./random_cases
 import ./samples {
@@ -29,9 +30,38 @@ test "an event in the cover's first month is claimed" {
   expect report.loss.lost == 7 and report.loss.planned == 21
 }
 
-test "a workaround doesn't raise what's insured" {
-  report = covered(4, 10, [power_loss(2, "north", 200), power_recovery(each(4, 5), "north", 200)])
-  expect report.planned() == [0, 0, 0, 2, 2, 2, 2, 2, 2, 2]
+test "a recovery in the cover is insured from its month on, and one after it isn't" {
+  dip = [power_loss(2, "north", 200)]
+  expect covered(4, 6, dip + [power_recovery(4, "north", 200)]).planned()
+    == [0, 0, 0, 4, 4, 4, 4, 4, 4, 4]
+  expect covered(4, 6, dip + [power_recovery(6, "north", 100)]).planned()
+    == [0, 0, 0, 2, 2, 3, 3, 3, 3, 3]
+  expect covered(4, 6, dip + [power_recovery(7, "north", 200)]).planned()
+    == [0, 0, 0, 2, 2, 2, 2, 2, 2, 2]
+}
+
+test "a recovery insures no more if it's undone in its month, or only undoes the cover's own loss" {
+  events = each(
+    [power_recovery(5, "north", 100), power_loss(5, "north", 100)],
+    [power_loss(4, "north", 100), power_recovery(5, "north", 100)],
+  )
+  expect covered(4, 6, [power_loss(2, "north", 200)] + events).loss.planned == 14
+}
+
+test "a lower burn in the cover insures the months that it wins, even if it's later undone" {
+  report = covered(4, 8, [fuel_loss(2, 13), burn_change(5, 1), burn_change(6, 2)])
+  expect report.planned() == [0, 0, 0, 4, 4, 4, 4, 0, 0, 0]
+  expect report.running() == [4, 4, 4, 4, 4, 4, 0, 0, 0, 0]
+}
+
+test "a report and each of its verdicts use the counts as of their own months" {
+  events = [power_loss(2, "north", 200), fuel_loss(4, 14), power_recovery(5, "north", 200)]
+  expect covered(4, 8, events, as_of: 4).cover?.excluded == 14
+  expect covered(4, 8, events).cover?.excluded == 2
+  expect covered(4, 8, events).crossings == [
+    Crossing { month: month(4), verdict: :partial, loss_percent: 71.42 },
+    Crossing { month: month(5), verdict: :total, loss_percent: 76.92 },
+  ]
 }
 
 test "verdicts start in the cover's first month" {
@@ -68,8 +98,14 @@ test "a cover has to start within the life, and by the report's month" {
   expect covered(10, each(10, 500), []).loss.planned == 4
 }
 
-test "a cover with nothing to insure is refused" {
-  expect covered(4, 6, [fuel_loss(3, 17), burn_change(4, 0.1)]) fails :nothing_left_to_cover
+test "a cover with nothing to insure as of the report's month is refused" {
+  expect covered(4, 6, [fuel_loss(3, 17)]) fails :nothing_left_to_cover
+  expect covered(4, 6, [fuel_loss(3, 17), burn_change(4, 0.1)]).loss.planned == 28
+
+  blackout = [failure(2, "south"), power_loss(2, "north", 200), power_recovery(6, "north", 200)]
+  expect covered(4, 6, blackout, as_of: 5) fails :nothing_left_to_cover
+  expect covered(4, 5, blackout) fails :nothing_left_to_cover
+  expect covered(4, 6, blackout, as_of: 6).crossings.is_empty()
 
   var case = with_cover(small_case([]), 4, 6)
   case.plan.steps = [Step { from: month(4), transponders: 0 }]
@@ -149,7 +185,7 @@ test "covers that don't overlap never charge for the same service twice" (seed: 
     while from <= min(as_of, case.plan.life_months) {
       to = from + rng.below(3)
       policy = random_cases.under_cover(case, from, to)
-      if random_cases.insures_something(policy) {
+      if random_cases.insures_something(policy, as_of) {
         for age, each in assess(policy, month(as_of)).months { uncharged[age] -= each.lost.total() }
       }
 
@@ -190,7 +226,7 @@ test "a cover with no event in its months loses nothing" (seed: u64) {
       next_event = history.events.map(event => event.month()).filter(at => at >= month(from)).min()
       to = month(1).months_until(next_event else month(last + 1))
       case = random_cases.under_cover(history, from, to)
-      if to < from or not random_cases.insures_something(case) { continue }
+      if to < from or not random_cases.insures_something(case, from) { continue }
       for as_of in from..=last + 1 { expect assess(case, month(as_of)).loss.lost == 0 }
     }
   }
@@ -205,7 +241,7 @@ test "once a cover has ended, its loss never rises" (seed: u64) {
   }
 }
 
-test "nothing that's recorded of a dead satellite changes an earlier cover's loss" (seed: u64) {
+test "nothing that's recorded of a dead satellite lowers an earlier cover's loss" (seed: u64) {
   var rng = random.new(seed)
   for (history, _) in random_cases.covered_histories(edit rng) {
     cover = history.policy.cover else panic("the case has a cover")
@@ -214,10 +250,23 @@ test "nothing that's recorded of a dead satellite changes an earlier cover's los
     as_of = month(since + 2)
     loss = assess(dead, as_of).loss
     for _ in 0..10 {
-      next =
-        with_event(dead, random_cases.workaround_or_setback(edit rng, dead, since + rng.below(3)))
+      event = random_cases.workaround_or_setback(edit rng, dead, since + rng.below(3))
+      next = with_event(dead, event)
       report = assess(next, as_of) catch :refused_event(_, _) { continue }
-      expect report.loss == loss
+      if undoes_a_recovery_in_its_month(event, dead.events) {
+        expect report.loss.lost == model.outcome(next, since + 2).lost >= loss.lost
+      } else {
+        expect report.loss == loss
+      }
     }
   }
+}
+
+// A recovery from just before the satellite died counts only if it lasts to the end of its month.
+fn undoes_a_recovery_in_its_month(event: Event, earlier: [Event]) -> Bool {
+  event is :power_loss(loss) and earlier.any(each => {
+    each is :power_recovery(recovery)
+      and recovery.month == loss.month
+      and recovery.array == loss.array
+  })
 }

@@ -33,6 +33,10 @@ spec fn Case.is_after_cover(self, age: Int) -> Bool {
   @policy.cover is some(period) and age > @plan.age_of(period.to)
 }
 
+spec fn Case.is_in_cover(self, age: Int) -> Bool {
+  @policy.cover is not none and age >= @first_age() and not @is_after_cover(age)
+}
+
 // The satellite that the report follows. It's the real one until the cover ends, and then it only
 // ages and takes the real one's workarounds.
 spec fn Case.followed_at(self, age: Int) -> Condition? {
@@ -49,6 +53,21 @@ spec fn Case.followed_from(self, age: Int) -> Condition? {
   before.a_month_later()
 }
 
+// The satellite that a cover insures. It's the real one as the cover begins, and then it only ages
+// and takes the real one's workarounds, until the cover ends.
+spec fn Case.found_at(self, age: Int) -> Condition? {
+  real = @condition_at(age) else return none
+  start = @found_from(age) else return none
+  if @is_in_cover(age) { start.with_workarounds(real) } else { start }
+}
+
+// The same, before the month's events.
+spec fn Case.found_from(self, age: Int) -> Condition? {
+  if age <= max(@first_age(), 0) { return @start_of(age) }
+  before = @found_at(age - 1) else return none
+  before.a_month_later()
+}
+
 spec fn Case.planned_at(self, age: Int) -> Int {
   @plan.insured_at(age, @satellite.transponders.size)
 }
@@ -57,12 +76,13 @@ spec fn Case.planned_from_first(self) -> Int {
   range_list(@first_age(), @plan.life_months).sum(age => @planned_at(age))
 }
 
-// A cover insures no more than was forecast as it began, before that month's events.
-spec fn Case.insured_at(self, age: Int) -> Int {
+// The count that's insured in the month `age`, as of the month `now`. A workaround changes no month
+// before its own.
+spec fn Case.insured_at(self, age: Int, now: Int) -> Int {
   if @policy.cover is none { return @planned_at(age) }
-  if age < @first_age() { return 0 }
-  start = @start_of(@first_age()) else return 0
-  min(@planned_at(age), start.running_in(age - @first_age()))
+  if min(age, now) < @first_age() { return 0 }
+  found = @found_at(min(age, now)) else return 0
+  min(@planned_at(age), found.running_in(max(age - now, 0)))
 }
 
 // A past month follows from the events up to it. The rest are forecast from the report's month.
@@ -71,9 +91,9 @@ spec fn Case.capacity_of(self, age: Int, now: Int) -> Capacity? {
   condition.capacity_in(max(age - now, 0))
 }
 
-spec fn Case.has_plan(self, entries: [Entry]) -> Bool {
+spec fn Case.has_plan(self, entries: [Entry], now: Int) -> Bool {
   entries.size == @plan.life_months
-    and every age, entry in entries { entry.planned == @insured_at(age) }
+    and every age, entry in entries { entry.planned == @insured_at(age, now) }
 }
 
 spec fn Case.has_past(self, entries: [Entry], now: Int) -> Bool {
@@ -83,7 +103,7 @@ spec fn Case.has_past(self, entries: [Entry], now: Int) -> Bool {
 }
 
 spec fn Case.is_service(self, entries: [Entry], now: Int) -> Bool {
-  @has_plan(entries) and every age, entry in entries {
+  @has_plan(entries, now) and every age, entry in entries {
     @capacity_of(age, now) is some(capacity) and entry.records(capacity)
   }
 }
@@ -100,7 +120,7 @@ spec fn Case.has_right_warning(self, standing: Standing) -> Bool {
 
 // The transponder-months that a report in the month `now` counts as lost in the month `age`.
 spec fn Case.lost_in(self, age: Int, now: Int) -> Int {
-  max(@insured_at(age) - @running_in(age, now), 0)
+  max(@insured_at(age, now) - @running_in(age, now), 0)
 }
 
 spec fn Case.running_in(self, age: Int, now: Int) -> Int {
@@ -112,7 +132,8 @@ spec fn Case.verdict_at(self, now: Int) -> Verdict {
   if now < @first_age() { return :within_deductible }
   life = range_list(0, @plan.life_months)
   lost = life.sum(age => @lost_in(age, now))
-  planned = life.sum(age => @insured_at(age))
+  planned = life.sum(age => @insured_at(age, now))
+  if planned == 0 { return :within_deductible }
   if lost * 10_000 >= @policy.total_loss_percent.units * planned { return :total }
   if lost * 10_000 > @policy.deductible_percent.units * planned {
     :partial

@@ -45,7 +45,7 @@ pub proof fn the_warning_comes_true(case: Case, next: Case, event: Event) {
   if assess(case, event.month()) returns before and assess(next, event.month()) returns after {
     now = case.plan.age_of(event.month())
     one_more_event(case, next, event, now)
-    prove case.insures_the_same_as(next)
+    prove case.insures_the_same_as(next, now, now)
     if case.is_after_cover(now) {
       prove if next.followed_at(now) is some(same) { identical(case.followed_at(now), some(same)) }
       prove every age in 0..case.plan.life_months {

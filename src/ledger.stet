@@ -6,7 +6,7 @@ import ./policy { Loss }
 pub data Entry { planned: Size, running: Size, lost: Shortfall }
 
 // A month has one entry, which later news replaces, so no month's loss is added to itself.
-pub type Ledger { pub readonly entries: List<Entry>, planned: Size, lost: Size }
+pub type Ledger { pub readonly entries: List<Entry>, pub readonly planned: Size, lost: Size }
   claim @planned == @entries.sum(entry => entry.planned)
   claim @lost == @entries.sum(entry => missing(entry))
   claim every entry in @entries {
@@ -49,11 +49,7 @@ pub fn Ledger.new(counts: [Size]) -> Ledger {
   claim result.entries.size == counts.size
   claim every age, entry in result.entries { entry.planned == counts[age] }
 
-  Ledger {
-    entries: counts.map(planned => Entry { planned, running: planned, lost: Shortfall {} }),
-    planned: counts.sum(),
-    lost: 0,
-  }
+  Ledger { entries: counts.map(going_to_plan), planned: counts.sum(), lost: 0 }
 }
 
 pub fn Ledger.loss(self) -> Loss {
@@ -62,6 +58,27 @@ pub fn Ledger.loss(self) -> Loss {
 
   Loss { lost: @lost, planned: @planned }
 }
+
+// Gives the months from the age `from` on new counts. They go to plan until the next forecast.
+pub fn Ledger.replan(edit self, from: Size, counts: [Size]) {
+  require counts.size == max(@entries.size - from, 0)
+  claim @entries.size == (old @entries).size
+  claim every age, entry in @entries {
+    if age < from { entry == (old @entries)[age] } else { entry.planned == counts[age - from] }
+  }
+
+  for months, planned in counts { @reset(from + months, planned) }
+}
+
+fn Ledger.reset(edit self, age: Size, planned: Size) {
+  require age < @entries.size
+
+  @planned += planned - @entries[age].planned
+  @lost -= @entries[age].lost.total()
+  @entries[age] = going_to_plan(planned)
+}
+
+fn going_to_plan(planned: Size) -> Entry { Entry { planned, running: planned, lost: Shortfall {} } }
 
 // Replaces the entries from the condition's month on.
 pub fn Ledger.record_forecast(edit self, condition: Condition) {

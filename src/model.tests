@@ -1,10 +1,11 @@
 // A slow model of the rules, which random_cases.tests makes cases for. It shares only data types
 // with the library. Months are numbered from 1, as in samples.tests.
+import time { YearMonth }
 import ./cover { Cover }
 import ./event { Event }
 import ./plan { Shortfall }
 import ./policy { Verdict }
-import ./samples { month, without_cover }
+import ./samples { month }
 import ./satellite { Satellite }
 import ./solar { SolarArray }
 import ./standing { Case }
@@ -20,12 +21,12 @@ data Facts {
 }
 
 // The facts in month `number`, given the events up to `as_of`. None if an event is impossible.
-// They're the real satellite's, unless a cover is given.
-fn facts_in(case: Case, number: Int, as_of: Int, cover: Cover? = none) -> Facts? {
+// They're the real satellite's, except that after the month `cutoff`, only its workarounds count.
+fn facts_in(case: Case, number: Int, as_of: Int, cutoff: YearMonth? = none) -> Facts? {
   fuel = case.satellite.fuel
   var facts = Facts { grams: fuel.kg.units, burn: fuel.monthly_burn_kg.units }
   for now in 1..=number {
-    if now <= as_of and cover is some(period) and month(now) > period.to {
+    if now <= as_of and cutoff is some(last) and month(now) > last {
       real = try facts_in(case, now, now)
       for array, watts in real.watts_lost {
         facts.watts_lost[array] = min(facts.watts_lost.get(array) else 0, watts)
@@ -148,12 +149,15 @@ fn Facts.largest_set(self, satellite: Satellite, watts: Int) -> Int {
 }
 
 pub fn running(case: Case, number: Int, as_of: Int) -> Int {
-  facts = facts_in(case, number, as_of, case.policy.cover) else panic("the case is possible")
-  if not facts.has_fuel { return 0 }
+  facts = facts_in(case, number, as_of, case.policy.cover?.to) else panic("the case is possible")
+  facts.running(case.satellite, number)
+}
 
-  satellite = case.satellite
-  watts = satellite.arrays.sum(array => facts.output(array, number)) - satellite.platform_watts
-  facts.largest_set(satellite, watts)
+fn Facts.running(self, satellite: Satellite, number: Int) -> Int {
+  if not @has_fuel { return 0 }
+
+  watts = satellite.arrays.sum(array => @output(array, number)) - satellite.platform_watts
+  @largest_set(satellite, watts)
 }
 
 fn planned_in(case: Case, number: Int) -> Int {
@@ -161,17 +165,21 @@ fn planned_in(case: Case, number: Int) -> Int {
   started.max_by(step => step.from)?.transponders else case.satellite.transponders.size
 }
 
-pub fn insured(case: Case, number: Int) -> Int {
+pub fn insured(case: Case, number: Int, as_of: Int) -> Int {
   cover = case.policy.cover else return planned_in(case, number)
   if month(number) < cover.from { return 0 }
-  month_before = month(1).months_until(cover.from)
-  min(planned_in(case, number), running(without_cover(case), number, as_of: month_before))
+  month_before = month(month(1).months_until(cover.from))
+  last = min(as_of, month(0).months_until(cover.to))
+  found = facts_in(case, number, last, month_before) else panic("the case is possible")
+  min(planned_in(case, number), found.running(case.satellite, number))
 }
 
-pub fn excluded(case: Case, cover: Cover) -> Int {
+pub fn excluded(case: Case, cover: Cover, as_of: Int) -> Int {
   var count = 0
   for number in 1..=case.plan.life_months {
-    if month(number) >= cover.from { count += planned_in(case, number) - insured(case, number) }
+    if month(number) >= cover.from {
+      count += planned_in(case, number) - insured(case, number, as_of)
+    }
   }
 
   count
@@ -179,8 +187,8 @@ pub fn excluded(case: Case, cover: Cover) -> Int {
 
 // Hardware is blamed for what would still be lost with unlimited power.
 pub fn causes(case: Case, number: Int, as_of: Int) -> Shortfall {
-  facts = facts_in(case, number, as_of, case.policy.cover) else panic("the case is possible")
-  planned = insured(case, number)
+  facts = facts_in(case, number, as_of, case.policy.cover?.to) else panic("the case is possible")
+  planned = insured(case, number, as_of)
   lost = max(planned - running(case, number, as_of), 0)
   if not facts.has_fuel { return Shortfall { fuel: lost } }
 
@@ -194,9 +202,13 @@ pub data Outcome { lost: Int, planned: Int, verdict: Verdict, cents_owed: Int }
 pub fn outcome(case: Case, as_of: Int) -> Outcome {
   var lost = 0, planned = 0
   for number in 1..=case.plan.life_months {
-    count = insured(case, number)
+    count = insured(case, number, as_of)
     planned += count
     lost += max(count - running(case, number, as_of), 0)
+  }
+
+  if planned == 0 {
+    return Outcome { lost, planned, verdict: :within_deductible, cents_owed: 0 }
   }
 
   cents = case.policy.sum_insured.units

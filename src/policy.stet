@@ -36,6 +36,10 @@ pub data Settlement is Json {
   overpaid: Money,
 }
 
+pub fn Policy.has_cover_in(self, month: YearMonth) -> Bool {
+  @cover is some(period) and period.from <= month <= period.to
+}
+
 pub fn Policy.ends_before(self, month: YearMonth) -> Bool {
   @cover is some(period) and month > period.to
 }

@@ -52,7 +52,7 @@ fn satellite(edit rng: Rng, life: Int) -> Satellite {
 fn add_steps(edit rng: Rng, edit case: Case) {
   for number in 1..=case.plan.life_months {
     possible = model.running(case, number, as_of: 1)
-    if model.insured(case, number) > possible or rng.below(5) == 0 {
+    if model.insured(case, number, as_of: 1) > possible or rng.below(5) == 0 {
       least = if number == 1 { 1 } else { 0 }
       transponders = max(possible - rng.below(3), least)
       case.plan.steps.push(Step { from: month(number), transponders })
@@ -175,10 +175,22 @@ fn add_workarounds(edit rng: Rng, edit case: Case, last: Int) {
   }
 }
 
+// All power is lost and soon won back, which can leave a cover nothing to insure at first.
+fn add_blackout(edit rng: Rng, edit case: Case, last: Int) {
+  number = 1 + rng.below(min(last, 3))
+  for array in copy case.satellite.arrays {
+    watts = max(array.watts - array.monthly_decay_watts * (number - 1), 0)
+    case.events.push(power_loss(number, array.name, watts))
+    case.events.push(power_recovery(min(number + 1 + rng.below(4), last), array.name, watts))
+    if not model.is_possible(case, last) { _ = case.events.pop() }
+  }
+}
+
 // A case with no cover, and the last month of its events, which may be just after the life.
 pub fn history_with_workarounds(edit rng: Rng) -> (Case, Int) {
   var case = intact(edit rng)
   last = case.plan.life_months + rng.below(2)
+  if rng.below(4) == 0 { add_blackout(edit rng, edit case, last) }
   add_workarounds(edit rng, edit case, last)
   for _ in 0..rng.below(2 * last) {
     case.events.push(event(edit rng, case, 1 + rng.below(last)))
@@ -214,10 +226,10 @@ pub fn under_cover(history: Case, from: Int, to: Int) -> Case {
   with_cover(Case { ..history, payments }, from, to)
 }
 
-pub fn insures_something(case: Case) -> Bool {
-  month(1)
-    .through(month(case.plan.life_months))
-    .any(each => { model.insured(case, month(1).months_until(each) + 1) > 0 })
+pub fn insures_something(case: Case, as_of: Int) -> Bool {
+  month(1).through(month(case.plan.life_months)).any(each => {
+    model.insured(case, month(1).months_until(each) + 1, as_of) > 0
+  })
 }
 
 // Cases with a cover that's accepted, each with a month to report on, in the cover or after it.
@@ -227,8 +239,8 @@ pub fn covered_histories(edit rng: Rng, count: Size = 5) -> List<(Case, Int)> {
     (history, last) = history_with_workarounds(edit rng)
     from = 1 + min(rng.below(history.plan.life_months), rng.below(history.plan.life_months))
     var case = under_cover(history, from, from + rng.below(4))
-    if not insures_something(case) { continue }
     as_of = from + rng.below(last + 2 - from)
+    if not insures_something(case, as_of) { continue }
     if rng.below(3) == 0 { bring_to_the_brink(edit rng, edit case, as_of) }
     cases.push((case, as_of))
   }
@@ -261,7 +273,7 @@ test "the random histories reach every verdict, cause and kind of warning" {
   ]
 }
 
-test "the random covers reach earlier damage, later damage and later workarounds" {
+test "the random covers reach earlier and later damage, and workarounds in and after them" {
   var rng = random.new(1), seen = Set<Text>()
   for (case, as_of) in covered_histories(edit rng, count: 300) {
     report = standing.assess(case, month(as_of))
@@ -269,6 +281,12 @@ test "the random covers reach earlier damage, later damage and later workarounds
     seen.add(report.verdict.name)
     if cover.excluded > 0 and report.loss.lost > 0 { seen.add("earlier damage") }
     if not report.tipping.units.is_empty() { seen.add("warning") }
+    if not insures_something(case, month(0).months_until(cover.from)) {
+      seen.add("nothing at first")
+    } else if standing.assess(case, cover.from).loss.planned < report.loss.planned {
+      seen.add("won back")
+    }
+
     if report.as_of <= cover.to { continue }
 
     real = standing.assess(without_cover(case), report.as_of)
@@ -285,7 +303,7 @@ test "the random covers reach earlier damage, later damage and later workarounds
   }
 
   expect seen.keys().sorted() == [
-    "earlier damage", "later damage", "later recovery", "later saving", "partial", "total",
-    "warning", "within_deductible",
+    "earlier damage", "later damage", "later recovery", "later saving", "nothing at first",
+    "partial", "total", "warning", "within_deductible", "won back",
   ]
 }

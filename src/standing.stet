@@ -221,7 +221,8 @@ fn Case.replay(self, now: Size) -> Replayed {
   claim if succeeds {
     identical(@followed_at(now), some(result.condition))
       and result.condition.age == now
-      and @has_plan(result.ledger.entries)
+      and @has_plan(result.ledger.entries, now)
+      and result.ledger.planned > 0
       and @has_past(result.ledger.entries, now)
       and result.ledger.has_forecast(result.condition)
       and @has_crossings(result.crossings, now)
@@ -236,9 +237,12 @@ fn Case.replay(self, now: Size) -> Replayed {
   planned = @plan.monthly_counts(real)
   schedule = @events_by_age()
   first = @plan.first_month.months_until(@first_month())
-  insured = @insured_counts(planned, schedule)
 
-  var ledger = Ledger(insured)
+  // A cover insures nothing until it starts, and then what `found` could run. That's the satellite
+  // as the cover found it, which takes only the workarounds in the cover's months.
+  var found = copy real
+  var ledger =
+    Ledger(if @policy.cover is none { planned } else { List.filled(planned.size, Size(0)) })
   ledger.record_forecast(condition)
   for age in 0..now + 1 {
     invariant condition.age == min(age, now) and real.age == condition.age
@@ -248,18 +252,29 @@ fn Case.replay(self, now: Size) -> Replayed {
       some(condition),
     )
     invariant condition.has_workarounds_of(real)
-    invariant @has_plan(ledger.entries)
+    invariant age <= first
+      or identical(if age <= now { @found_from(age) } else { @found_at(now) }, some(found))
+    invariant @has_plan(ledger.entries, age - 1)
     invariant @has_past(ledger.entries, condition.age)
     invariant ledger.has_forecast(condition)
     invariant @has_crossings(crossings, age - 1)
 
-    // The forecast only changes when something happens. A month that passes keeps its entry.
-    if schedule.get(age) is some(positions) {
-      @apply_events(edit real, positions)
-      if @policy.ends_before(@plan.month_at(age)) {
+    if age == first { found = copy real }
+
+    // The ledger only changes when something happens or the cover starts. A month that passes keeps
+    // its entry.
+    if schedule.has(age) or age == first {
+      month = @plan.month_at(age)
+      if schedule.get(age) is some(positions) { @apply_events(edit real, positions) }
+      if @policy.ends_before(month) {
         condition.take_workarounds(real)
       } else {
         condition = copy real
+      }
+
+      if @policy.has_cover_in(month) {
+        found.take_workarounds(real)
+        ledger.replan(age, counts_left(planned, found))
       }
 
       ledger.record_forecast(condition)
@@ -267,34 +282,17 @@ fn Case.replay(self, now: Size) -> Replayed {
 
     prove identical(@condition_at(age), some(real))
     prove identical(@followed_at(age), some(condition))
-    if age >= first { @note_crossing(edit crossings, ledger, age) }
+    @note_crossing(edit crossings, ledger, age)
     if age < now {
       real.end_month()
       condition.end_month()
+      found.end_month()
     }
   }
 
-  Replayed { condition, ledger, crossings, excluded: planned[first..].sum() - insured.sum() }
-}
-
-// The number of transponders that the policy insures in each month of the life.
-fn Case.insured_counts(self, planned: [Size], schedule: Map<Int, List<Size>>) -> List<Size> {
-  proved require @is_schedule(schedule, @events.size) and 0 <= @first_age()
-  proved require every age, count in planned { count == @planned_at(age) }
-  claim if succeeds {
-    result.size == planned.size and every age, count in result { count == @insured_at(age) }
-  }
-
-  period = @policy.cover else return planned
-  var condition = Condition(@satellite)
-  for age in 0..@plan.first_month.months_until(period.from) {
-    invariant condition.age == age and identical(@start_of(age), some(condition))
-
-    if schedule.get(age) is some(positions) { @apply_events(edit condition, positions) }
-    condition.end_month()
-  }
-
-  counts_left(planned, condition)
+  if ledger.planned == 0 { fail Flaw.nothing_left_to_cover }
+  excluded = planned[first..].sum() - ledger.planned
+  Replayed { condition, ledger, crossings, excluded }
 }
 
 fn Case.apply_events(self, edit condition: Condition, positions: [Size]) {
@@ -315,12 +313,15 @@ fn Case.apply_events(self, edit condition: Condition, positions: [Size]) {
 }
 
 fn Case.note_crossing(self, edit crossings: List<Crossing>, ledger: Ledger, age: Size) {
-  proved require age >= @first_age()
   proved require @is_service(ledger.entries, age) and @has_crossings(crossings, age - 1)
   claim @has_crossings(crossings, age)
 
-  verdict = @policy.verdict(ledger.loss())
   proof entries_add_up(self, ledger.entries, age)
+
+  // What's insured never falls, so the verdict has been within the deductible all along.
+  if ledger.planned == 0 { return }
+
+  verdict = @policy.verdict(ledger.loss())
   if verdict != (crossings.last()?.verdict else :within_deductible) {
     month = @plan.month_at(age)
     crossings.push(Crossing { month, verdict, loss_percent: ledger.loss().percent() })

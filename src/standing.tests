@@ -170,7 +170,7 @@ fn compare_with_model(case: Case, as_of: Int) {
   expect standing.loss_percent.units == expected.lost * 10_000 / expected.planned
   expect standing.verdict == expected.verdict
   expect standing.cover == case.policy.cover.map(cover => {
-    CoverSummary { from: cover.from, to: cover.to, excluded: model.excluded(case, cover) }
+    CoverSummary { from: cover.from, to: cover.to, excluded: model.excluded(case, cover, as_of) }
   })
 
   paid = model.cents_paid(case, as_of)
@@ -186,7 +186,7 @@ fn compare_with_model(case: Case, as_of: Int) {
   expect standing.months.sum(each => each.lost.total()) == expected.lost
   expect standing.months == List.filled_by(case.plan.life_months, age => MonthOfService {
     month: month(age + 1),
-    planned: model.insured(case, age + 1),
+    planned: model.insured(case, age + 1, as_of),
     running: model.running(case, age + 1, as_of),
     lost: model.causes(case, age + 1, as_of),
   })
@@ -235,11 +235,12 @@ test "a cover is refused just when the model finds nothing to insure" (seed: u64
   var rng = random.new(seed)
   (history, _) = random_cases.history_with_workarounds(edit rng)
   for from in 1..=history.plan.life_months {
-    case = random_cases.under_cover(history, from, from)
-    if random_cases.insures_something(case) {
-      _ = assess(case)
+    case = random_cases.under_cover(history, from, from + rng.below(3))
+    as_of = from + rng.below(5)
+    if random_cases.insures_something(case, as_of) {
+      _ = assess(case, month(as_of))
     } else {
-      expect assess(case) fails :nothing_left_to_cover
+      expect assess(case, month(as_of)) fails :nothing_left_to_cover
     }
   }
 }
@@ -250,7 +251,7 @@ test "a plan is refused just when it asks for more than the model can run" (seed
   case.plan.steps.retain(step => step.from != from)
   case.plan.steps.push(Step { from, transponders: 1 + rng.below(case.satellite.transponders.size) })
   for number in 1..=case.plan.life_months {
-    planned = model.insured(case, number)
+    planned = model.insured(case, number, as_of: 1)
     possible = model.running(case, number, as_of: 1)
     if planned > possible {
       expect assess(case) fails flaw
@@ -332,7 +333,7 @@ test "under a cover too, neither time nor a covered failure changes the loss" (s
     from = 1 + rng.below(history.plan.life_months)
     var case = random_cases.under_cover(history, from, from + rng.below(3))
     case.events.retain(event => event.month() <= month(then))
-    if not random_cases.insures_something(case) { continue }
+    if not random_cases.insures_something(case, max(then, from)) { continue }
     expect_same_loss(assess(case, month(last + 3)), assess(case, month(max(then, from))))
 
     for transponder in case.satellite.transponders {
@@ -342,7 +343,7 @@ test "under a cover too, neither time nor a covered failure changes the loss" (s
       failed = with_event(case, failure(then, unit))
       switched = with_event(failed, switchover(then + rng.below(5), spare, transponder.name))
       for number in from..=last + 5 {
-        expected = assess(case, month(number))
+        expected = assess(case, month(number)) catch :nothing_left_to_cover { continue }
         expect_same_loss(assess(failed, month(number)), expected)
         expect_same_loss(assess(switched, month(number)), expected)
       }

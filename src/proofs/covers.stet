@@ -86,7 +86,7 @@ proof fn a_cover_runs_what_a_later_one_insures(case: Case, later: Case, now: Int
   require case.has_same_history(later) and case.is_after_cover(start) and 0 < start <= now
   require age >= 0 and case.capacity_of(age, now) is not none
 
-  claim case.running_in(age, now) >= later.insured_at(age)
+  claim case.running_in(age, now) >= later.insured_at(age, now)
 
   if age >= start {
     workarounds_only_help(case, start - 1, now, age)
@@ -105,18 +105,20 @@ proof fn a_cover_runs_what_a_later_one_insures(case: Case, later: Case, now: Int
 // more than the plan's count less `floor`, which is any number that they all run.
 proof fn losses_stack(whole: Case, cases: [Case], now: Int, age: Int, floor: Int) {
   require every case in cases {
-    case.insured_at(age) <= whole.planned_at(age) and case.running_in(age, now) >= floor
+    case.insured_at(age, now) <= whole.planned_at(age) and case.running_in(age, now) >= floor
   }
 
   require every j in 0..cases.size {
-    every i in 0..j { cases[i].running_in(age, now) >= cases[j].insured_at(age) }
+    every i in 0..j {
+      cases[i].running_in(age, now) >= cases[j].insured_at(age, now)
+    }
   }
 
   claim cases.sum(case => case.lost_in(age, now)) <= max(whole.planned_at(age) - floor, 0)
   decreases cases.size
 
   if cases.last() is some(last) {
-    losses_stack(whole, cases[..cases.size - 1], now, age, max(floor, last.insured_at(age)))
+    losses_stack(whole, cases[..cases.size - 1], now, age, max(floor, last.insured_at(age, now)))
   }
 }
 
@@ -150,7 +152,9 @@ proof fn reported_losses_stack(
   }
 
   prove every j in 0..cases.size {
-    every i in 0..j { cases[i].running_in(age, now) >= cases[j].insured_at(age) }
+    every i in 0..j {
+      cases[i].running_in(age, now) >= cases[j].insured_at(age, now)
+    }
   } by {
     a_cover_runs_what_a_later_one_insures(cases[i], cases[j], now, age)
   }

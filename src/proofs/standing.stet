@@ -20,7 +20,7 @@ proof fn entries_add_up(case: Case, entries: [Entry], now: Int) {
   require case.is_service(entries, now)
 
   claim entries.sum(entry => missing(entry)) == life.sum(age => case.lost_in(age, now))
-  claim entries.sum(entry => entry.planned) == life.sum(age => case.insured_at(age))
+  claim entries.sum(entry => entry.planned) == life.sum(age => case.insured_at(age, now))
 }
 
 proof fn months_add_up(case: Case, report: Standing, now: Int) {
@@ -30,7 +30,7 @@ proof fn months_add_up(case: Case, report: Standing, now: Int) {
 
   claim report.months.sum(each => max(each.planned - each.running, 0))
     == life.sum(age => case.lost_in(age, now))
-  claim report.months.sum(each => each.planned) == life.sum(age => case.insured_at(age))
+  claim report.months.sum(each => each.planned) == life.sum(age => case.insured_at(age, now))
 
   entries_add_up(case, report.entries(), now)
 }
@@ -83,9 +83,10 @@ proof fn one_more_event(case: Case, next: Case, event: Event, now: Int) {
   same_events_same_history(case, next, now - 1)
 }
 
-spec fn Case.insures_the_same_as(self, other: Case) -> Bool {
-  @plan == other.plan
-    and every age in 0..@plan.life_months { @insured_at(age) == other.insured_at(age) }
+spec fn Case.insures_the_same_as(self, other: Case, now: Int, other_now: Int) -> Bool {
+  @plan == other.plan and every age in 0..@plan.life_months {
+    @insured_at(age, now) == other.insured_at(age, other_now)
+  }
 }
 
 // This says nothing if either is refused.
@@ -165,7 +166,7 @@ proof fn same_capacity_same_months(
   a_now: Int,
   b_now: Int,
 ) {
-  require a.insures_the_same_as(b)
+  require a.insures_the_same_as(b, a_now, b_now)
   require a.is_service(first.entries(), a_now) and b.is_service(second.entries(), b_now)
   require every age in 0..a.plan.life_months {
     a.capacity_of(age, a_now) == b.capacity_of(age, b_now)
@@ -186,7 +187,7 @@ proof fn same_past_gives_the_loss(
 ) {
   spec now = worse.age
 
-  require a.insures_the_same_as(b)
+  require a.insures_the_same_as(b, now, now)
   require a.is_service(first.entries(), now) and b.is_service(second.entries(), now)
   require every age in 0..now { identical(a.followed_at(age), b.followed_at(age)) }
   require identical(b.followed_at(now), some(worse))
