@@ -45,6 +45,8 @@ pub proof fn the_warning_comes_true(case: Case, next: Case, event: Event) {
   if assess(case, event.month()) returns before and assess(next, event.month()) returns after {
     now = case.plan.age_of(event.month())
     one_more_event(case, next, event, now)
+    a_failure_or_a_leak_insures_the_same(case, next, event, now)
+    reported_months_are_possible(next, after.entries(), now)
     prove case.insures_the_same_as(next, now, now)
     if case.is_after_cover(now) {
       prove if next.followed_at(now) is some(same) { identical(case.followed_at(now), some(same)) }
@@ -149,6 +151,7 @@ pub proof fn time_alone_changes_no_loss(case: Case, earlier: YearMonth, later: Y
       }
     }
 
+    quiet_months_insure_the_same(case, then, now)
     same_capacity_same_months(case, before, case, after, then, now)
   }
 }
@@ -164,14 +167,15 @@ pub proof fn an_ended_cover_never_loses_more(case: Case, earlier: YearMonth, lat
   if assess(case, earlier) returns before and assess(case, later) returns after {
     then = case.plan.age_of(earlier)
     now = case.plan.age_of(later)
+    quiet_months_insure_the_same(case, then, now)
+    prove case.insures_the_same_as(case, then, now)
     prove every age in 0..case.plan.life_months {
       case.lost_in(age, now) <= case.lost_in(age, then)
     } by {
       workarounds_only_help(case, then, now, age)
     }
 
-    months_add_up(case, before, then)
-    months_add_up(case, after, now)
+    smaller_months_add_up_to_less(case, before, after, then, now)
   }
 }
 
@@ -188,7 +192,10 @@ pub proof fn a_quiet_cover_loses_nothing(case: Case, period: Cover, as_of: YearM
     last = min(now, case.plan.age_of(period.to))
     prove every age in 0..case.plan.life_months { case.lost_in(age, now) == 0 } by {
       a_quiet_cover_runs_what_it_insures(case, last, age)
-      if last < now { workarounds_only_help(case, last, now, age) }
+      if last < now {
+        workarounds_only_help(case, last, now, age)
+        quiet_months_insure_the_same(case, last, now)
+      }
     }
 
     months_add_up(case, report, now)

@@ -17,6 +17,7 @@ internal spec fn Plan.age_of(self, month: YearMonth) -> Int {
 
 // The count in the latest step so far, or else `all`.
 internal spec fn Plan.insured_at(self, age: Int, all: Int) -> Int {
+  claim all < 0 or result >= 0
   decreases age + 1
 
   if age < 0 { return all }

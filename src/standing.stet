@@ -1,7 +1,9 @@
 // The library's entry point. `assess` replays a satellite's history and reports on its loss.
 import json { Json }
 import time { YearMonth }
-import ./condition { Capacity, Condition, a_better_satellite_runs_no_fewer, intact }
+import ./condition {
+  Capacity, Condition, a_better_satellite_runs_no_fewer, a_better_satellite_stays_better, intact,
+}
 import ./cover { Cover, CoverSummary, counts_left }
 import ./event { Event, Failure, Switchover }
 import ./flaw { Flaw }
@@ -12,7 +14,7 @@ import ./policy { Loss, Money, Percent, Policy, Settlement, Verdict }
 import ./satellite { Satellite }
 import ./tipping { Tipping }
 
-part history, laws, proofs/covers, proofs/standing
+part history, laws, proofs/covers, proofs/insured, proofs/standing
 
 pub data Case is Json {
   satellite: Satellite,
@@ -217,7 +219,7 @@ type Replayed { condition: Condition, ledger: Ledger, crossings: List<Crossing>,
 
 // `now` is the age of the report's month.
 fn Case.replay(self, now: Size) -> Replayed {
-  proved require 0 <= @first_age() < @plan.life_months and not @is_after_cover(0)
+  proved require 0 <= @first_age() < @plan.life_months and not @is_after_cover(@first_age())
   claim if succeeds {
     identical(@followed_at(now), some(result.condition))
       and result.condition.age == now
@@ -237,6 +239,8 @@ fn Case.replay(self, now: Size) -> Replayed {
   planned = @plan.monthly_counts(real)
   schedule = @events_by_age()
   first = @plan.first_month.months_until(@first_month())
+  prove first == @first_age()
+  prove planned[first..].sum() == @planned_from_first()
 
   // A cover insures nothing until it starts, and then what `found` could run. That's the satellite
   // as the cover found it, which takes only the workarounds in the cover's months.
@@ -260,6 +264,7 @@ fn Case.replay(self, now: Size) -> Replayed {
     invariant @has_crossings(crossings, age - 1)
 
     if age == first { found = copy real }
+    prove age < first or identical(@found_from(age), some(found))
 
     // The ledger only changes when something happens or the cover starts. A month that passes keeps
     // its entry.
@@ -274,6 +279,9 @@ fn Case.replay(self, now: Size) -> Replayed {
 
       if @policy.has_cover_in(month) {
         found.take_workarounds(real)
+        prove identical(@condition_at(age), some(real))
+        prove identical(@found_at(age), some(found))
+        proof the_found_keeps_up_with_the_real(self, age)
         ledger.replan(age, counts_left(planned, found))
       }
 
@@ -282,6 +290,13 @@ fn Case.replay(self, now: Size) -> Replayed {
 
     prove identical(@condition_at(age), some(real))
     prove identical(@followed_at(age), some(condition))
+    prove @has_plan(ledger.entries, age)
+        and (age < first or identical(@found_at(age), some(found))) by {
+      if not @is_in_cover(age) or (age > first and not schedule.has(age)) {
+        a_quiet_month_insures_the_same(self, age)
+      }
+    }
+
     @note_crossing(edit crossings, ledger, age)
     if age < now {
       real.end_month()
@@ -313,13 +328,17 @@ fn Case.apply_events(self, edit condition: Condition, positions: [Size]) {
 }
 
 fn Case.note_crossing(self, edit crossings: List<Crossing>, ledger: Ledger, age: Size) {
+  proved require @first_age() >= 0
   proved require @is_service(ledger.entries, age) and @has_crossings(crossings, age - 1)
   claim @has_crossings(crossings, age)
 
   proof entries_add_up(self, ledger.entries, age)
 
   // What's insured never falls, so the verdict has been within the deductible all along.
-  if ledger.planned == 0 { return }
+  if ledger.planned == 0 {
+    proof no_verdict_comes_before_anything_is_insured(self, ledger.entries, age)
+    return
+  }
 
   verdict = @policy.verdict(ledger.loss())
   if verdict != (crossings.last()?.verdict else :within_deductible) {

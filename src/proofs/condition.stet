@@ -29,3 +29,10 @@ pub proof fn a_better_satellite_runs_no_fewer(better: Condition, worse: Conditio
     less,
   )
 }
+
+pub proof fn a_better_satellite_stays_better(better: Condition, worse: Condition) {
+  require better.is_no_worse_than(worse)
+  claim if better.a_month_later() is some(a) and worse.a_month_later() is some(b) {
+    a.is_no_worse_than(b)
+  }
+}

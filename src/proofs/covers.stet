@@ -34,6 +34,8 @@ proof fn a_quiet_cover_runs_what_it_insures(case: Case, now: Int, age: Size) {
 
   if age >= first {
     prove case.events_in(first).is_empty()
+    prove identical(case.found_at(first), case.condition_at(first))
+    quiet_months_insure_the_same(case, first, now)
     quiet_months_follow_the_forecast(case, first, min(age, now), age)
   }
 }
@@ -89,14 +91,10 @@ proof fn a_cover_runs_what_a_later_one_insures(case: Case, later: Case, now: Int
   claim case.running_in(age, now) >= later.insured_at(age, now)
 
   if age >= start {
-    workarounds_only_help(case, start - 1, now, age)
-    same_events_same_history(case, later, start - 1)
-    a_cover_leaves_no_worse_than_the_real(case, start - 1)
-    if case.followed_at(start - 1) is some(left) and case.condition_at(start - 1) is some(real) {
-      a_better_satellite_runs_no_fewer(left, real, age - start + 1)
-      prove if later.start_of(start) is some(begun) {
-        begun.capacity_in(age - start) == real.capacity_in(age - start + 1)
-      }
+    then = min(age, now)
+    a_cover_leaves_no_worse_than_a_later_one_found(case, later, then)
+    if case.followed_at(then) is some(left) and later.found_at(then) is some(found) {
+      a_better_satellite_runs_no_fewer(left, found, age - then)
     }
   }
 }

@@ -35,6 +35,34 @@ proof fn months_add_up(case: Case, report: Standing, now: Int) {
   entries_add_up(case, report.entries(), now)
 }
 
+proof fn reported_months_are_possible(case: Case, entries: [Entry], now: Int) {
+  require case.is_service(entries, now)
+  claim every age in 0..case.plan.life_months { case.condition_at(min(age, now)) is not none } by {
+    prove entries[age].planned >= 0 and case.capacity_of(age, now) is not none
+  }
+}
+
+proof fn smaller_months_add_up_to_less(
+  case: Case,
+  before: Standing,
+  after: Standing,
+  then: Int,
+  now: Int,
+) {
+  require case.is_service(before.entries(), then) and case.is_service(after.entries(), now)
+  require case.insures_the_same_as(case, then, now)
+  require every age in 0..case.plan.life_months {
+    case.lost_in(age, now) <= case.lost_in(age, then)
+  }
+
+  claim after.months.sum(each => max(each.planned - each.running, 0))
+    <= before.months.sum(each => max(each.planned - each.running, 0))
+  claim after.months.sum(each => each.planned) == before.months.sum(each => each.planned)
+
+  months_add_up(case, before, then)
+  months_add_up(case, after, now)
+}
+
 proof fn age_is_kept(case: Case, age: Int) {
   require age >= 0
   claim if case.condition_at(age) is some(condition) { condition.age == age }
@@ -126,14 +154,11 @@ proof fn alike_satellites_give_the_same_months(
   claim first.months.sum(each => max(each.planned - each.running, 0))
     == second.months.sum(each => max(each.planned - each.running, 0))
 
-  start = a.first_age()
-  prove a.capacity_of(start, now) is not none and b.capacity_of(start, now) is not none
-  prove a.start_of(start) is not none and b.start_of(start) is not none by {
-    events_keep_the_age(a.start_of(start), a.events_in(start))
-    events_keep_the_age(b.start_of(start), b.events_in(start))
+  prove every age in 0..a.plan.life_months { a.insured_at(age, now) == b.insured_at(age, now) } by {
+    prove a.capacity_of(age, now) is not none and b.capacity_of(age, now) is not none
+    alike_satellites_insure_the_same(a, b, now, age)
   }
 
-  prove are_alike(a.start_of(start), b.start_of(start))
   prove every age in 0..a.plan.life_months {
     a.capacity_of(age, now) == b.capacity_of(age, now)
   } by {
