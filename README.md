@@ -147,9 +147,9 @@ Proved of every `Standing` that `assess` returns:
 - **A month of service is lost only once.** Each month of the life is reported once, with the count
   that the policy insures. The loss is the sum of the insured transponders that don't run in those
   months, and each of them is put down to one cause: fuel, then hardware, then power.
-- **A cover insures just what earlier damage left.** From its first month on, the rest of the plan is
-  reported as excluded. An accepted cover starts within the life, no later than it ends, and no later
-  than the report's month.
+- **A cover insures just what earlier damage left, and what its own workarounds have won back** by the
+  report's month. From its first month on, the rest of the plan is reported as excluded. An accepted
+  cover starts within the life, no later than it ends, and no later than the report's month.
 - **Each month follows from the events so far,** taken month by month and then as they're listed. A
   past month counts the spares that were idle then, as well as those switched in, and no later event
   changes it. The remaining months are forecast from the report's month. Once a cover has ended, only
@@ -193,6 +193,10 @@ Proved of covers, in the same file:
   losses of any number of them, in each month of the life, add up to no more than that month's loss
   with no cover given. They may add up to less, which leaves some of the loss to no cover. This is
   about service and not money: two covers can each be a total loss, and each owe its whole sum.
+- **A renewal leaves no loss uninsured.** If one cover starts with the plan, and a second starts the
+  month after it ends, then in reports for any month of the second, their losses in each month of the
+  life add up to exactly the loss with no cover given. If the second is refused for having nothing to
+  insure, the first has the whole loss, but that's only tested.
 - **A cover with no event in its months loses nothing,** whatever happens before or after it.
 - **From a cover's last month on, its loss never rises** from one report to a later one.
 

@@ -72,6 +72,11 @@ spec fn Case.planned_at(self, age: Int) -> Int {
   @plan.insured_at(age, @satellite.transponders.size)
 }
 
+spec fn Case.has_plan_within_reach(self) -> Bool {
+  new = @start_of(0) else return false
+  every age in 0..@plan.life_months { @planned_at(age) <= new.running_in(age) }
+}
+
 spec fn Case.planned_from_first(self) -> Int {
   range_list(@first_age(), @plan.life_months).sum(age => @planned_at(age))
 }

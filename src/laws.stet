@@ -259,6 +259,23 @@ pub proof fn a_renewal_leaves_no_loss_uninsured(
       earlier.lost_in(age) + later.lost_in(age) == all.lost_in(age)
     }
   }
+
+  if assess(whole, as_of) returns all
+      and assess(first, as_of) returns earlier
+      and assess(second, as_of) returns later {
+    now = whole.plan.age_of(as_of)
+    prove first.has_plan_within_reach()
+    prove first.is_in_cover(0)
+    prove second.is_in_cover(now)
+    prove every age in 0..whole.plan.life_months {
+      earlier.lost_in(age) + later.lost_in(age) == all.lost_in(age)
+    } by {
+      a_month_is_reported(whole, all, now, age)
+      a_month_is_reported(first, earlier, now, age)
+      a_month_is_reported(second, later, now, age)
+      a_renewal_splits_the_loss(whole, first, second, now, age)
+    }
+  }
 }
 
 spec fn is_renewal(whole: Case, first: Case, second: Case) -> Bool {

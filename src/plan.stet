@@ -32,6 +32,10 @@ internal fn Plan.monthly_counts(self, intact: Condition) -> List<Size> {
       and every age, count in result { count == @insured_at(age, intact.payload.transponders.size) }
   }
 
+  claim if succeeds {
+    every age, count in result { count <= intact.running_in(age) }
+  }
+
   if @first_month.plus_months(@life_months - 1) is none { fail Flaw.life_too_long }
 
   var steps = Map<Int, Size>()
@@ -50,6 +54,7 @@ internal fn Plan.monthly_counts(self, intact: Condition) -> List<Size> {
   for age, capacity in intact.forecast(@life_months) {
     invariant counts.size == age
       and planned == @insured_at(age - 1, intact.payload.transponders.size)
+    invariant every at, count in counts { count <= intact.running_in(at) }
 
     planned = steps.get(age) else planned
 

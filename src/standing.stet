@@ -14,7 +14,7 @@ import ./policy { Loss, Money, Percent, Policy, Settlement, Verdict }
 import ./satellite { Satellite }
 import ./tipping { Tipping }
 
-part history, laws, proofs/covers, proofs/insured, proofs/standing
+part history, laws, proofs/covers, proofs/insured, proofs/renewal, proofs/standing
 
 pub data Case is Json {
   satellite: Satellite,
@@ -102,6 +102,9 @@ pub fn assess(case: Case, as_of: YearMonth? = none) -> Standing fails Flaw {
       none => result.cover is none
     }
   }
+
+  // With no failures, the satellite could run the whole plan.
+  claim if succeeds { case.has_plan_within_reach() }
 
   // No transponder is parted from its band's spares by a slip in the spelling.
   claim if succeeds { case.satellite.spells_each_band_one_way() }
@@ -231,6 +234,7 @@ fn Case.replay(self, now: Size) -> Replayed {
       and result.excluded
         == @planned_from_first() - result.ledger.entries.sum(entry => entry.planned)
       and @satellite.spells_each_band_one_way()
+      and @has_plan_within_reach()
   }
 
   // Events are checked against the real satellite. The report follows `condition`, which is the
@@ -239,6 +243,7 @@ fn Case.replay(self, now: Size) -> Replayed {
   planned = @plan.monthly_counts(real)
   schedule = @events_by_age()
   first = @plan.first_month.months_until(@first_month())
+  prove @has_plan_within_reach()
   prove first == @first_age()
   prove planned[first..].sum() == @planned_from_first()
 
