@@ -1,12 +1,7 @@
 # Notes
 
 ## Open questions about the spec
-- How should the warning shorten a band when two or more of its working transponders are in it, but
-  not all? That happens when power is short, and those that need most aren't running anyway. The
-  ticket on bands asks for `any Ku transponder fails` there too, but that would name failures that
-  leave the loss partial, against rule 7. So such a band keeps a line for each name, and its warning
-  can still be long. A true short form, such as `any Ku transponder but K3 fails`, is the owner's to
-  choose.
+None.
 
 ## Rules that must always hold
 1. A month of a transponder's service is lost only once, even when power and hardware both fail.
@@ -83,7 +78,7 @@
 - A further failure is one whole transponder, spare or array, or one loss of fuel, in the report's month.
 - In the text report, a band gets the one line `- any BAND transponder fails` if it has two or more
   working transponders and all of them are in the warning. It stands where the first of them would.
-  Spares, arrays and fuel keep a line each.
+  A band that's only partly in the warning keeps its names. Spares, arrays and fuel keep a line each.
 - For that line, a transponder is working unless it has failed by the report's month. One that has no
   power is still working, and one that a spare has replaced or stands in for isn't.
 - A case is refused if it has an unknown field, two units with one name, or a spare whose band has no

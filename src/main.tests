@@ -711,6 +711,40 @@ test "a band with a spare to hand gets no line" with scenarios {
   })
 }
 
+test "a band that's only partly in the warning keeps its names" with scenarios {
+  with_tool(() => {
+    var case = lark_carrying(
+      [("K1", "Ku"), ("K2", "Ku"), ("K3", "Ku")],
+      [`{"month": "2026-01", "type": "power_loss", "array": "north", "watts": 250}`],
+    )
+    case.satellite.transponders[2].watts = 300
+    for edit array in case.satellite.arrays { array.watts = 300 }
+    case.policy.total_loss_percent = 60
+    expect run_command("-", input: json.encode(case)).stdout == """
+      Lark, as of 2026-01: partial loss
+      Lost 24 of 72 transponder-months (33.33%): 0 past and 24 to come
+
+      Owed in all  283,333.33
+      Paid               0.00
+      Payable now  283,333.33
+
+      When the verdict changed
+      2026-01  33.33%  partial loss
+
+      Remaining months, with every usable spare switched in
+      From     To       Planned  Can run  Lost each month
+      2026-01  2027-12        3        2  1 to power
+
+      Any one of these would make the loss total
+      - K1 fails
+      - K2 fails
+      - south fails
+      - 18.001 kg of fuel or more is lost
+
+      """
+  })
+}
+
 // "The small case" of REVIEWS.md.
 const small = `
   {
