@@ -264,7 +264,6 @@ pub proof fn a_renewal_leaves_no_loss_uninsured(
       and assess(first, as_of) returns earlier
       and assess(second, as_of) returns later {
     now = whole.plan.age_of(as_of)
-    prove first.has_plan_within_reach()
     prove first.is_in_cover(0)
     prove second.is_in_cover(now)
     prove every age in 0..whole.plan.life_months {

@@ -54,7 +54,6 @@ internal fn Plan.monthly_counts(self, intact: Condition) -> List<Size> {
   for age, capacity in intact.forecast(@life_months) {
     invariant counts.size == age
       and planned == @insured_at(age - 1, intact.payload.transponders.size)
-    invariant every at, count in counts { count <= intact.running_in(at) }
 
     planned = steps.get(age) else planned
 

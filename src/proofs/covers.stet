@@ -18,7 +18,6 @@ proof fn workarounds_only_help(case: Case, from: Int, to: Int, age: Int) {
       prove case.running_in(age, to) == helped.running_in(age - to)
       prove case.followed_at(to - 1) is some(before)
         and before.capacity_in(age - to + 1) == left.capacity_in(age - to)
-      prove case.running_in(age, to - 1) == left.running_in(age - to)
     }
   }
 }
@@ -33,7 +32,6 @@ proof fn a_quiet_cover_runs_what_it_insures(case: Case, now: Int, age: Size) {
   claim if case.capacity_of(age, now) is not none { case.lost_in(age, now) == 0 }
 
   if age >= first {
-    prove case.events_in(first).is_empty()
     prove identical(case.found_at(first), case.condition_at(first))
     quiet_months_insure_the_same(case, first, now)
     quiet_months_follow_the_forecast(case, first, min(age, now), age)

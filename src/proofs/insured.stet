@@ -20,10 +20,7 @@ proof fn the_found_keeps_up_with_the_real(case: Case, age: Int) {
   if case.start_of(age) is some(real) {
     if age > max(case.first_age(), 0) {
       prove case.condition_at(age - 1) is some(before) and before.arrays.size == real.arrays.size
-      prove case.found_at(age - 1) is some(before) and before.arrays.size == real.arrays.size
     }
-
-    prove case.found_from(age) is some(start) and start.arrays.size == real.arrays.size
   }
 }
 
@@ -43,10 +40,7 @@ proof fn a_quiet_month_insures_the_same(case: Case, now: Int) {
   claim every age: Size { case.insured_at(age, now) == case.insured_at(age, now - 1) }
 
   the_found_keeps_up_with_the_real(case, now)
-  if now > case.first_age() {
-    the_found_keeps_up_with_the_real(case, now - 1)
-    prove identical(case.found_at(now), case.found_from(now))
-  }
+  if now > case.first_age() { the_found_keeps_up_with_the_real(case, now - 1) }
 }
 
 proof fn quiet_months_insure_the_same(case: Case, from: Int, to: Int) {
@@ -62,7 +56,6 @@ proof fn quiet_months_insure_the_same(case: Case, from: Int, to: Int) {
   if from < to {
     quiet_months_insure_the_same(case, from, to - 1)
     events_keep_the_age(case.start_of(to), case.events_in(to))
-    prove case.is_after_cover(to) or case.events_in(to).is_empty()
     if case.condition_at(to) is not none { a_quiet_month_insures_the_same(case, to) }
   }
 }
@@ -86,7 +79,6 @@ proof fn no_verdict_comes_before_anything_is_insured(case: Case, entries: [Entry
   require case.is_service(entries, now) and entries.sum(entry => entry.planned) == 0
   claim case.verdict_at(now - 1) == :within_deductible
 
-  prove every entry in entries { entry.planned == 0 }
   prove every age in 0..case.plan.life_months { case.insured_at(age, now - 1) == 0 } by {
     prove entries[age].planned == 0 and case.capacity_of(age, now) is not none
     an_insured_count_never_falls(case, now, age)

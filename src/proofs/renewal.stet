@@ -31,12 +31,9 @@ proof fn a_renewal_insures_what_the_last_cover_left(
   claim identical(first.followed_at(age), second.found_at(age))
   decreases age
 
-  same_events_same_history(first, second, age)
   if age > second.first_age() {
     a_renewal_insures_what_the_last_cover_left(whole, first, second, age - 1)
   }
-
-  prove identical(first.followed_from(age), second.found_from(age))
 }
 
 // What the first cover left runs no fewer than the real satellite. The first cover loses from the
@@ -53,11 +50,11 @@ proof fn a_renewal_splits_the_loss(whole: Case, first: Case, second: Case, now: 
   same_events_same_history(whole, second, then)
   a_first_cover_insures_the_whole_plan(first, now, age)
   prove second.running_in(age, now) == whole.running_in(age, now)
-  if age < second.first_age() {
-    prove first.running_in(age, now) == whole.running_in(age, now)
-  } else {
+  if age >= second.first_age() {
     a_cover_runs_no_fewer_than_the_real(first, whole, now, age)
     a_renewal_insures_what_the_last_cover_left(whole, first, second, then)
+
+    // So the second cover's loss starts where the first one's stops.
     prove second.insured_at(age, now) == min(whole.planned_at(age), first.running_in(age, now))
   }
 }

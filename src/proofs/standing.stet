@@ -37,9 +37,7 @@ proof fn months_add_up(case: Case, report: Standing, now: Int) {
 
 proof fn reported_months_are_possible(case: Case, entries: [Entry], now: Int) {
   require case.is_service(entries, now)
-  claim every age in 0..case.plan.life_months { case.condition_at(min(age, now)) is not none } by {
-    prove entries[age].planned >= 0 and case.capacity_of(age, now) is not none
-  }
+  claim every age in 0..case.plan.life_months { case.condition_at(min(age, now)) is not none }
 }
 
 proof fn smaller_months_add_up_to_less(
@@ -164,8 +162,6 @@ proof fn alike_satellites_give_the_same_months(
   } by {
     alike_satellites_are_followed_alike(a, b, min(age, now))
   }
-
-  same_capacity_same_months(a, first, b, second, now, now)
 }
 
 // After a month's events, the satellite that's followed has all of the real one's workarounds.

@@ -24,10 +24,6 @@ proof fn sorted_needs_within(payload: Payload, limit: Int) {
   listed = payload.needs_among_first(payload.transponders.size, :all_usable)
   needs_within(payload, payload.transponders.size, limit)
   permutation_sum(payload.needs(:all_usable), listed, need => Int(need <= limit))
-  prove listed.count(need => need <= limit) == listed.sum(need => Int(need <= limit))
-  prove payload.needs(:all_usable).count(need => need <= limit)
-    == payload.needs(:all_usable).sum(need => Int(need <= limit))
-  prove is_permutation(payload.needs(:all_usable), listed)
 }
 
 proof fn counts_show_soundness(a: Payload, b: Payload) {
