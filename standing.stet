@@ -8,6 +8,7 @@ import ./src/event
 import ./src/flaw
 import ./src/fuel
 import ./src/payload
+import ./src/payment
 import ./src/plan
 import ./src/policy
 import ./src/refusal
@@ -38,7 +39,7 @@ pub type Plan = plan.Plan
 pub type Step = plan.Step
 pub type Policy = policy.Policy
 pub type Cover = cover.Cover
-pub type Payment = standing.Payment
+pub type Payment = payment.Payment
 
 // Its events.
 pub type Event = event.Event

@@ -1,13 +1,14 @@
 import random
 import ./event { Event }
 import ./model
+import ./payment { Payment }
 import ./plan { Step }
 import ./random_cases
 import ./samples {
   burn_change, failure, fuel_loss, month, power_loss, power_recovery, small_case, switchover,
   with_cover, with_event,
 }
-import ./standing { Case, Crossing, Payment, Standing, assess }
+import ./standing { Case, Crossing, Standing, assess }
 import ./tipping { Tipping }
 
 fn covered(from: Int, to: Int, events: [Event], as_of: Int = 10) -> Standing {

@@ -4,6 +4,7 @@ import ./event { Event }
 import ./fuel { Fuel, Kg }
 import ./model
 import ./payload { Spare, Transponder }
+import ./payment { Payment }
 import ./plan { Plan, Step }
 import ./policy { Money, Percent, Policy }
 import ./samples {
@@ -12,7 +13,7 @@ import ./samples {
 }
 import ./satellite { Satellite }
 import ./solar { SolarArray }
-import ./standing { Case, Payment }
+import ./standing { Case }
 
 // Its margins are thin, so that most failures matter. Some run short of power or fuel by design.
 fn satellite(edit rng: Rng, life: Int) -> Satellite {

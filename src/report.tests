@@ -1,5 +1,6 @@
+import ./payment { Payment }
 import ./samples { failure, fuel_loss, month, power_loss, small_case, with_cover, with_event }
-import ./standing { Payment, assess }
+import ./standing { assess }
 
 fn report_on(case: Case) -> Text { text(case, assess(case)) }
 

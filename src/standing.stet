@@ -9,6 +9,7 @@ import ./event { Event, Failure, Switchover }
 import ./flaw { Flaw }
 import ./ledger { Entry, Ledger, lost_under, missing, missing_under }
 import ./payload { Transponder }
+import ./payment { Payment, all_cents_paid, cents_paid_by, cents_paid_from, paid_by_and_after }
 import ./plan { Plan, Shortfall }
 import ./policy { Loss, Money, Percent, Policy, Settlement, Verdict }
 import ./satellite { Satellite }
@@ -23,8 +24,6 @@ pub data Case is Json {
   events: List<Event> = [],
   payments: List<Payment> = [],
 }
-
-pub data Payment { month: YearMonth, amount: Money }
 
 pub data Standing {
   satellite: Text,
@@ -112,8 +111,10 @@ pub fn assess(case: Case, as_of: YearMonth? = none) -> Standing fails Flaw {
   // Whatever the report's month, only what no payment has covered is payable, and paying it never
   // takes the payments above the sum insured.
   claim if succeeds {
-    result.settlement.payable.units == max(result.settlement.owed.units - case.all_cents_paid(), 0)
-      and case.all_cents_paid() + result.settlement.payable.units <= case.policy.sum_insured.units
+    result.settlement.payable.units
+        == max(result.settlement.owed.units - all_cents_paid(case.payments), 0)
+      and all_cents_paid(case.payments) + result.settlement.payable.units
+        <= case.policy.sum_insured.units
   }
 
   // Nothing that was paid before a cover began is taken off what it owes.
@@ -124,15 +125,16 @@ pub fn assess(case: Case, as_of: YearMonth? = none) -> Standing fails Flaw {
 
   // Every payment is shown, as made by the report's month or as made later.
   claim if succeeds {
-    result.settlement.paid.units == cents_paid(case.payments, result.as_of)
-      and result.settlement.paid.units + result.settlement.paid_later.units == case.all_cents_paid()
+    result.settlement.paid.units == cents_paid_by(case.payments, result.as_of)
+      and result.settlement.paid.units + result.settlement.paid_later.units
+        == all_cents_paid(case.payments)
   }
 
   // If no month is given, no event or payment is left out.
   claim if succeeds {
     result.as_of >= case.plan.first_month and match as_of {
       some(asked) => result.as_of == asked
-      none => result.settlement.paid.units == case.all_cents_paid()
+      none => result.settlement.paid.units == all_cents_paid(case.payments)
         and case.events.all(event => event.month() <= result.as_of)
     }
   }
@@ -143,7 +145,7 @@ pub fn assess(case: Case, as_of: YearMonth? = none) -> Standing fails Flaw {
   }
 
   if month < case.plan.first_month { fail Flaw.assessed_too_early(case.plan.first_month) }
-  (paid, paid_later) = case.paid_by_and_after(month)
+  (paid, paid_later) = paid_by_and_after(case.payments, month, case.policy.sum_insured)
   replayed = case.replay(case.plan.first_month.months_until(month))
   loss = replayed.ledger.loss()
   months = months_of_service(replayed.ledger, case.plan)
@@ -188,34 +190,6 @@ internal fn Case.working_transponders(self, month: YearMonth) -> List<Transponde
   }
 
   @satellite.transponders.filter(each => not failed.has(each.name))
-}
-
-spec fn Case.all_cents_paid(self) -> Int { @payments.sum(payment => payment.amount.units) }
-
-spec fn cents_paid(payments: [Payment], month: YearMonth) -> Int {
-  payments.sum(payment => if payment.month <= month { payment.amount.units } else { 0 })
-}
-
-spec fn cents_paid_from(payments: [Payment], month: YearMonth) -> Int {
-  payments.sum(payment => if payment.month >= month { payment.amount.units } else { 0 })
-}
-
-fn Case.paid_by_and_after(self, month: YearMonth) -> (Money, Money) {
-  claim succeeds == (@all_cents_paid() <= @policy.sum_insured.units)
-  claim if succeeds {
-    result.0.units == cents_paid(@payments, month)
-      and result.0.units + result.1.units == @all_cents_paid()
-  }
-
-  var paid: Money = 0, later: Money = 0
-  for at, payment in @payments {
-    invariant paid.units + later.units == @payments[..at].sum(each => each.amount.units)
-
-    if payment.amount > @policy.sum_insured - paid - later { fail Flaw.paid_above_sum_insured }
-    if payment.month <= month { paid += payment.amount } else { later += payment.amount }
-  }
-
-  (paid, later)
 }
 
 type Replayed { condition: Condition, ledger: Ledger, crossings: List<Crossing>, excluded: Size }
