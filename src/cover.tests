@@ -15,12 +15,12 @@ fn covered(from: Int, to: Int, events: [Event], as_of: Int = 10) -> Standing {
   assess(with_cover(small_case(events), from, to), month(as_of))
 }
 
-fn Standing.planned(self) -> List<Size> { @months.map(each => each.planned) }
+fn Standing.insured(self) -> List<Size> { @months.map(each => each.planned) }
 fn Standing.running(self) -> List<Size> { @months.map(each => each.running) }
 
 test "earlier damage is neither claimed nor insured" {
   report = covered(4, 10, [failure(2, "C1"), fuel_loss(3, 8)])
-  expect report.planned() == [0, 0, 0, 3, 3, 3, 3, 3, 0, 0]
+  expect report.insured() == [0, 0, 0, 3, 3, 3, 3, 3, 0, 0]
   expect report.running() == [4, 3, 3, 3, 3, 3, 3, 3, 0, 0]
   expect report.loss.lost == 0
   expect report.cover == CoverSummary { from: month(4), to: month(10), excluded: 28 - 15 }
@@ -33,11 +33,11 @@ test "an event in the cover's first month is claimed" {
 
 test "a recovery in the cover is insured from its month on, and one after it isn't" {
   dip = [power_loss(2, "north", 200)]
-  expect covered(4, 6, dip + [power_recovery(4, "north", 200)]).planned()
+  expect covered(4, 6, dip + [power_recovery(4, "north", 200)]).insured()
     == [0, 0, 0, 4, 4, 4, 4, 4, 4, 4]
-  expect covered(4, 6, dip + [power_recovery(6, "north", 100)]).planned()
+  expect covered(4, 6, dip + [power_recovery(6, "north", 100)]).insured()
     == [0, 0, 0, 2, 2, 3, 3, 3, 3, 3]
-  expect covered(4, 6, dip + [power_recovery(7, "north", 200)]).planned()
+  expect covered(4, 6, dip + [power_recovery(7, "north", 200)]).insured()
     == [0, 0, 0, 2, 2, 2, 2, 2, 2, 2]
 }
 
@@ -51,7 +51,7 @@ test "a recovery insures no more if it's undone in its month, or only undoes the
 
 test "a lower burn in the cover insures the months that it wins, even if it's later undone" {
   report = covered(4, 8, [fuel_loss(2, 13), burn_change(5, 1), burn_change(6, 2)])
-  expect report.planned() == [0, 0, 0, 4, 4, 4, 4, 0, 0, 0]
+  expect report.insured() == [0, 0, 0, 4, 4, 4, 4, 0, 0, 0]
   expect report.running() == [4, 4, 4, 4, 4, 4, 0, 0, 0, 0]
 }
 

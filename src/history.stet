@@ -69,7 +69,7 @@ spec fn Case.found_from(self, age: Int) -> Condition? {
 }
 
 spec fn Case.planned_at(self, age: Int) -> Int {
-  @plan.insured_at(age, @satellite.transponders.size)
+  @plan.planned_at(age, @satellite.transponders.size)
 }
 
 spec fn Case.has_plan_within_reach(self) -> Bool {
@@ -96,9 +96,9 @@ spec fn Case.capacity_of(self, age: Int, now: Int) -> Capacity? {
   condition.capacity_in(max(age - now, 0))
 }
 
-spec fn Case.has_plan(self, entries: [Entry], now: Int) -> Bool {
+spec fn Case.has_insured_counts(self, entries: [Entry], now: Int) -> Bool {
   entries.size == @plan.life_months
-    and every age, entry in entries { entry.planned == @insured_at(age, now) }
+    and every age, entry in entries { entry.insured == @insured_at(age, now) }
 }
 
 spec fn Case.has_past(self, entries: [Entry], now: Int) -> Bool {
@@ -108,7 +108,7 @@ spec fn Case.has_past(self, entries: [Entry], now: Int) -> Bool {
 }
 
 spec fn Case.is_service(self, entries: [Entry], now: Int) -> Bool {
-  @has_plan(entries, now) and every age, entry in entries {
+  @has_insured_counts(entries, now) and every age, entry in entries {
     @capacity_of(age, now) is some(capacity) and entry.records(capacity)
   }
 }
@@ -137,10 +137,10 @@ spec fn Case.verdict_at(self, now: Int) -> Verdict {
   if now < @first_age() { return :within_deductible }
   life = range_list(0, @plan.life_months)
   lost = life.sum(age => @lost_in(age, now))
-  planned = life.sum(age => @insured_at(age, now))
-  if planned == 0 { return :within_deductible }
-  if lost * 10_000 >= @policy.total_loss_percent.units * planned { return :total }
-  if lost * 10_000 > @policy.deductible_percent.units * planned {
+  insured = life.sum(age => @insured_at(age, now))
+  if insured == 0 { return :within_deductible }
+  if lost * 10_000 >= @policy.total_loss_percent.units * insured { return :total }
+  if lost * 10_000 > @policy.deductible_percent.units * insured {
     :partial
   } else {
     :within_deductible

@@ -3,27 +3,27 @@ import ./condition { Capacity, Condition }
 import ./plan { Shortfall, is_put_down_to_causes, shortfall }
 import ./policy { Loss }
 
-pub data Entry { planned: Size, running: Size, lost: Shortfall }
+pub data Entry { insured: Size, running: Size, lost: Shortfall }
 
 // A month has one entry, which later news replaces, so no month's loss is added to itself.
-pub type Ledger { pub readonly entries: List<Entry>, pub readonly planned: Size, lost: Size }
-  claim @planned == @entries.sum(entry => entry.planned)
+pub type Ledger { pub readonly entries: List<Entry>, pub readonly insured: Size, lost: Size }
+  claim @insured == @entries.sum(entry => entry.insured)
   claim @lost == @entries.sum(entry => missing(entry))
   claim every entry in @entries {
     entry.lost.fuel + entry.lost.hardware + entry.lost.power == missing(entry)
   }
 
-// Running more than was planned in one month doesn't make up for another.
-pub spec fn missing(entry: Entry) -> Int { max(entry.planned - entry.running, 0) }
+// Running more than was insured in one month doesn't make up for another.
+pub spec fn missing(entry: Entry) -> Int { max(entry.insured - entry.running, 0) }
 
 pub spec fn Entry.records(self, capacity: Capacity) -> Bool {
   @running == (if capacity.has_fuel { capacity.powered } else { 0 })
-    and is_put_down_to_causes(@lost, @planned, capacity)
+    and is_put_down_to_causes(@lost, @insured, capacity)
 }
 
-pub spec fn Ledger.has_same_plan(self, other: Ledger) -> Bool {
+pub spec fn Ledger.has_same_counts(self, other: Ledger) -> Bool {
   @entries.size == other.entries.size
-    and every age, entry in @entries { entry.planned == other.entries[age].planned }
+    and every age, entry in @entries { entry.insured == other.entries[age].insured }
 }
 
 // From the condition's month on, each entry is what that condition would run.
@@ -41,48 +41,48 @@ pub spec fn lost_under(entries: [Entry], condition: Condition) -> Int {
 pub spec fn missing_under(entries: [Entry], condition: Condition, age: Int) -> Int {
   entry = entries.get(age) else return 0
   if age < condition.age { return missing(entry) }
-  max(entry.planned - condition.running_in(age - condition.age), 0)
+  max(entry.insured - condition.running_in(age - condition.age), 0)
 }
 
-// It starts with every month going to plan.
+// It starts with no loss in any month.
 pub fn Ledger.new(counts: [Size]) -> Ledger {
   claim result.entries.size == counts.size
-  claim every age, entry in result.entries { entry.planned == counts[age] }
+  claim every age, entry in result.entries { entry.insured == counts[age] }
 
-  Ledger { entries: counts.map(going_to_plan), planned: counts.sum(), lost: 0 }
+  Ledger { entries: counts.map(without_loss), insured: counts.sum(), lost: 0 }
 }
 
 pub fn Ledger.loss(self) -> Loss {
-  claim result.planned == @entries.sum(entry => entry.planned)
+  claim result.planned == @entries.sum(entry => entry.insured)
   claim result.lost == @entries.sum(entry => missing(entry))
 
-  Loss { lost: @lost, planned: @planned }
+  Loss { lost: @lost, planned: @insured }
 }
 
-// Gives the months from the age `from` on new counts. They go to plan until the next forecast.
-pub fn Ledger.replan(edit self, from: Size, counts: [Size]) {
+// Gives the months from the age `from` on new counts. They show no loss until the next forecast.
+pub fn Ledger.insure_from(edit self, from: Size, counts: [Size]) {
   require counts.size == max(@entries.size - from, 0)
   claim @entries.size == (old @entries).size
   claim every age, entry in @entries {
-    if age < from { entry == (old @entries)[age] } else { entry.planned == counts[age - from] }
+    if age < from { entry == (old @entries)[age] } else { entry.insured == counts[age - from] }
   }
 
-  for months, planned in counts { @reset(from + months, planned) }
+  for months, insured in counts { @reset(from + months, insured) }
 }
 
-fn Ledger.reset(edit self, age: Size, planned: Size) {
+fn Ledger.reset(edit self, age: Size, insured: Size) {
   require age < @entries.size
 
-  @planned += planned - @entries[age].planned
+  @insured += insured - @entries[age].insured
   @lost -= @entries[age].lost.total()
-  @entries[age] = going_to_plan(planned)
+  @entries[age] = without_loss(insured)
 }
 
-fn going_to_plan(planned: Size) -> Entry { Entry { planned, running: planned, lost: Shortfall {} } }
+fn without_loss(insured: Size) -> Entry { Entry { insured, running: insured, lost: Shortfall {} } }
 
 // Replaces the entries from the condition's month on.
 pub fn Ledger.record_forecast(edit self, condition: Condition) {
-  claim @has_same_plan(old self) and @has_forecast(condition)
+  claim @has_same_counts(old self) and @has_forecast(condition)
 
   // No later news changes a past month.
   claim every age, entry in @entries { age >= condition.age or entry == (old @entries)[age] }
@@ -95,8 +95,8 @@ pub fn Ledger.record_forecast(edit self, condition: Condition) {
 fn Ledger.record(edit self, age: Size, capacity: Capacity) {
   require age < @entries.size
 
-  planned = @entries[age].planned
-  lost = shortfall(planned, capacity)
+  insured = @entries[age].insured
+  lost = shortfall(insured, capacity)
   @lost += lost.total() - @entries[age].lost.total()
-  @entries[age] = Entry { planned, running: capacity.running(), lost }
+  @entries[age] = Entry { insured, running: capacity.running(), lost }
 }

@@ -188,40 +188,45 @@ pub fn excluded(case: Case, cover: Cover, as_of: Int) -> Int {
 // Hardware is blamed for what would still be lost with unlimited power.
 pub fn causes(case: Case, number: Int, as_of: Int) -> Shortfall {
   facts = facts_in(case, number, as_of, case.policy.cover?.to) else panic("the case is possible")
-  planned = insured(case, number, as_of)
-  lost = max(planned - running(case, number, as_of), 0)
+  count = insured(case, number, as_of)
+  lost = max(count - running(case, number, as_of), 0)
   if not facts.has_fuel { return Shortfall { fuel: lost } }
 
   working = facts.largest_set(case.satellite, Int.max_value())
-  hardware = max(planned - working, 0)
+  hardware = max(count - working, 0)
   Shortfall { hardware, power: lost - hardware }
 }
 
-pub data Outcome { lost: Int, planned: Int, verdict: Verdict, cents_owed: Int }
+pub data Outcome { lost: Int, insured: Int, verdict: Verdict, cents_owed: Int }
 
 pub fn outcome(case: Case, as_of: Int) -> Outcome {
-  var lost = 0, planned = 0
+  var lost = 0, in_all = 0
   for number in 1..=case.plan.life_months {
     count = insured(case, number, as_of)
-    planned += count
+    in_all += count
     lost += max(count - running(case, number, as_of), 0)
   }
 
-  if planned == 0 {
-    return Outcome { lost, planned, verdict: :within_deductible, cents_owed: 0 }
+  if in_all == 0 {
+    return Outcome { lost, insured: in_all, verdict: :within_deductible, cents_owed: 0 }
   }
 
   cents = case.policy.sum_insured.units
-  if lost * 10_000 >= case.policy.total_loss_percent.units * planned {
-    return Outcome { lost, planned, verdict: :total, cents_owed: cents }
+  if lost * 10_000 >= case.policy.total_loss_percent.units * in_all {
+    return Outcome { lost, insured: in_all, verdict: :total, cents_owed: cents }
   }
 
-  above = lost * 10_000 - case.policy.deductible_percent.units * planned
+  above = lost * 10_000 - case.policy.deductible_percent.units * in_all
   if above <= 0 {
-    return Outcome { lost, planned, verdict: :within_deductible, cents_owed: 0 }
+    return Outcome { lost, insured: in_all, verdict: :within_deductible, cents_owed: 0 }
   }
 
-  Outcome { lost, planned, verdict: :partial, cents_owed: cents * above / (planned * 10_000) }
+  Outcome {
+    lost,
+    insured: in_all,
+    verdict: :partial,
+    cents_owed: cents * above / (in_all * 10_000),
+  }
 }
 
 pub fn cents_paid(case: Case, as_of: Int) -> Int {

@@ -1,4 +1,4 @@
-// The insured plan, and how far a month's capacity falls short of it.
+// The plan's count for each month, and how far a month's capacity falls short of what's insured.
 import json { Json }
 import time { YearMonth }
 import ./condition { Capacity, Condition }
@@ -6,7 +6,7 @@ import ./flaw { Flaw }
 
 pub type Life = Int where it >= 1
 
-// Every transponder is insured for every month of the life, until a step gives another count.
+// The plan has every transponder in every month of the life, until a step gives another count.
 pub data Plan is Json { first_month: YearMonth, life_months: Life, steps: List<Step> = [] }
 pub data Step { from: YearMonth, transponders: Size }
 
@@ -16,20 +16,20 @@ internal spec fn Plan.age_of(self, month: YearMonth) -> Int {
 }
 
 // The count in the latest step so far, or else `all`.
-internal spec fn Plan.insured_at(self, age: Int, all: Int) -> Int {
+internal spec fn Plan.planned_at(self, age: Int, all: Int) -> Int {
   claim all < 0 or result >= 0
   decreases age + 1
 
   if age < 0 { return all }
-  step = @steps.first_where(each => @age_of(each.from) == age) else return @insured_at(age - 1, all)
+  step = @steps.first_where(each => @age_of(each.from) == age) else return @planned_at(age - 1, all)
   step.transponders
 }
 
-// The number of transponders that are insured in each month of the life.
+// The plan's count in each month of the life. A cover may insure fewer.
 internal fn Plan.monthly_counts(self, intact: Condition) -> List<Size> {
   claim if succeeds {
     result.size == @life_months
-      and every age, count in result { count == @insured_at(age, intact.payload.transponders.size) }
+      and every age, count in result { count == @planned_at(age, intact.payload.transponders.size) }
   }
 
   claim if succeeds {
@@ -53,7 +53,7 @@ internal fn Plan.monthly_counts(self, intact: Condition) -> List<Size> {
   var counts = List<Size>(), planned: Size = intact.payload.transponders.size
   for age, capacity in intact.forecast(@life_months) {
     invariant counts.size == age
-      and planned == @insured_at(age - 1, intact.payload.transponders.size)
+      and planned == @planned_at(age - 1, intact.payload.transponders.size)
 
     planned = steps.get(age) else planned
 
@@ -80,29 +80,29 @@ pub fn Shortfall.total(self) -> Size { @fuel + @hardware + @power }
 
 // Where causes overlap, the loss is put down to fuel, then to hardware, and only then to power. So
 // hardware is blamed for what more power wouldn't bring back.
-pub spec fn is_put_down_to_causes(lost: Shortfall, planned: Int, capacity: Capacity) -> Bool {
+pub spec fn is_put_down_to_causes(lost: Shortfall, insured: Int, capacity: Capacity) -> Bool {
   if not capacity.has_fuel {
-    return lost.fuel == planned and lost.hardware == 0 and lost.power == 0
+    return lost.fuel == insured and lost.hardware == 0 and lost.power == 0
   }
 
   lost.fuel == 0
-    and lost.hardware == max(planned - capacity.working, 0)
-    and lost.hardware + lost.power == max(planned - capacity.powered, 0)
+    and lost.hardware == max(insured - capacity.working, 0)
+    and lost.hardware + lost.power == max(insured - capacity.powered, 0)
 }
 
-pub fn shortfall(planned: Size, capacity: Capacity) -> Shortfall {
-  // Whatever the causes, the loss is just the planned transponders that don't run.
-  claim result.total() == max(planned - capacity.running(), 0)
+pub fn shortfall(insured: Size, capacity: Capacity) -> Shortfall {
+  // Whatever the causes, the loss is just the insured transponders that don't run.
+  claim result.total() == max(insured - capacity.running(), 0)
 
   // When both hardware and power fall short, the loss is the larger of the two and not their sum.
   claim if capacity.has_fuel {
-    result.total() == max(max(planned - capacity.working, planned - capacity.powered), 0)
+    result.total() == max(max(insured - capacity.working, insured - capacity.powered), 0)
   }
 
-  claim result.total() <= planned
-  claim is_put_down_to_causes(result, planned, capacity)
+  claim result.total() <= insured
+  claim is_put_down_to_causes(result, insured, capacity)
 
-  if not capacity.has_fuel { return Shortfall { fuel: planned } }
-  working = min(capacity.working, planned)
-  Shortfall { hardware: planned - working, power: working - min(capacity.powered, planned) }
+  if not capacity.has_fuel { return Shortfall { fuel: insured } }
+  working = min(capacity.working, insured)
+  Shortfall { hardware: insured - working, power: working - min(capacity.powered, insured) }
 }

@@ -20,7 +20,8 @@ pub data Policy is Json {
   cover: Cover? = none,
 } where deductible_percent < total_loss_percent, "the deductible must be below the total loss"
 
-// Both are in transponder-months, over the whole planned life.
+// Both are in transponder-months, over the whole planned life. `planned` is what the policy
+// insures, which under a cover may be less than the plan.
 pub data Loss { lost: Size, planned: Size } where planned > 0 and lost <= planned
 
 pub type Verdict is Json = within_deductible | partial | total

@@ -64,13 +64,13 @@ fn add_steps(edit rng: Rng, edit case: Case) {
 }
 
 // It's at a loss that can occur, or a hundredth of a percent to either side.
-fn threshold(edit rng: Rng, planned: Int) -> Int {
-  (10_000 * rng.below(planned + 1) / planned + rng.below(3) - 1).clamp(0, 10_000)
+fn threshold(edit rng: Rng, insured: Int) -> Int {
+  (10_000 * rng.below(insured + 1) / insured + rng.below(3) - 1).clamp(0, 10_000)
 }
 
-fn policy(edit rng: Rng, planned: Int) -> Policy {
-  total_loss = max(max(threshold(edit rng, planned), threshold(edit rng, planned)), 101)
-  deductible = min(threshold(edit rng, planned), threshold(edit rng, planned))
+fn policy(edit rng: Rng, insured: Int) -> Policy {
+  total_loss = max(max(threshold(edit rng, insured), threshold(edit rng, insured)), 101)
+  deductible = min(threshold(edit rng, insured), threshold(edit rng, insured))
   Policy {
     sum_insured: Money.units(rng.below(if rng.below(4) == 0 { 10 } else { 1_000_000 })),
     deductible_percent: Percent.units(if deductible < total_loss { deductible } else { 0 }),
@@ -88,7 +88,7 @@ pub fn intact(edit rng: Rng) -> Case {
   }
 
   add_steps(edit rng, edit case)
-  case.policy = policy(edit rng, model.outcome(case, as_of: 1).planned)
+  case.policy = policy(edit rng, model.outcome(case, as_of: 1).insured)
   case
 }
 
@@ -141,7 +141,7 @@ fn add_payments(edit rng: Rng, edit case: Case, last: Int) {
 // Puts the total loss threshold just above the loss, where one more small failure would reach it.
 fn bring_to_the_brink(edit rng: Rng, edit case: Case, as_of: Int) {
   now = model.outcome(case, as_of)
-  brink = Percent.units(min(10_000 * (now.lost + 1 + rng.below(3)) / now.planned, 10_000))
+  brink = Percent.units(min(10_000 * (now.lost + 1 + rng.below(3)) / now.insured, 10_000))
   if brink > case.policy.deductible_percent { case.policy.total_loss_percent = brink }
 }
 

@@ -51,10 +51,11 @@ spec fn Standing.lost_in(self, age: Int) -> Int {
 // A month whose verdict differs from the month before's.
 pub data Crossing { month: YearMonth, verdict: Verdict, loss_percent: Percent }
 
+// `planned` is the count that the policy insures, which under a cover may be less than the plan's.
 pub data MonthOfService { month: YearMonth, planned: Size, running: Size, lost: Shortfall }
 
 spec fn MonthOfService.entry(self) -> Entry {
-  Entry { planned: @planned, running: @running, lost: @lost }
+  Entry { insured: @planned, running: @running, lost: @lost }
 }
 
 // Reports the standing in the month `as_of`, leaving out later events. Without it, the month is
@@ -200,13 +201,13 @@ fn Case.replay(self, now: Size) -> Replayed {
   claim if succeeds {
     identical(@followed_at(now), some(result.condition))
       and result.condition.age == now
-      and @has_plan(result.ledger.entries, now)
-      and result.ledger.planned > 0
+      and @has_insured_counts(result.ledger.entries, now)
+      and result.ledger.insured > 0
       and @has_past(result.ledger.entries, now)
       and result.ledger.has_forecast(result.condition)
       and @has_crossings(result.crossings, now)
       and result.excluded
-        == @planned_from_first() - result.ledger.entries.sum(entry => entry.planned)
+        == @planned_from_first() - result.ledger.entries.sum(entry => entry.insured)
       and @satellite.spells_each_band_one_way()
       and @has_plan_within_reach()
   }
@@ -237,7 +238,7 @@ fn Case.replay(self, now: Size) -> Replayed {
     invariant condition.has_workarounds_of(real)
     invariant age <= first
       or identical(if age <= now { @found_from(age) } else { @found_at(now) }, some(found))
-    invariant @has_plan(ledger.entries, age - 1)
+    invariant @has_insured_counts(ledger.entries, age - 1)
     invariant @has_past(ledger.entries, condition.age)
     invariant ledger.has_forecast(condition)
     invariant @has_crossings(crossings, age - 1)
@@ -261,7 +262,7 @@ fn Case.replay(self, now: Size) -> Replayed {
         prove identical(@condition_at(age), some(real))
         prove identical(@found_at(age), some(found))
         proof the_found_keeps_up_with_the_real(self, age)
-        ledger.replan(age, counts_left(planned, found))
+        ledger.insure_from(age, counts_left(planned, found))
       }
 
       ledger.record_forecast(condition)
@@ -269,7 +270,7 @@ fn Case.replay(self, now: Size) -> Replayed {
 
     prove identical(@condition_at(age), some(real))
     prove identical(@followed_at(age), some(condition))
-    prove @has_plan(ledger.entries, age)
+    prove @has_insured_counts(ledger.entries, age)
         and (age < first or identical(@found_at(age), some(found))) by {
       if not @is_in_cover(age) or (age > first and not schedule.has(age)) {
         a_quiet_month_insures_the_same(self, age)
@@ -284,8 +285,8 @@ fn Case.replay(self, now: Size) -> Replayed {
     }
   }
 
-  if ledger.planned == 0 { fail Flaw.nothing_left_to_cover }
-  excluded = planned[first..].sum() - ledger.planned
+  if ledger.insured == 0 { fail Flaw.nothing_left_to_cover }
+  excluded = planned[first..].sum() - ledger.insured
   Replayed { condition, ledger, crossings, excluded }
 }
 
@@ -314,7 +315,7 @@ fn Case.note_crossing(self, edit crossings: List<Crossing>, ledger: Ledger, age:
   proof entries_add_up(self, ledger.entries, age)
 
   // What's insured never falls, so the verdict has been within the deductible all along.
-  if ledger.planned == 0 {
+  if ledger.insured == 0 {
     proof no_verdict_comes_before_anything_is_insured(self, ledger.entries, age)
     return
   }
@@ -352,7 +353,7 @@ fn months_of_service(ledger: Ledger, plan: Plan) -> List<MonthOfService> {
     entry = ledger.entries[age]
     MonthOfService {
       month: plan.month_at(age),
-      planned: entry.planned,
+      planned: entry.insured,
       running: entry.running,
       lost: entry.lost,
     }

@@ -166,8 +166,8 @@ test "the standing under a cover matches the model's" (seed: u64) {
 fn compare_with_model(case: Case, as_of: Int) {
   standing = assess(case, month(as_of))
   expected = model.outcome(case, as_of)
-  expect standing.loss.lost == expected.lost and standing.loss.planned == expected.planned
-  expect standing.loss_percent.units == expected.lost * 10_000 / expected.planned
+  expect standing.loss.lost == expected.lost and standing.loss.planned == expected.insured
+  expect standing.loss_percent.units == expected.lost * 10_000 / expected.insured
   expect standing.verdict == expected.verdict
   expect standing.cover == case.policy.cover.map(cover => {
     CoverSummary { from: cover.from, to: cover.to, excluded: model.excluded(case, cover, as_of) }
@@ -196,7 +196,7 @@ fn compare_with_model(case: Case, as_of: Int) {
     if case.policy.cover is some(cover) and month(number) < cover.from { continue }
     then = model.outcome(case, number)
     if then.verdict != previous {
-      loss_percent = Percent.units(then.lost * 10_000 / then.planned)
+      loss_percent = Percent.units(then.lost * 10_000 / then.insured)
       changes.push(Crossing { month: month(number), verdict: then.verdict, loss_percent })
     }
 

@@ -20,7 +20,7 @@ pub Tipping is Json { writes_null = true }
 
 pub spec fn is_total_under(entries: [Entry], condition: Condition, policy: Policy) -> Bool {
   lost_under(entries, condition) * 10_000
-    >= policy.total_loss_percent.units * entries.sum(entry => entry.planned)
+    >= policy.total_loss_percent.units * entries.sum(entry => entry.insured)
 }
 
 // Whether the warning names this event. It's only about failures and losses of fuel.

@@ -76,11 +76,11 @@ proof fn an_insured_count_never_falls(case: Case, now: Int, age: Size) {
 
 proof fn no_verdict_comes_before_anything_is_insured(case: Case, entries: [Entry], now: Int) {
   require now >= 0 and case.first_age() >= 0
-  require case.is_service(entries, now) and entries.sum(entry => entry.planned) == 0
+  require case.is_service(entries, now) and entries.sum(entry => entry.insured) == 0
   claim case.verdict_at(now - 1) == :within_deductible
 
   prove every age in 0..case.plan.life_months { case.insured_at(age, now - 1) == 0 } by {
-    prove entries[age].planned == 0 and case.capacity_of(age, now) is not none
+    prove entries[age].insured == 0 and case.capacity_of(age, now) is not none
     an_insured_count_never_falls(case, now, age)
   }
 }

@@ -20,7 +20,7 @@ proof fn entries_add_up(case: Case, entries: [Entry], now: Int) {
   require case.is_service(entries, now)
 
   claim entries.sum(entry => missing(entry)) == life.sum(age => case.lost_in(age, now))
-  claim entries.sum(entry => entry.planned) == life.sum(age => case.insured_at(age, now))
+  claim entries.sum(entry => entry.insured) == life.sum(age => case.insured_at(age, now))
 }
 
 proof fn months_add_up(case: Case, report: Standing, now: Int) {
@@ -215,7 +215,7 @@ proof fn same_past_gives_the_loss(
 
   claim second.months.sum(each => max(each.planned - each.running, 0))
     == lost_under(first.entries(), worse)
-  claim second.months.sum(each => each.planned) == first.entries().sum(entry => entry.planned)
+  claim second.months.sum(each => each.planned) == first.entries().sum(entry => entry.insured)
 
   prove every age, each in second.months {
     max(each.planned - each.running, 0) == missing_under(first.entries(), worse, age)

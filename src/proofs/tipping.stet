@@ -2,13 +2,13 @@
 part of tipping
 
 proof fn forecast_gives_the_loss(ledger: Ledger, revised: Ledger, condition: Condition) {
-  require revised.has_same_plan(ledger) and revised.has_forecast(condition)
+  require revised.has_same_counts(ledger) and revised.has_forecast(condition)
   require every age, entry in revised.entries {
     age >= condition.age or entry == ledger.entries[age]
   }
 
   claim revised.entries.sum(entry => missing(entry)) == lost_under(ledger.entries, condition)
-  claim revised.entries.sum(entry => entry.planned) == ledger.entries.sum(entry => entry.planned)
+  claim revised.entries.sum(entry => entry.insured) == ledger.entries.sum(entry => entry.insured)
 }
 
 proof fn losing_more_fuel_never_lowers_the_loss(
