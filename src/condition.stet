@@ -50,10 +50,11 @@ pub fn Condition.new(satellite: Satellite) -> Condition {
   }
 }
 
-// A failure is fully covered if its band has an idle spare that no other transponder is waiting
-// for. The unit may be a transponder or a spare. A switchover is covered if its band has an idle
-// spare for every transponder that's waiting.
-pub spec fn Condition.covers(self, event: Event) -> Bool {
+// Spares absorb a failure if its band has an idle spare that no other transponder is waiting for.
+// SPEC.md calls that "fully covered", but in the code a cover is always the policy's. The unit may
+// be a transponder or a spare. They absorb a switchover if its band has an idle spare for every
+// transponder that's waiting.
+pub spec fn Condition.spares_absorb(self, event: Event) -> Bool {
   match event {
     :failure(failure) => @band_of(failure.unit) is some(band) and @payload.surplus(band) > 0
     :switchover(names) => @has_spares_for(names.transponder)
@@ -108,7 +109,7 @@ pub fn Condition.apply(edit self, event: Event) {
     else => true
   }
 
-  claim if succeeds and (old self).covers(event) {
+  claim if succeeds and (old self).spares_absorb(event) {
     @is_like(old self)
       and every months: Size { @capacity_in(months) == (old self).capacity_in(months) }
   }

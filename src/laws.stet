@@ -62,12 +62,13 @@ pub proof fn the_warning_comes_true(case: Case, next: Case, event: Event) {
   }
 }
 
-// Adding a covered failure to a case, or then its switchover, changes no month and no amount.
-pub proof fn a_covered_failure_pays_nothing(case: Case, next: Case, event: Event) {
+// Adding an absorbed failure to a case, or then its switchover, changes no service and no amount in
+// the report for the event's own month. Later events may cost more, since a spare is gone.
+pub proof fn an_absorbed_failure_pays_nothing_in_its_month(case: Case, next: Case, event: Event) {
   spec now = case.plan.age_of(event.month())
 
   require is_case_with(next, case, [event], [])
-  require case.condition_at(now) is some(condition) and condition.covers(event)
+  require case.condition_at(now) is some(condition) and condition.spares_absorb(event)
 
   claim if assess(case, event.month()) returns before
       and assess(next, event.month()) returns after {
@@ -82,16 +83,16 @@ pub proof fn a_covered_failure_pays_nothing(case: Case, next: Case, event: Event
   }
 }
 
-// If nothing follows a covered failure but its own switchover, however late, or nothing at all, it
-// changes no month and no amount in any report.
-pub proof fn a_covered_failure_never_pays(
+// If nothing follows an absorbed failure but its own switchover, however late, or nothing at all,
+// it changes no service and no amount in any month's report.
+pub proof fn an_absorbed_last_failure_pays_nothing_in_any_month(
   case: Case,
   next: Case,
   failure: Failure,
   switchover: Switchover?,
   as_of: YearMonth,
 ) {
-  require ends_with_covered_failure(next, case, failure, switchover)
+  require ends_with_absorbed_failure(next, case, failure, switchover)
 
   claim if assess(case, as_of) returns before and assess(next, as_of) returns after {
     after.entries() == before.entries()
@@ -102,16 +103,16 @@ pub proof fn a_covered_failure_never_pays(
   if assess(case, as_of) returns before and assess(next, as_of) returns after {
     now = case.plan.age_of(as_of)
     prove every age in 0..=now { are_alike(case.condition_at(age), next.condition_at(age)) } by {
-      a_covered_failure_keeps_capacity(case, next, failure, switchover, age)
+      an_absorbed_failure_keeps_capacity(case, next, failure, switchover, age)
     }
 
     alike_satellites_give_the_same_months(case, before, next, after, now)
   }
 }
 
-// `next` is `case` with a covered failure after all of its events, and then any switchover that
+// `next` is `case` with an absorbed failure after all of its events, and then any switchover that
 // replaces the failed unit.
-spec fn ends_with_covered_failure(
+spec fn ends_with_absorbed_failure(
   next: Case,
   case: Case,
   failure: Failure,
@@ -120,7 +121,7 @@ spec fn ends_with_covered_failure(
   condition = case.condition_at(case.plan.age_of(failure.month)) else return false
   case.plan.first_month <= failure.month
     and (every event in case.events { event.month() <= failure.month })
-    and condition.covers(:failure(failure))
+    and condition.spares_absorb(:failure(failure))
     and match switchover {
       none => is_case_with(next, case, [:failure(failure)], [])
       some(own) => is_case_with(next, case, [:failure(failure), :switchover(own)], [])

@@ -67,7 +67,7 @@ pub fn Payload.fail_transponder(edit self, transponder: Size) {
   spec before = self
   if @transponder_states[transponder] != :working { fail Refusal.already_failed }
   @transponder_states[transponder] = :down
-  proof a_surplus_covers_the_change(before, self, band)
+  proof a_surplus_absorbs_the_change(before, self, band)
   proof a_failure_never_helps(before, self)
 }
 
@@ -89,7 +89,7 @@ pub fn Payload.fail_spare(edit self, spare: Size) {
   }
 
   @spare_states[spare] = :failed
-  proof a_surplus_covers_the_change(before, self, band)
+  proof a_surplus_absorbs_the_change(before, self, band)
   proof a_failure_never_helps(before, self)
 }
 
@@ -114,7 +114,7 @@ pub fn Payload.switch_over(edit self, spare: Size, transponder: Size) {
   if @transponder_states[transponder] != :down { fail Refusal.transponder_in_service }
   if @spares[spare].band != @transponders[transponder].band { fail Refusal.wrong_band }
   @connect(spare, transponder)
-  proof a_surplus_covers_the_change(before, self, @spares[spare].band)
+  proof a_surplus_absorbs_the_change(before, self, @spares[spare].band)
   proof a_switchover_never_helps(before, self, spare, transponder)
   prove @surplus(@spares[spare].band) == before.surplus(@spares[spare].band)
 }
@@ -326,7 +326,7 @@ spec fn Payload.needs_among_first(self, count: Int, spares: SparesCounted) -> [W
   earlier + [Watts(@transponders[count - 1].watts)]
 }
 
-// A failure that a spare covers leaves the same transponders in service, with the same needs.
+// A failure that a spare absorbs leaves the same transponders in service, with the same needs.
 pub fn a_spare_restores_service(before: Payload, transponder: Size, spare: Size) -> Bool {
   require transponder < before.transponders.size and spare < before.spares.size
   require before.transponder_states[transponder] == :working and before.spare_states[spare] == :idle

@@ -30,14 +30,14 @@ test "a month is lost once when power and hardware both fail" {
   expect lost([failure(3, "C1"), power_loss(3, "north", 100), fuel_loss(3, 6)]) == 7 + 4
 }
 
-test "a spare covers a failure, whether it's switched in that month, later or never" {
+test "a spare absorbs a failure, whether it's switched in that month, later or never" {
   expect lost([failure(3, "K1")], as_of: 3) == 0
   expect lost([failure(3, "K1"), switchover(3, "KS", "K1")]) == 0
   expect lost([failure(3, "K1")], as_of: 5) == 0
   expect lost([failure(3, "K1"), switchover(5, "KS", "K1")]) == 0
 }
 
-test "a spare that fails in service is covered by another" {
+test "a spare that fails in service is replaced by another" {
   var case = small_case([failure(2, "K1"), switchover(2, "KS", "K1"), failure(5, "KS")])
   expect assess(case).settlement.payable == 200
 
@@ -46,7 +46,7 @@ test "a spare that fails in service is covered by another" {
   expect assess(with_event(case, switchover(5, "KS2", "K1")), month(10)).loss.lost == 0
 }
 
-test "one spare covers one of two failures" {
+test "one spare absorbs one of two failures" {
   expect lost([failure(3, "K1"), failure(3, "K2")], as_of: each(3, 7, 11)) == 8
   expect lost([
     failure(3, "K1"),
@@ -263,7 +263,7 @@ test "a plan is refused just when it asks for more than the model can run" (seed
   expect assess(case).loss.lost == 0
 }
 
-test "a failure that a spare fully covers pays nothing" (seed: u64) {
+test "a failure that a spare absorbs pays nothing" (seed: u64) {
   var rng = random.new(seed)
   for (history, as_of) in random_cases.histories(edit rng) {
     transponder = history.satellite.transponders[rng.below(history.satellite.transponders.size)]
@@ -272,14 +272,20 @@ test "a failure that a spare fully covers pays nothing" (seed: u64) {
     var case = copy history
     for round in 0..3 {
       unit = model.unit_serving(case, transponder.name, as_of) else break
-      cover_failure(edit case, unit, transponder, "extra {round}", as_of)
+      fail_with_new_spare(edit case, unit, transponder, "extra {round}", as_of)
     }
   }
 }
 
 // The new spare may have stood in for earlier failures. So it's in the case that's compared with
 // too, where it's lost in the month of this one.
-fn cover_failure(edit case: Case, unit: Str, transponder: Transponder, spare: Str, as_of: Int) {
+fn fail_with_new_spare(
+  edit case: Case,
+  unit: Str,
+  transponder: Transponder,
+  spare: Str,
+  as_of: Int,
+) {
   case.satellite.spares.push(Spare { name: spare, band: transponder.band })
   without_spare = with_event(case, failure(as_of, spare))
   before = assess(without_spare, month(as_of))
@@ -295,7 +301,7 @@ fn cover_failure(edit case: Case, unit: Str, transponder: Transponder, spare: St
   expect assess(case, month(as_of + 2)).months == later.months
 }
 
-test "a covered failure changes no report, however late its switchover or with none" (seed: u64) {
+test "an absorbed failure changes no report, however late its switchover or with none" (seed: u64) {
   var rng = random.new(seed)
   for (case, last) in random_cases.histories(edit rng) {
     for transponder in case.satellite.transponders {
@@ -323,7 +329,7 @@ test "time alone changes no loss" (seed: u64) {
   }
 }
 
-test "under a cover too, neither time nor a covered failure changes the loss" (seed: u64) {
+test "under a cover too, neither time nor an absorbed failure changes the loss" (seed: u64) {
   var rng = random.new(seed)
   for _ in 0..10 {
     (history, last) = random_cases.history_with_workarounds(edit rng)

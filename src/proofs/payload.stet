@@ -43,7 +43,7 @@ proof fn only_outages_change_needs(
 }
 
 // A change within one band makes no difference to the forecast while that band has enough spares.
-proof fn a_surplus_covers_the_change(a: Payload, b: Payload, band: Text) {
+proof fn a_surplus_absorbs_the_change(a: Payload, b: Payload, band: Text) {
   require a.transponders == b.transponders and a.spares == b.spares
   require every at, each in a.transponders {
     each.band == band or a.transponder_states[at] == b.transponder_states[at]

@@ -242,7 +242,7 @@ proof fn quiet_months_follow_the_forecast(case: Case, from: Int, to: Int, age: S
 
 // Month by month, the two histories have the same forecast. Until the switchover comes, its band
 // has an idle spare for every transponder that's waiting.
-proof fn a_covered_failure_keeps_capacity(
+proof fn an_absorbed_failure_keeps_capacity(
   case: Case,
   next: Case,
   failure: Failure,
@@ -251,7 +251,7 @@ proof fn a_covered_failure_keeps_capacity(
 ) {
   spec then = case.plan.age_of(failure.month)
 
-  require ends_with_covered_failure(next, case, failure, switchover) and 0 <= now
+  require ends_with_absorbed_failure(next, case, failure, switchover) and 0 <= now
 
   claim are_alike(case.condition_at(now), next.condition_at(now))
 
@@ -277,7 +277,7 @@ proof fn a_covered_failure_keeps_capacity(
       prove next.events_in(now) == up_to_failure
     }
   } else {
-    a_covered_failure_keeps_capacity(case, next, failure, switchover, now - 1)
+    an_absorbed_failure_keeps_capacity(case, next, failure, switchover, now - 1)
     prove case.events_in(now).is_empty()
     if switchover is some(own) and case.plan.age_of(own.month) == now {
       prove next.events_in(now) == [:switchover(own)]
