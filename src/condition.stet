@@ -192,8 +192,8 @@ fn Condition.array_named(self, name: Str) -> Size {
   at
 }
 
-// For the satellite as a cover left it. The real one's workarounds help it, but no damage does
-// harm.
+// For the satellite as a cover found it or left it. The real one's workarounds help it, but no
+// damage does harm.
 pub fn Condition.take_workarounds(edit self, real: Condition) {
   require real.arrays.size == @arrays.size
   claim identical(self, (old self).with_workarounds(real))

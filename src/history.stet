@@ -29,6 +29,11 @@ spec fn Case.first_age(self) -> Int {
   @plan.age_of(period.from)
 }
 
+// It starts within the life, and no later than it ends. That's true too if none is given.
+spec fn Case.has_possible_cover(self) -> Bool {
+  0 <= @first_age() < @plan.life_months and not @is_after_cover(@first_age())
+}
+
 spec fn Case.is_after_cover(self, age: Int) -> Bool {
   @policy.cover is some(period) and age > @plan.age_of(period.to)
 }

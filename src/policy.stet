@@ -1,6 +1,5 @@
 // The policy's terms: what a loss of service is worth, and how much of that is still to pay.
 import json { Json }
-import time { YearMonth }
 import ./cover { Cover }
 
 pub type Money = Decimal(2) where it >= 0
@@ -35,14 +34,6 @@ pub data Settlement is Json {
   paid_later: Money = 0,
   payable: Money,
   overpaid: Money,
-}
-
-pub fn Policy.has_cover_in(self, month: YearMonth) -> Bool {
-  @cover is some(period) and period.from <= month <= period.to
-}
-
-pub fn Policy.ends_before(self, month: YearMonth) -> Bool {
-  @cover is some(period) and month > period.to
 }
 
 // This rounds down, so that a loss just short of the total loss threshold isn't shown as on it.

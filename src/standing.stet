@@ -4,7 +4,7 @@ import time { YearMonth }
 import ./condition {
   Capacity, Condition, a_better_satellite_runs_no_fewer, a_better_satellite_stays_better, intact,
 }
-import ./cover { Cover, CoverSummary, counts_left }
+import ./cover { Cover, CoverSummary, Stage, opening_counts }
 import ./event { Event, Failure, Switchover }
 import ./flaw { Flaw }
 import ./ledger { Entry, Ledger, lost_under, missing, missing_under }
@@ -15,7 +15,8 @@ import ./policy { Loss, Money, Percent, Policy, Settlement, Verdict }
 import ./satellite { Satellite }
 import ./tipping { Tipping }
 
-part history, laws, proofs/covers, proofs/insured, proofs/renewal, proofs/standing
+part history, laws, replay
+part proofs/covers, proofs/insured, proofs/renewal, proofs/replay, proofs/standing
 
 pub data Case is Json {
   satellite: Satellite,
@@ -147,26 +148,24 @@ pub fn assess(case: Case, as_of: YearMonth? = none) -> Standing fails Flaw {
 
   if month < case.plan.first_month { fail Flaw.assessed_too_early(case.plan.first_month) }
   (paid, paid_later) = paid_by_and_after(case.payments, month, case.policy.sum_insured)
-  replayed = case.replay(case.plan.first_month.months_until(month))
-  loss = replayed.ledger.loss()
-  months = months_of_service(replayed.ledger, case.plan)
-  prove months.map(each => each.entry()) == replayed.ledger.entries
+  replay = case.replay(case.plan.first_month.months_until(month))
+  loss = replay.ledger.loss()
+  months = months_of_service(replay.ledger, case.plan)
+  prove months.map(each => each.entry()) == replay.ledger.entries
 
   Standing {
     satellite: case.satellite.name,
     as_of: month,
-    cover: case.policy.cover.map(period => {
-      CoverSummary { from: period.from, to: period.to, excluded: replayed.excluded }
-    }),
+    cover: case.policy.cover.map(period => period.summary(case.plan, replay.planned, loss.planned)),
     loss,
     loss_percent: loss.percent(),
     verdict: case.policy.verdict(loss),
     settlement: case.policy.settle(loss, paid, paid_later),
-    crossings: replayed.crossings,
-    tipping: if case.policy.ends_before(month) {
+    crossings: replay.crossings,
+    tipping: if replay.stage is :ended(_) {
       Tipping {}
     } else {
-      tipping.find(replayed.condition, replayed.ledger, case.policy)
+      tipping.find(replay.real, replay.ledger, case.policy)
     },
     months,
   }
@@ -191,156 +190,6 @@ internal fn Case.working_transponders(self, month: YearMonth) -> List<Transponde
   }
 
   @satellite.transponders.filter(each => not failed.has(each.name))
-}
-
-type Replayed { condition: Condition, ledger: Ledger, crossings: List<Crossing>, excluded: Size }
-
-// `now` is the age of the report's month.
-fn Case.replay(self, now: Size) -> Replayed {
-  proved require 0 <= @first_age() < @plan.life_months and not @is_after_cover(@first_age())
-  claim if succeeds {
-    identical(@followed_at(now), some(result.condition))
-      and result.condition.age == now
-      and @has_insured_counts(result.ledger.entries, now)
-      and result.ledger.insured > 0
-      and @has_past(result.ledger.entries, now)
-      and result.ledger.has_forecast(result.condition)
-      and @has_crossings(result.crossings, now)
-      and result.excluded
-        == @planned_from_first() - result.ledger.entries.sum(entry => entry.insured)
-      and @satellite.spells_each_band_one_way()
-      and @has_plan_within_reach()
-  }
-
-  // Events are checked against the real satellite. The report follows `condition`, which is the
-  // same until the cover ends, and then takes only the real one's workarounds.
-  var real = Condition(@satellite), condition = copy real, crossings = List<Crossing>()
-  planned = @plan.monthly_counts(real)
-  schedule = @events_by_age()
-  first = @plan.first_month.months_until(@first_month())
-  prove @has_plan_within_reach()
-  prove first == @first_age()
-  prove planned[first..].sum() == @planned_from_first()
-
-  // A cover insures nothing until it starts, and then what `found` could run. That's the satellite
-  // as the cover found it, which takes only the workarounds in the cover's months.
-  var found = copy real
-  var ledger =
-    Ledger(if @policy.cover is none { planned } else { List.filled(planned.size, Size(0)) })
-  ledger.record_forecast(condition)
-  for age in 0..now + 1 {
-    invariant condition.age == min(age, now) and real.age == condition.age
-    invariant identical(if age <= now { @start_of(age) } else { @condition_at(now) }, some(real))
-    invariant identical(
-      if age <= now { @followed_from(age) } else { @followed_at(now) },
-      some(condition),
-    )
-    invariant condition.has_workarounds_of(real)
-    invariant age <= first
-      or identical(if age <= now { @found_from(age) } else { @found_at(now) }, some(found))
-    invariant @has_insured_counts(ledger.entries, age - 1)
-    invariant @has_past(ledger.entries, condition.age)
-    invariant ledger.has_forecast(condition)
-    invariant @has_crossings(crossings, age - 1)
-
-    if age == first { found = copy real }
-    prove age < first or identical(@found_from(age), some(found))
-
-    // The ledger only changes when something happens or the cover starts. A month that passes keeps
-    // its entry.
-    if schedule.has(age) or age == first {
-      month = @plan.month_at(age)
-      if schedule.get(age) is some(positions) { @apply_events(edit real, positions) }
-      if @policy.ends_before(month) {
-        condition.take_workarounds(real)
-      } else {
-        condition = copy real
-      }
-
-      if @policy.has_cover_in(month) {
-        found.take_workarounds(real)
-        prove identical(@condition_at(age), some(real))
-        prove identical(@found_at(age), some(found))
-        proof the_found_keeps_up_with_the_real(self, age)
-        ledger.insure_from(age, counts_left(planned, found))
-      }
-
-      ledger.record_forecast(condition)
-    }
-
-    prove identical(@condition_at(age), some(real))
-    prove identical(@followed_at(age), some(condition))
-    prove @has_insured_counts(ledger.entries, age)
-        and (age < first or identical(@found_at(age), some(found))) by {
-      if not @is_in_cover(age) or (age > first and not schedule.has(age)) {
-        a_quiet_month_insures_the_same(self, age)
-      }
-    }
-
-    @note_crossing(edit crossings, ledger, age)
-    if age < now {
-      real.end_month()
-      condition.end_month()
-      found.end_month()
-    }
-  }
-
-  if ledger.insured == 0 { fail Flaw.nothing_left_to_cover }
-  excluded = planned[first..].sum() - ledger.insured
-  Replayed { condition, ledger, crossings, excluded }
-}
-
-fn Case.apply_events(self, edit condition: Condition, positions: [Size]) {
-  spec events = @events_in(old condition.age)
-
-  proved require @are_positions_of(positions, events)
-  claim if succeeds {
-    condition.age == old condition.age
-      and identical(after_events(old condition, events), some(condition))
-  }
-
-  for done, at in positions {
-    invariant identical(after_events(old condition, events[..done]), some(condition))
-
-    prove events[done] == @events[at]
-    condition.apply(@events[at]) catch refusal { fail Flaw.refused_event(at + 1, refusal) }
-  }
-}
-
-fn Case.note_crossing(self, edit crossings: List<Crossing>, ledger: Ledger, age: Size) {
-  proved require @first_age() >= 0
-  proved require @is_service(ledger.entries, age) and @has_crossings(crossings, age - 1)
-  claim @has_crossings(crossings, age)
-
-  proof entries_add_up(self, ledger.entries, age)
-
-  // What's insured never falls, so the verdict has been within the deductible all along.
-  if ledger.insured == 0 {
-    proof no_verdict_comes_before_anything_is_insured(self, ledger.entries, age)
-    return
-  }
-
-  verdict = @policy.verdict(ledger.loss())
-  if verdict != (crossings.last()?.verdict else :within_deductible) {
-    month = @plan.month_at(age)
-    crossings.push(Crossing { month, verdict, loss_percent: ledger.loss().percent() })
-  }
-}
-
-// The positions of each month's events, in the order that they're listed.
-fn Case.events_by_age(self) -> Map<Int, List<Size>> {
-  claim if succeeds { @is_schedule(result, @events.size) }
-
-  var schedule = Map<Int, List<Size>>()
-  for at, event in @events {
-    invariant @is_schedule(schedule, at)
-
-    age = @plan.first_month.months_until(event.month())
-    if age < 0 { fail Flaw.refused_event(at + 1, :before_first_month) }
-    schedule.get_or_insert(age, []).push(at)
-  }
-
-  schedule
 }
 
 fn months_of_service(ledger: Ledger, plan: Plan) -> List<MonthOfService> {

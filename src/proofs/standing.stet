@@ -1,19 +1,6 @@
 // Lemmas about a case's history, and about how two cases' histories compare.
 part of standing
 
-// It has the positions of the first `count` events, each under its month's age.
-spec fn Case.is_schedule(self, schedule: Map<Int, List<Size>>, count: Int) -> Bool {
-  0 <= count <= @events.size and every age: Int {
-    positions = schedule.get(age) else []
-    events = @events[..count].filter(event => @plan.age_of(event.month()) == age)
-    @are_positions_of(positions, events)
-  }
-}
-
-spec fn Case.are_positions_of(self, positions: [Size], events: [Event]) -> Bool {
-  positions.size == events.size and every i, at in positions { @events.get(at) == events[i] }
-}
-
 proof fn entries_add_up(case: Case, entries: [Entry], now: Int) {
   spec life = range_list(0, case.plan.life_months)
 
