@@ -169,6 +169,9 @@ pub proof fn an_ended_cover_never_loses_more(case: Case, earlier: YearMonth, lat
     then = case.plan.age_of(earlier)
     now = case.plan.age_of(later)
     quiet_months_insure_the_same(case, then, now)
+
+    // That lemma is only about months whose events were accepted, as every reported one's were.
+    reported_months_are_possible(case, after.entries(), now)
     prove case.insures_the_same_as(case, then, now)
     prove every age in 0..case.plan.life_months {
       case.lost_in(age, now) <= case.lost_in(age, then)

@@ -5,7 +5,7 @@ import json
 import system
 import time { YearMonth }
 import ./report
-import ./standing { Case }
+import ./standing { Assessment, Case }
 
 // Reports a satellite's insured loss, the amount payable, and what would make the loss total.
 data Options {
@@ -24,9 +24,14 @@ fn main() -> u8 {
 
   // A misspelled field is refused, since skipping a list of payments would pay them again.
   case = json.decode_strict<Case>(input) catch e { return stop(1, "{e}") }
-  result = standing.assess(case, options.as_of) catch flaw { return stop(1, flaw.message()) }
+  assessment = Assessment(case, options.as_of) catch flaw { return stop(1, flaw.message()) }
 
-  output = if options.as_json { json.encode(result) + "\n" } else { report.text(case, result) }
+  output = if options.as_json {
+    json.encode(assessment.standing) + "\n"
+  } else {
+    report.text(assessment)
+  }
+
   io.with_stdout(add => add(output)) catch e { return stop(3, "the output is incomplete: {e}") }
   0
 }

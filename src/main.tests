@@ -1028,6 +1028,6 @@ test "an extreme number in any field is answered or refused, without a panic" {
 
   input = edited("\"{field}\": {number}", "\"{field}\": {each(Extreme.all).text}")
   case = json.decode_strict<Case>(input) catch _ { return }
-  result = standing.assess(case) catch _ { return }
-  expect report.text(case, result).starts_with("Aurora 3")
+  assessment = Assessment(case) catch _ { return }
+  expect report.text(assessment).starts_with("Aurora 3")
 }

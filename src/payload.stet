@@ -119,6 +119,16 @@ pub fn Payload.switch_over(edit self, spare: Size, transponder: Size) {
   prove @surplus(@spares[spare].band) == before.surplus(@spares[spare].band)
 }
 
+// Those that haven't failed, whether or not they have power. One that a spare replaces has failed.
+pub fn Payload.working_transponders(self) -> List<Transponder> {
+  var working = List<Transponder>()
+  for at, transponder in @transponders {
+    if @transponder_states[at] == :working { working.push(transponder) }
+  }
+
+  working
+}
+
 fn Payload.can_replace(self, spare: Size, transponder: Size) -> Bool {
   @spare_states[spare] == :idle
     and @transponder_states[transponder] == :down

@@ -4,16 +4,16 @@ import unicode
 import ./payload { Transponder }
 import ./plan { Shortfall }
 import ./policy { Money, Verdict }
-import ./standing { Case, MonthOfService, Standing }
+import ./standing { Assessment, MonthOfService, Standing }
 import ./warning { Subject, subjects }
 
-// `standing` has to be an assessment of `case`.
-pub fn text(case: Case, standing: Standing) -> Text {
+pub fn text(assessment: Assessment) -> Text {
+  standing = assessment.standing
   sections = [
     summary(standing),
     crossings(standing),
     remaining_months(standing),
-    warning(standing, case.working_transponders(standing.as_of)),
+    warning(standing, assessment.payload.working_transponders()),
   ]
   sections.filter(section => not section.is_empty()).join("\n")
 }

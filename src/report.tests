@@ -1,8 +1,8 @@
 import ./payment { Payment }
 import ./samples { failure, fuel_loss, month, power_loss, small_case, with_cover, with_event }
-import ./standing { assess }
+import ./standing { Case, assess }
 
-fn report_on(case: Case) -> Text { text(case, assess(case)) }
+fn report_on(case: Case) -> Text { text(Assessment(case)) }
 
 test "a partial loss with every cause" {
   case = small_case([failure(3, "C1"), power_loss(4, "south", 150), fuel_loss(4, 8)])
@@ -80,8 +80,8 @@ test "a band keeps its names unless the failure of any of its transponders would
 test "a transponder stops counting against its band's line in the month that it fails" {
   var case = with_event(short_of_power(), failure(2, "K3"))
   case.policy.total_loss_percent = 30
-  expect text(case, assess(case, month(1))).contains("total\n- K1 fails\n- K2 fails\n- any C ")
-  expect text(case, assess(case, month(2))).contains("total\n- any Ku transponder fails\n- any C ")
+  expect text(Assessment(case, month(1))).contains("total\n- K1 fails\n- K2 fails\n- any C ")
+  expect text(Assessment(case, month(2))).contains("total\n- any Ku transponder fails\n- any C ")
 }
 
 test "a band can't forge a line, and two that print alike are still two" {

@@ -8,7 +8,7 @@ import ./cover { Cover, CoverSummary, Stage, opening_counts }
 import ./event { Event, Failure, Switchover }
 import ./flaw { Flaw }
 import ./ledger { Entry, Ledger, lost_under, missing, missing_under }
-import ./payload { Transponder }
+import ./payload { Payload }
 import ./payment { Payment, all_cents_paid, cents_paid_by, cents_paid_from, paid_by_and_after }
 import ./plan { Plan, Shortfall }
 import ./policy { Loss, Money, Percent, Policy, Settlement, Verdict }
@@ -141,6 +141,17 @@ pub fn assess(case: Case, as_of: YearMonth? = none) -> Standing fails Flaw {
     }
   }
 
+  // So all of that holds of the command's reports too, which it takes from an Assessment.
+  claim if Assessment.new(case, as_of) returns whole { succeeds and result == whole.standing }
+
+  Assessment(case, as_of).standing
+}
+
+// A standing, with what the text report also needs to know of its month. Only `new` makes one, so
+// the two always belong together.
+pub type Assessment { pub readonly standing: Standing, pub readonly payload: Payload }
+
+pub fn Assessment.new(case: Case, as_of: YearMonth? = none) -> Assessment fails Flaw {
   month = as_of else case.latest_month()
   if case.policy.cover is some(period) {
     period.validate(case.plan, case.payments.map(payment => payment.month), month)
@@ -151,9 +162,8 @@ pub fn assess(case: Case, as_of: YearMonth? = none) -> Standing fails Flaw {
   replay = case.replay(case.plan.first_month.months_until(month))
   loss = replay.ledger.loss()
   months = months_of_service(replay.ledger, case.plan)
-  prove months.map(each => each.entry()) == replay.ledger.entries
 
-  Standing {
+  standing = Standing {
     satellite: case.satellite.name,
     as_of: month,
     cover: case.policy.cover.map(period => period.summary(case.plan, replay.planned, loss.planned)),
@@ -169,6 +179,8 @@ pub fn assess(case: Case, as_of: YearMonth? = none) -> Standing fails Flaw {
     },
     months,
   }
+
+  Assessment { standing, payload: replay.real.payload }
 }
 
 fn Case.latest_month(self) -> YearMonth {
@@ -182,18 +194,8 @@ fn Case.latest_month(self) -> YearMonth {
 // The first month that the policy is charged for.
 fn Case.first_month(self) -> YearMonth { @policy.cover?.from else @plan.first_month }
 
-// The transponders that haven't failed by the end of this month, whether or not they have power.
-internal fn Case.working_transponders(self, month: YearMonth) -> List<Transponder> {
-  var failed = Set<Text>()
-  for event in @events {
-    if event is :failure(failure) and failure.month <= month { failed.add(failure.unit) }
-  }
-
-  @satellite.transponders.filter(each => not failed.has(each.name))
-}
-
 fn months_of_service(ledger: Ledger, plan: Plan) -> List<MonthOfService> {
-  claim result.size == ledger.entries.size
+  claim result.size == ledger.entries.size and result.map(each => each.entry()) == ledger.entries
   claim every age, each in result {
     plan.age_of(each.month) == age and each.entry() == ledger.entries[age]
   }

@@ -3,7 +3,7 @@ import ./model
 import ./random_cases
 import ./report
 import ./samples { failure, month, with_event }
-import ./standing { Case, assess }
+import ./standing { Assessment, Case, assess }
 
 // The lines about units, worked out from the ticket's words, with the model saying what can fail.
 fn expected_lines(case: Case, as_of: Int, units: [Text]) -> List<Text> {
@@ -27,7 +27,7 @@ fn able_to_fail(case: Case, as_of: Int, band: Str) -> List<Text> {
 }
 
 fn printed_lines(case: Case, as_of: Int) -> List<Text> {
-  printed = report.text(case, assess(case, month(as_of)))
+  printed = report.text(Assessment(case, month(as_of)))
   printed.lines().filter(line => line.ends_with(" fails")).map(line => Text(line))
 }
 
