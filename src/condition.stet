@@ -85,7 +85,7 @@ spec fn Condition.band_of(self, name: Text) -> Text? {
 
 // They differ at most in which units serve the same needs.
 pub spec fn Condition.is_like(self, other: Condition) -> Bool {
-  @payload.needs(:all_usable) == other.payload.needs(:all_usable)
+  @payload.needs() == other.payload.needs()
     and @age == other.age
     and @arrays == other.arrays
     and @tank == other.tank
@@ -243,7 +243,7 @@ pub fn Condition.a_month_later(take self) -> Condition? {
 
 // The capacity `months` from now if nothing else happens, on that month's own power and fuel.
 pub spec fn Condition.capacity_in(self, months: Int) -> Capacity {
-  needs = @payload.needs(:all_usable)
+  needs = @payload.needs()
   Capacity {
     working: needs.size,
     powered: most_that_fit(needs, watts_to_share(@arrays, @platform_watts, @age + months)),
@@ -262,7 +262,7 @@ pub fn Condition.forecast(self, count: Size) -> List<Capacity> {
   claim result.size == count
   claim every months, capacity in result { capacity == @capacity_in(months) }
 
-  demand = @payload.demand_with_idle_spares()
+  demand = @payload.demand()
   List.filled_by(count, months => @capacity_after(months, demand))
 }
 

@@ -58,9 +58,7 @@ pub fn Payload.fail_transponder(edit self, transponder: Size) {
   require transponder < @transponders.size
   spec band = (old @transponders)[transponder].band
   claim if succeeds { @surplus(band) == (old self).surplus(band) - 1 }
-  claim if succeeds and (old self).surplus(band) > 0 {
-    @needs(:all_usable) == (old self).needs(:all_usable)
-  }
+  claim if succeeds and (old self).surplus(band) > 0 { @needs() == (old self).needs() }
 
   claim if succeeds { (old self).is_as_sound_as(self) }
 
@@ -75,9 +73,7 @@ pub fn Payload.fail_spare(edit self, spare: Size) {
   require spare < @spares.size
   spec band = (old @spares)[spare].band
   claim if succeeds { @surplus(band) == (old self).surplus(band) - 1 }
-  claim if succeeds and (old self).surplus(band) > 0 {
-    @needs(:all_usable) == (old self).needs(:all_usable)
-  }
+  claim if succeeds and (old self).surplus(band) > 0 { @needs() == (old self).needs() }
 
   claim if succeeds { (old self).is_as_sound_as(self) }
 
@@ -99,7 +95,7 @@ pub fn Payload.switch_over(edit self, spare: Size, transponder: Size) {
   claim if fails { self == old self }
   claim if succeeds { @transponder_states[transponder] == :replaced_by(spare) }
   claim if succeeds and (old self).surplus(@spares[spare].band) >= 0 {
-    @needs(:all_usable) == (old self).needs(:all_usable)
+    @needs() == (old self).needs()
   }
 
   claim if succeeds { (old self).is_as_sound_as(self) }
@@ -281,13 +277,13 @@ fn Payload.idle_spare_for(self, transponder: Size) -> Size? {
   none
 }
 
-// The needs of the transponders that have working hardware, whether it's their own or a spare.
-fn Payload.demand(self) -> Demand {
-  claim result.needs == @needs(:as_switched)
+// The needs of the transponders that are in service, by their own hardware or by a switchover.
+fn Payload.demand_in_service(self) -> Demand {
+  claim result.needs == needs_among_first(@transponders, @in_service(), @transponders.size).sorted()
 
   var needs = List<Watts>()
   for at, transponder in @transponders {
-    invariant needs == @needs_among_first(at, :as_switched)
+    invariant needs == needs_among_first(@transponders, @in_service(), at)
 
     if @transponder_states[at] != :down { needs.push(transponder.watts) }
   }
@@ -295,45 +291,46 @@ fn Payload.demand(self) -> Demand {
   Demand(needs)
 }
 
-// The same, with the idle spares standing in. That records nothing, so they stay idle.
-pub fn Payload.demand_with_idle_spares(self) -> Demand {
-  claim result.needs == @needs(:all_usable)
+// What counts in every month: the same, with the idle spares standing in. That records nothing, so
+// they stay idle.
+pub fn Payload.demand(self) -> Demand {
+  claim result.needs == @needs()
 
   var repaired = copy self
   repaired.use_idle_spares()
-  proof only_outages_change_needs(repaired, :as_switched, self, :all_usable, @transponders.size)
-  repaired.demand()
+  prove repaired.in_service() == @able_to_work()
+  repaired.demand_in_service()
 }
 
-// The spares that count: just those that have been switched in, or the idle ones too, as they do in
-// every month's service.
-pub type SparesCounted = as_switched | all_usable
+spec fn Payload.in_service(self) -> [Bool] { @transponder_states.map(state => state != :down) }
 
-pub spec fn Payload.has_hardware(self, transponder: Int, spares: SparesCounted) -> Bool {
-  match spares {
-    :as_switched => @transponder_states.get(transponder) != :down
-    :all_usable => @can_work(transponder)
-  }
+spec fn Payload.able_to_work(self) -> [Bool] {
+  range_list(0, @transponders.size).map(at => @can_work(at))
 }
 
-pub spec fn Payload.needs(self, spares: SparesCounted) -> [Watts] {
+// The needs of the transponders that have hardware once the idle spares stand in, smallest first.
+pub spec fn Payload.needs(self) -> [Watts] {
   claim result.size <= @transponders.size and every need in result { need > 0 }
 
-  @needs_among_first(@transponders.size, spares).sorted()
+  needs_among_first(@transponders, @able_to_work(), @transponders.size).sorted()
+}
+
+spec fn needs_among_first(
+  transponders: [Transponder],
+  has_hardware: [Bool],
+  count: Int,
+) -> [Watts] {
+  claim result.size <= max(count, 0) and every need in result { need > 0 }
+
+  if not 0 < count <= transponders.size { return [] }
+  earlier = needs_among_first(transponders, has_hardware, count - 1)
+  if has_hardware.get(count - 1) != true { return earlier }
+  earlier + [Watts(transponders[count - 1].watts)]
 }
 
 // So it runs at least as many on any supply of power.
 pub spec fn Payload.is_as_sound_as(self, other: Payload) -> Bool {
-  is_as_easy_to_run(@needs(:all_usable), other.needs(:all_usable))
-}
-
-spec fn Payload.needs_among_first(self, count: Int, spares: SparesCounted) -> [Watts] {
-  claim result.size <= max(count, 0) and every need in result { need > 0 }
-
-  if not 0 < count <= @transponders.size { return [] }
-  earlier = @needs_among_first(count - 1, spares)
-  if not @has_hardware(count - 1, spares) { return earlier }
-  earlier + [Watts(@transponders[count - 1].watts)]
+  is_as_easy_to_run(@needs(), other.needs())
 }
 
 // A failure that a spare absorbs leaves the same transponders in service, with the same needs.
@@ -346,12 +343,8 @@ pub fn a_spare_restores_service(before: Payload, transponder: Size, spare: Size)
   var after = copy before
   after.fail_transponder(transponder)
   after.switch_over(spare, transponder)
-
-  // The same transponders have hardware as before.
-  proof only_outages_change_needs(
-    before, :as_switched, after, :as_switched, before.transponders.size,
-  )
-  after.demand() == before.demand()
+  prove after.in_service() == before.in_service()
+  after.demand_in_service() == before.demand_in_service()
 }
 
 // So does the failure of a spare in service, when another takes over from it.
@@ -370,8 +363,6 @@ pub fn a_second_spare_restores_service(
   var after = copy before
   after.fail_spare(first)
   after.switch_over(second, transponder)
-  proof only_outages_change_needs(
-    before, :as_switched, after, :as_switched, before.transponders.size,
-  )
-  after.demand() == before.demand()
+  prove after.in_service() == before.in_service()
+  after.demand_in_service() == before.demand_in_service()
 }

@@ -18,13 +18,13 @@ fn sample() -> Payload {
 test "a transponder is out of service until it's replaced, and again when its spare fails" {
   var payload = sample()
   payload.fail_transponder(1)
-  expect payload.demand().needs == [50, 100, 300]
+  expect payload.demand_in_service().needs == [50, 100, 300]
   payload.switch_over(0, 1)
-  expect payload.demand().needs == [50, 100, 200, 300]
+  expect payload.demand_in_service().needs == [50, 100, 200, 300]
   payload.fail_spare(0)
-  expect payload.demand().needs == [50, 100, 300]
+  expect payload.demand_in_service().needs == [50, 100, 300]
   payload.switch_over(1, 1)
-  expect payload.demand().needs == [50, 100, 200, 300]
+  expect payload.demand_in_service().needs == [50, 100, 200, 300]
 }
 
 test "an impossible switchover or failure is refused" {
@@ -55,5 +55,5 @@ test "a recorded switchover stands, even if another would use less power" {
   for transponder in 0..3 { payload.fail_transponder(transponder) }
   payload.switch_over(0, 0)
   payload.use_idle_spares()
-  expect payload.demand().needs == [50, 100, 300]
+  expect payload.demand_in_service().needs == [50, 100, 300]
 }

@@ -22,12 +22,7 @@ pub proof fn a_better_satellite_runs_no_fewer(better: Condition, worse: Conditio
   age = better.age + months
   more = watts_to_share(better.arrays, better.platform_watts, age)
   less = watts_to_share(worse.arrays, worse.platform_watts, age)
-  easier_needs_run_no_fewer(
-    better.payload.needs(:all_usable),
-    more,
-    worse.payload.needs(:all_usable),
-    less,
-  )
+  easier_needs_run_no_fewer(better.payload.needs(), more, worse.payload.needs(), less)
 }
 
 pub proof fn a_better_satellite_stays_better(better: Condition, worse: Condition) {

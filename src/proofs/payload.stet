@@ -23,25 +23,6 @@ proof fn place_in_line(payload: Payload, queue: [Size], place: Int, band: Text) 
   prove queue[place..].count(at => payload.is_waiting(at, band) and is_ahead(all, at, next)) == 0
 }
 
-proof fn only_outages_change_needs(
-  a: Payload,
-  a_spares: SparesCounted,
-  b: Payload,
-  b_spares: SparesCounted,
-  count: Int,
-) {
-  require a.transponders == b.transponders
-  require every at in 0..a.transponders.size {
-    a.has_hardware(at, a_spares) == b.has_hardware(at, b_spares)
-  }
-
-  claim a.needs_among_first(count, a_spares) == b.needs_among_first(count, b_spares)
-
-  if count > 0 {
-    only_outages_change_needs(a, a_spares, b, b_spares, count - 1)
-  }
-}
-
 // A change within one band makes no difference to the forecast while that band has enough spares.
 proof fn a_surplus_absorbs_the_change(a: Payload, b: Payload, band: Text) {
   require a.transponders == b.transponders and a.spares == b.spares
@@ -53,9 +34,7 @@ proof fn a_surplus_absorbs_the_change(a: Payload, b: Payload, band: Text) {
     each.band == band or a.spare_states[at] == b.spare_states[at]
   }
 
-  claim if a.surplus(band) >= 0 and b.surplus(band) >= 0 {
-    a.needs(:all_usable) == b.needs(:all_usable)
-  }
+  claim if a.surplus(band) >= 0 and b.surplus(band) >= 0 { a.needs() == b.needs() }
 
   if a.surplus(band) >= 0 and b.surplus(band) >= 0 {
     prove every at, each in a.transponders { a.can_work(at) == b.can_work(at) } by {
@@ -67,6 +46,8 @@ proof fn a_surplus_absorbs_the_change(a: Payload, b: Payload, band: Text) {
         prove a.waiting_ahead_of(at, each.band) == b.waiting_ahead_of(at, each.band)
       }
     }
+
+    prove a.able_to_work() == b.able_to_work()
   }
 }
 

@@ -12,34 +12,35 @@ spec fn Payload.count_within(self, limit: Int) -> Int {
 
 proof fn needs_within(payload: Payload, count: Int, limit: Int) {
   require 0 <= count <= payload.transponders.size
-  claim payload.needs_among_first(count, :all_usable).count(need => need <= limit)
+  claim needs_among_first(payload.transponders, payload.able_to_work(), count)
+      .count(need => need <= limit)
     == range_list(0, count).count(at => payload.works_within(at, limit))
 
   if count > 0 { needs_within(payload, count - 1, limit) }
 }
 
 proof fn sorted_needs_within(payload: Payload, limit: Int) {
-  claim payload.needs(:all_usable).count(need => need <= limit) == payload.count_within(limit)
+  claim payload.needs().count(need => need <= limit) == payload.count_within(limit)
 
-  listed = payload.needs_among_first(payload.transponders.size, :all_usable)
+  listed =
+    needs_among_first(payload.transponders, payload.able_to_work(), payload.transponders.size)
   needs_within(payload, payload.transponders.size, limit)
-  permutation_sum(payload.needs(:all_usable), listed, need => Int(need <= limit))
+  permutation_sum(payload.needs(), listed, need => Int(need <= limit))
 }
 
 proof fn counts_show_soundness(a: Payload, b: Payload) {
-  require every limit in b.needs(:all_usable) { a.count_within(limit) >= b.count_within(limit) }
+  require every limit in b.needs() { a.count_within(limit) >= b.count_within(limit) }
   claim a.is_as_sound_as(b)
 
-  prove every limit in b.needs(:all_usable) {
-    a.needs(:all_usable).count(need => need <= limit)
-      >= b.needs(:all_usable).count(need => need <= limit)
+  prove every limit in b.needs() {
+    a.needs().count(need => need <= limit) >= b.needs().count(need => need <= limit)
   } by {
     // Each side is that payload's `count_within`.
     sorted_needs_within(a, limit)
     sorted_needs_within(b, limit)
   }
 
-  more_small_needs_are_easier(a.needs(:all_usable), b.needs(:all_usable))
+  more_small_needs_are_easier(a.needs(), b.needs())
 }
 
 // Each line gets no shorter and has no more spares, so none that was left out is now served.
@@ -176,7 +177,7 @@ proof fn an_exchange_never_helps(before: Payload, after: Payload, loser: Int, wi
 
   claim before.is_as_sound_as(after)
 
-  prove every limit in after.needs(:all_usable) {
+  prove every limit in after.needs() {
     before.count_within(limit) >= after.count_within(limit)
   } by {
     count_differs_at(
