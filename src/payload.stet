@@ -333,36 +333,24 @@ pub spec fn Payload.is_as_sound_as(self, other: Payload) -> Bool {
   is_as_easy_to_run(@needs(), other.needs())
 }
 
-// A failure that a spare absorbs leaves the same transponders in service, with the same needs.
-pub fn a_spare_restores_service(before: Payload, transponder: Size, spare: Size) -> Bool {
+// When the unit that serves a transponder fails, any idle spare in its band can be switched over,
+// and the same needs are then in service as before. The laws about absorbed failures don't say
+// this. They suppose that both events are accepted, and that no other transponder waits for the
+// spare.
+pub fn a_switchover_restores_service(before: Payload, transponder: Size, spare: Size) -> Bool {
   require transponder < before.transponders.size and spare < before.spares.size
-  require before.transponder_states[transponder] == :working and before.spare_states[spare] == :idle
+  require before.transponder_states[transponder] != :down and before.spare_states[spare] == :idle
   require before.spares[spare].band == before.transponders[transponder].band
   claim succeeds and result
 
   var after = copy before
-  after.fail_transponder(transponder)
+  if before.transponder_states[transponder] is :replaced_by(first) {
+    after.fail_spare(first)
+  } else {
+    after.fail_transponder(transponder)
+  }
+
   after.switch_over(spare, transponder)
-  prove after.in_service() == before.in_service()
-  after.demand_in_service() == before.demand_in_service()
-}
-
-// So does the failure of a spare in service, when another takes over from it.
-pub fn a_second_spare_restores_service(
-  before: Payload,
-  transponder: Size,
-  first: Size,
-  second: Size,
-) -> Bool {
-  require transponder < before.transponders.size and second < before.spares.size
-  require before.transponder_states[transponder] == :replaced_by(first)
-  require before.spare_states[second] == :idle
-  require before.spares[second].band == before.transponders[transponder].band
-  claim succeeds and result
-
-  var after = copy before
-  after.fail_spare(first)
-  after.switch_over(second, transponder)
   prove after.in_service() == before.in_service()
   after.demand_in_service() == before.demand_in_service()
 }
