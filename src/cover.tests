@@ -5,8 +5,8 @@ import ./payment { Payment }
 import ./plan { Step }
 import ./random_cases
 import ./samples {
-  burn_change, failure, fuel_loss, month, power_loss, power_recovery, small_case, switchover,
-  with_cover, with_event,
+  burn_change, failure, fuel_loss, month, number_of, power_loss, power_recovery, small_case,
+  switchover, with_cover, with_event,
 }
 import ./standing { Case, Crossing, Standing, assess }
 import ./tipping { Tipping }
@@ -225,7 +225,7 @@ test "a cover with no event in its months loses nothing" (seed: u64) {
     (history, last) = random_cases.history_with_workarounds(edit rng)
     for from in 1..=history.plan.life_months {
       next_event = history.events.map(event => event.month()).filter(at => at >= month(from)).min()
-      to = month(1).months_until(next_event else month(last + 1))
+      to = number_of(next_event else month(last + 1)) - 1
       case = random_cases.under_cover(history, from, to)
       if to < from or not random_cases.insures_something(case, from) { continue }
       for as_of in from..=last + 1 { expect assess(case, month(as_of)).loss.lost == 0 }
@@ -246,7 +246,7 @@ test "nothing that's recorded of a dead satellite lowers an earlier cover's loss
   var rng = random.new(seed)
   for (history, _) in random_cases.covered_histories(edit rng) {
     cover = history.policy.cover else panic("the case has a cover")
-    after_cover = month(0).months_until(cover.to) + 1
+    after_cover = number_of(cover.to) + 1
     (dead, since) = random_cases.killed(edit rng, history, after_cover)
     as_of = month(since + 2)
     loss = assess(dead, as_of).loss

@@ -5,7 +5,7 @@ import ./cover { Cover }
 import ./event { Event }
 import ./plan { Shortfall }
 import ./policy { Verdict }
-import ./samples { month }
+import ./samples { month, number_of }
 import ./satellite { Satellite }
 import ./solar { SolarArray }
 import ./standing { Case }
@@ -168,8 +168,10 @@ fn planned_in(case: Case, number: Int) -> Int {
 pub fn insured(case: Case, number: Int, as_of: Int) -> Int {
   cover = case.policy.cover else return planned_in(case, number)
   if month(number) < cover.from { return 0 }
-  month_before = month(month(1).months_until(cover.from))
-  last = min(as_of, month(0).months_until(cover.to))
+
+  // Damage counts only up to the month before the cover, and workarounds up to the cover's last.
+  month_before = month(number_of(cover.from) - 1)
+  last = min(as_of, number_of(cover.to))
   found = facts_in(case, number, last, month_before) else panic("the case is possible")
   min(planned_in(case, number), found.running(case.satellite, number))
 }

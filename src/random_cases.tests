@@ -8,8 +8,8 @@ import ./payment { Payment }
 import ./plan { Plan, Step }
 import ./policy { Money, Percent, Policy }
 import ./samples {
-  burn_change, failure, fuel_loss, month, power_loss, power_recovery, switchover, with_cover,
-  with_event, without_cover,
+  burn_change, failure, fuel_loss, month, number_of, power_loss, power_recovery, switchover,
+  with_cover, with_event, without_cover,
 }
 import ./satellite { Satellite }
 import ./solar { SolarArray }
@@ -115,6 +115,16 @@ pub fn event(edit rng: Rng, case: Case, number: Int) -> Event {
   }
 }
 
+// Puts the event at this position in the list, or else at its end. It's taken back if that makes
+// the history impossible by the month `last`. Returns whether it stayed.
+fn add_if_possible(edit case: Case, take event: Event, last: Int, at: Int? = none) -> Bool {
+  position = at else case.events.size
+  case.events.insert(position, event)
+  if model.is_possible(case, last) { return true }
+  _ = case.events.remove(position)
+  false
+}
+
 // Adds possible events up to the month `last`. Some months are quiet, and the months are mixed up.
 fn add_events(edit rng: Rng, edit case: Case, last: Int) {
   busiest = 2 + rng.below(5)
@@ -122,8 +132,7 @@ fn add_events(edit rng: Rng, edit case: Case, last: Int) {
     var at = 0
     for _ in 0..rng.below(busiest) {
       at += rng.below(case.events.size - at + 1)
-      case.events.insert(at, event(edit rng, case, number))
-      if model.is_possible(case, number) { at += 1 } else { _ = case.events.remove(at) }
+      if add_if_possible(edit case, event(edit rng, case, number), number, at) { at += 1 }
     }
   }
 }
@@ -171,8 +180,7 @@ pub fn workaround_or_setback(edit rng: Rng, case: Case, number: Int) -> Event {
 fn add_workarounds(edit rng: Rng, edit case: Case, last: Int) {
   for _ in 0..rng.below(3 * last) {
     number = 1 + rng.below(last)
-    case.events.push(workaround_or_setback(edit rng, case, number))
-    if not model.is_possible(case, last) { _ = case.events.pop() }
+    _ = add_if_possible(edit case, workaround_or_setback(edit rng, case, number), last)
   }
 }
 
@@ -182,8 +190,8 @@ fn add_blackout(edit rng: Rng, edit case: Case, last: Int) {
   for array in copy case.satellite.arrays {
     watts = max(array.watts - array.monthly_decay_watts * (number - 1), 0)
     case.events.push(power_loss(number, array.name, watts))
-    case.events.push(power_recovery(min(number + 1 + rng.below(4), last), array.name, watts))
-    if not model.is_possible(case, last) { _ = case.events.pop() }
+    recovery = power_recovery(min(number + 1 + rng.below(4), last), array.name, watts)
+    _ = add_if_possible(edit case, recovery, last)
   }
 }
 
@@ -194,8 +202,7 @@ pub fn history_with_workarounds(edit rng: Rng) -> (Case, Int) {
   if rng.below(4) == 0 { add_blackout(edit rng, edit case, last) }
   add_workarounds(edit rng, edit case, last)
   for _ in 0..rng.below(2 * last) {
-    case.events.push(event(edit rng, case, 1 + rng.below(last)))
-    if not model.is_possible(case, last) { _ = case.events.pop() }
+    _ = add_if_possible(edit case, event(edit rng, case, 1 + rng.below(last)), last)
   }
 
   add_payments(edit rng, edit case, last)
@@ -212,8 +219,7 @@ pub fn killed(edit rng: Rng, take case: Case, number: Int) -> (Case, Int) {
     1 => (with_event(case, fuel_loss(number, Kg.units(grams))), number)
     else => {
       for array in copy case.satellite.arrays {
-        case.events.push(failure(number, array.name))
-        if not model.is_possible(case, number) { _ = case.events.pop() }
+        _ = add_if_possible(edit case, failure(number, array.name), number)
       }
 
       (case, number)
@@ -228,9 +234,11 @@ pub fn under_cover(history: Case, from: Int, to: Int) -> Case {
 }
 
 pub fn insures_something(case: Case, as_of: Int) -> Bool {
-  month(1).through(month(case.plan.life_months)).any(each => {
-    model.insured(case, month(1).months_until(each) + 1, as_of) > 0
-  })
+  for number in 1..=case.plan.life_months {
+    if model.insured(case, number, as_of) > 0 { return true }
+  }
+
+  false
 }
 
 // Cases with a cover that's accepted, each with a month to report on, in the cover or after it.
@@ -282,7 +290,7 @@ test "the random covers reach earlier and later damage, and workarounds in and a
     seen.add(report.verdict.name)
     if cover.excluded > 0 and report.loss.lost > 0 { seen.add("earlier damage") }
     if not report.tipping.units.is_empty() { seen.add("warning") }
-    if not insures_something(case, month(0).months_until(cover.from)) {
+    if not insures_something(case, number_of(cover.from)) {
       seen.add("nothing at first")
     } else if standing.assess(case, cover.from).loss.planned < report.loss.planned {
       seen.add("won back")

@@ -15,6 +15,8 @@ pub fn month(number: Int) -> YearMonth {
   YearMonth { year: 2030, month: 1 }.plus_months(number - 1) else panic("it's in the calendar")
 }
 
+pub fn number_of(calendar_month: YearMonth) -> Int { month(1).months_until(calendar_month) + 1 }
+
 // It has exactly the power for its four transponders, and fuel for 12 months.
 pub fn small_satellite() -> Satellite {
   Satellite {

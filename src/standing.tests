@@ -1,4 +1,4 @@
-import random
+import random { Rng }
 import ./model
 import ./payload { Spare, Transponder }
 import ./plan { Step }
@@ -206,27 +206,18 @@ fn compare_with_model(case: Case, as_of: Int) {
   expect standing.crossings == changes
 }
 
-test "an event is refused just when the model finds it impossible" (seed: u64) {
+test "an event is refused just when it's really impossible, whatever the cover" (seed: u64) {
   var rng = random.new(seed)
-  for (history, as_of) in random_cases.histories(edit rng) {
+  histories = random_cases.histories(edit rng) + random_cases.covered_histories(edit rng)
+  for (history, as_of) in histories {
     case = with_event(history, random_cases.event(edit rng, history, as_of))
-    if model.is_possible(case, as_of) {
-      _ = assess(case)
-    } else {
-      expect assess(case) fails :refused_event(number, _) and number == case.events.size
-    }
-  }
-}
 
-test "under a cover, an event is refused just when it's really impossible" (seed: u64) {
-  var rng = random.new(seed)
-  for (history, as_of) in random_cases.covered_histories(edit rng) {
-    case = with_event(history, random_cases.event(edit rng, history, as_of))
+    // The histories with no cover stop at `as_of`, so that's also their default month.
+    asked = case.policy.cover.map(_ => month(as_of))
     if model.is_possible(case, as_of) {
-      _ = assess(case, month(as_of))
+      _ = assess(case, asked)
     } else {
-      expect assess(case, month(as_of)) fails :refused_event(number, _)
-        and number == case.events.size
+      expect assess(case, asked) fails :refused_event(number, _) and number == case.events.size
     }
   }
 }
@@ -304,17 +295,24 @@ fn fail_with_new_spare(
 test "an absorbed failure changes no report, however late its switchover or with none" (seed: u64) {
   var rng = random.new(seed)
   for (case, last) in random_cases.histories(edit rng) {
-    for transponder in case.satellite.transponders {
-      unit = model.unit_serving(case, transponder.name, last) else continue
-      spares = model.free_spares(case, transponder.band, last)
-      spare = rng.choice(spares) else continue
-      failed = with_event(case, failure(last, unit))
-      switched = with_event(failed, switchover(last + rng.below(5), spare, transponder.name))
-      for number in 1..=last + 5 {
-        expected = assess(case, month(number))
-        expect_same_loss(assess(failed, month(number)), expected)
-        expect_same_loss(assess(switched, month(number)), expected)
-      }
+    try_absorbed_failures(edit rng, case, then: last, first: 1, last: last + 5)
+  }
+}
+
+// In the month `then`, it fails each transponder that has a free spare, and switches that over up
+// to four months later. Before and after, it compares the reports for the months `first` to `last`.
+fn try_absorbed_failures(edit rng: Rng, case: Case, then: Int, first: Int, last: Int) {
+  for transponder in case.satellite.transponders {
+    unit = model.unit_serving(case, transponder.name, then) else continue
+    spares = model.free_spares(case, transponder.band, then)
+    spare = rng.choice(spares) else continue
+    failed = with_event(case, failure(then, unit))
+    switched = with_event(failed, switchover(then + rng.below(5), spare, transponder.name))
+    for number in first..=last {
+      if not random_cases.insures_something(case, number) { continue }
+      expected = assess(case, month(number))
+      expect_same_loss(assess(failed, month(number)), expected)
+      expect_same_loss(assess(switched, month(number)), expected)
     }
   }
 }
@@ -341,19 +339,7 @@ test "under a cover too, neither time nor an absorbed failure changes the loss" 
     case.events.retain(event => event.month() <= month(then))
     if not random_cases.insures_something(case, max(then, from)) { continue }
     expect_same_loss(assess(case, month(last + 3)), assess(case, month(max(then, from))))
-
-    for transponder in case.satellite.transponders {
-      unit = model.unit_serving(case, transponder.name, then) else continue
-      spares = model.free_spares(case, transponder.band, then)
-      spare = rng.choice(spares) else continue
-      failed = with_event(case, failure(then, unit))
-      switched = with_event(failed, switchover(then + rng.below(5), spare, transponder.name))
-      for number in from..=last + 5 {
-        expected = assess(case, month(number)) catch :nothing_left_to_cover { continue }
-        expect_same_loss(assess(failed, month(number)), expected)
-        expect_same_loss(assess(switched, month(number)), expected)
-      }
-    }
+    try_absorbed_failures(edit rng, case, then, first: from, last: last + 5)
   }
 }
 

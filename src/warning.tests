@@ -5,7 +5,9 @@ import ./report
 import ./samples { failure, month, with_event }
 import ./standing { Assessment, Case, assess }
 
-// The lines about units, worked out from the ticket's words, with the model saying what can fail.
+// The lines about units. A band gets one line, in the place of its first name, if two or more of
+// its transponders can still fail and all of those are in the warning. The model says which can
+// fail.
 fn expected_lines(case: Case, as_of: Int, units: [Text]) -> List<Text> {
   var lines = List<Text>()
   for name in units {
