@@ -1,9 +1,9 @@
 import ./samples {
-  burn_change, failure, fuel_loss, power_loss, power_recovery, small_satellite, switchover,
+  burn_change, failure, fuel_loss, power_loss, power_recovery, sample_satellite, switchover,
 }
 
 fn after(events: [Event]) -> Condition {
-  var condition = Condition(small_satellite())
+  var condition = Condition(sample_satellite())
   for event in events { condition.apply(event) }
   condition
 }
@@ -35,17 +35,17 @@ test "an event has to name a unit of the right kind" {
 }
 
 test "a flawed satellite is refused" {
-  expect Condition(Satellite { ..small_satellite(), transponders: [] }) fails :no_transponders
+  expect Condition(Satellite { ..sample_satellite(), transponders: [] }) fails :no_transponders
 
-  var repeated = small_satellite()
+  var repeated = sample_satellite()
   repeated.arrays[0].name = "K1"
   expect Condition(repeated) fails :repeated_name("K1")
 
-  var misspelled = small_satellite()
+  var misspelled = sample_satellite()
   misspelled.spares[0].band = "KU"
   expect Condition(misspelled) fails :spare_without_band("KS")
 
-  var huge = small_satellite()
+  var huge = sample_satellite()
   huge.arrays[0].watts = Int.max_value()
   expect Condition(huge) fails :too_much_power
 }

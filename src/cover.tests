@@ -5,14 +5,14 @@ import ./payment { Payment }
 import ./plan { Step }
 import ./random_cases
 import ./samples {
-  burn_change, failure, fuel_loss, month, number_of, power_loss, power_recovery, small_case,
+  burn_change, failure, fuel_loss, month, number_of, power_loss, power_recovery, sample_case,
   switchover, with_cover, with_event,
 }
 import ./standing { Case, Crossing, Standing, assess }
 import ./tipping { Tipping }
 
 fn covered(from: Int, to: Int, events: [Event], as_of: Int = 10) -> Standing {
-  assess(with_cover(small_case(events), from, to), month(as_of))
+  assess(with_cover(sample_case(events), from, to), month(as_of))
 }
 
 fn Standing.insured(self) -> List<Size> { @months.map(each => each.planned) }
@@ -72,7 +72,7 @@ test "verdicts start in the cover's first month" {
 }
 
 test "the default month is the cover's first, unless there's later news" {
-  var case = with_cover(small_case([failure(2, "C1")]), 4, 6)
+  var case = with_cover(sample_case([failure(2, "C1")]), 4, 6)
   expect assess(case).as_of == month(4)
   case.payments = [Payment { month: month(4), amount: 10 }]
   expect assess(case).as_of == month(4) and assess(case).settlement.overpaid == 10
@@ -81,7 +81,7 @@ test "the default month is the cover's first, unless there's later news" {
 }
 
 test "the first listed payment from before the cover is refused, whatever the report's month" {
-  var case = with_cover(small_case([]), 4, 6)
+  var case = with_cover(sample_case([]), 4, 6)
   case.payments = [4, 7, 2, 1, 3].map(number => Payment { month: month(number), amount: 1000 })
   expect assess(case, month(each(1, 4, 9))) fails flaw
     and flaw == :paid_before_cover(month(2), month(4))
@@ -108,7 +108,7 @@ test "a cover with nothing to insure as of the report's month is refused" {
   expect covered(4, 5, blackout) fails :nothing_left_to_cover
   expect covered(4, 6, blackout, as_of: 6).crossings.is_empty()
 
-  var case = with_cover(small_case([]), 4, 6)
+  var case = with_cover(sample_case([]), 4, 6)
   case.plan.steps = [Step { from: month(4), transponders: 0 }]
   expect assess(case) fails :nothing_left_to_cover
 }

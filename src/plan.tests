@@ -1,11 +1,11 @@
-import ./samples { month, small_satellite }
+import ./samples { month, sample_satellite }
 
 fn counts(life_months: Life, steps: [(Int, Size)]) -> List<Size> {
   Plan {
     first_month: month(1),
     life_months,
     steps: steps.map(((from, transponders)) => Step { from: month(from), transponders }),
-  }.monthly_counts(Condition(small_satellite()))
+  }.monthly_counts(Condition(sample_satellite()))
 }
 
 test "a plan insures every transponder until a step changes that, in whatever order they come" {

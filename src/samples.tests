@@ -1,4 +1,4 @@
-// A small satellite and its events, for the other tests. Month 1 is 2030-01.
+// A sample satellite and its events, for the tests of the library. Month 1 is 2030-01.
 import time { YearMonth }
 import ./cover { Cover }
 import ./demand { Watts }
@@ -18,9 +18,9 @@ pub fn month(number: Int) -> YearMonth {
 pub fn number_of(calendar_month: YearMonth) -> Int { month(1).months_until(calendar_month) + 1 }
 
 // It has exactly the power for its four transponders, and fuel for 12 months.
-pub fn small_satellite() -> Satellite {
+pub fn sample_satellite() -> Satellite {
   Satellite {
-    name: "Small",
+    name: "Sample",
     transponders: [
       Transponder { name: "K1", band: "Ku", watts: 100 },
       Transponder { name: "K2", band: "Ku", watts: 100 },
@@ -35,9 +35,9 @@ pub fn small_satellite() -> Satellite {
 }
 
 // The plan has 40 transponder-months, and each is worth 100.
-pub fn small_case(events: [Event]) -> Case {
+pub fn sample_case(events: [Event]) -> Case {
   Case {
-    satellite: small_satellite(),
+    satellite: sample_satellite(),
     plan: Plan { first_month: month(1), life_months: 10 },
     policy: Policy { sum_insured: 4000, deductible_percent: 10, total_loss_percent: 75 },
     events,

@@ -1,5 +1,5 @@
 import random { Rng }
-import ./samples { small_case }
+import ./samples { sample_case }
 import ./standing { assess }
 
 // No two of these are the same band. They differ in a letter, in spaces inside, in other blanks, or
@@ -35,7 +35,7 @@ test "a case is refused just when it spells a band in two ways, and both are giv
 }
 
 fn try_random_bands(edit rng: Rng) {
-  var case = small_case([])
+  var case = sample_case([])
   case.satellite.spares.clear()
   meant = case.satellite.transponders.map(_ => rng.below(bands.size))
   written = meant.map(band => spelling(edit rng, bands[band]))

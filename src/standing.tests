@@ -4,22 +4,22 @@ import ./payload { Spare, Transponder }
 import ./plan { Step }
 import ./random_cases
 import ./samples {
-  burn_change, failure, fuel_loss, month, power_loss, power_recovery, small_case, switchover,
+  burn_change, failure, fuel_loss, month, power_loss, power_recovery, sample_case, switchover,
   with_cover, with_event,
 }
 
 fn lost(events: [Event], as_of: Int = 10) -> Size {
-  assess(small_case(events), month(as_of)).loss.lost
+  assess(sample_case(events), month(as_of)).loss.lost
 }
 
 test "an intact satellite has lost nothing" {
-  standing = assess(small_case([]))
+  standing = assess(sample_case([]))
   expect standing.as_of == month(1) and standing.loss == Loss { lost: 0, planned: 40 }
   expect standing.settlement.payable == 0 and standing.crossings.is_empty()
 }
 
 test "a failure loses its own month and every later one" {
-  standing = assess(small_case([failure(4, "C1")]))
+  standing = assess(sample_case([failure(4, "C1")]))
   expect standing.months.map(each => each.running) == [4, 4, 4, 3, 3, 3, 3, 3, 3, 3]
   expect standing.loss_percent == 17.5 and standing.settlement.payable == 300
 }
@@ -38,7 +38,7 @@ test "a spare absorbs a failure, whether it's switched in that month, later or n
 }
 
 test "a spare that fails in service is replaced by another" {
-  var case = small_case([failure(2, "K1"), switchover(2, "KS", "K1"), failure(5, "KS")])
+  var case = sample_case([failure(2, "K1"), switchover(2, "KS", "K1"), failure(5, "KS")])
   expect assess(case).settlement.payable == 200
 
   case.satellite.spares.push(Spare { name: "KS2", band: "Ku" })
@@ -58,7 +58,7 @@ test "one spare absorbs one of two failures" {
 
 test "a spare that has stood in for one transponder can be switched over to another" {
   events = [failure(2, "K1"), failure(6, "K2"), switchover(6, "KS", "K2")]
-  expect assess(small_case(events), month(10)).months.map(each => each.running)
+  expect assess(sample_case(events), month(10)).months.map(each => each.running)
     == [4, 4, 4, 4, 4, 3, 3, 3, 3, 3]
 }
 
@@ -101,7 +101,7 @@ test "each crossing of a threshold is dated, in either direction" {
     power_loss(3, "south", 100),
     power_recovery(4, "north", 300),
   ]
-  expect assess(small_case(events)).crossings == [
+  expect assess(sample_case(events)).crossings == [
     Crossing { month: month(2), verdict: :partial, loss_percent: 67.5 },
     Crossing { month: month(3), verdict: :total, loss_percent: 87.5 },
     Crossing { month: month(4), verdict: :partial, loss_percent: 35 },
@@ -109,7 +109,7 @@ test "each crossing of a threshold is dated, in either direction" {
 }
 
 test "only what hasn't been paid is payable, and later events are left out" {
-  var case = small_case([failure(2, "C1"), failure(6, "C2")])
+  var case = sample_case([failure(2, "C1"), failure(6, "C2")])
   case.payments = [Payment { month: month(4), amount: 500 }]
   expect assess(case, month(3)).settlement
     == Settlement { owed: 500, paid: 0, paid_later: 500, payable: 0, overpaid: 0 }
@@ -121,7 +121,7 @@ test "only what hasn't been paid is payable, and later events are left out" {
 }
 
 test "payments count up to the sum insured exactly, whatever their months and order" {
-  var case = small_case([failure(1, "north")])
+  var case = sample_case([failure(1, "north")])
   case.payments = [
     Payment { month: month(500), amount: 1000 },
     Payment { month: month(-5), amount: 1500 },
@@ -148,7 +148,8 @@ test "months outside the planned life" {
   expect lost([failure(0, "C1")]) fails :refused_event(1, :before_first_month)
   expect lost([], as_of: 0) fails :assessed_too_early(_)
   expect lost([failure(10, "C1"), failure(11, "C2")], as_of: 11) == 1
-  expect assess(small_case([failure(10, "C1")]), YearMonth { year: 9999, month: 12 }).loss.lost == 1
+  expect assess(sample_case([failure(10, "C1")]), YearMonth { year: 9999, month: 12 }).loss.lost
+    == 1
 }
 
 test "the standing matches the model's" (seed: u64) {

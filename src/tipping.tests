@@ -2,11 +2,11 @@ import random
 import ./event { Event }
 import ./model
 import ./random_cases
-import ./samples { failure, fuel_loss, month, small_case, switchover }
+import ./samples { failure, fuel_loss, month, sample_case, switchover }
 import ./standing { Case, assess }
 
 fn tipping_after(events: [Event], as_of: Int) -> Tipping {
-  assess(small_case(events), month(as_of)).tipping
+  assess(sample_case(events), month(as_of)).tipping
 }
 
 test "a new satellite is one array, or most of its fuel, from a total loss" {
