@@ -1,15 +1,12 @@
 // These tests run the real main on a simulated machine.
 import server/scenarios { CommandResult, run_command }
-import ./cover { Cover }
-import ./payload { Need, Spare, Transponder }
+import ./command/cases { CaseFile, aurora, aurora_json, heron, lark, small, wren }
+import ./payload { Transponder }
 import ./policy { Percent }
+import ./solar { SolarArray }
 import ./standing { Standing }
 
-const aurora: [u8] = embed "../examples/aurora.json"
-
 fn with_tool(scene: fn()) { scenarios.run(main, autostart: false, files: [], scene) }
-
-fn edited(from: Str, to: Str) -> Text { aurora.utf8_lossy().replace(from, to) }
 
 fn refused(message: Str) -> CommandResult {
   CommandResult { exit_code: 1, stderr: "standing: {message}\n" }
@@ -17,21 +14,29 @@ fn refused(message: Str) -> CommandResult {
 
 test "the example, as text and as JSON" with scenarios {
   with_tool(() => {
-    scenarios.write_file("case.json", aurora)
+    scenarios.write_file("case.json", aurora_json)
     expect run_command("case.json").stdout.contains("Payable now  53,846,153.85\n")
     expect run_command("case.json --as-of 2023-09").stdout.contains("Payable now          0.00\n")
 
     printed = run_command("case.json --json").stdout
-    expect json.decode_strict<Standing>(printed) == standing.assess(json.decode<Case>(aurora))
+    expect json.decode_strict<Standing>(printed) == standing.assess(json.decode<Case>(aurora_json))
     expect printed.contains(`"tipping":{"units":["north wing"],"fuel_kg":197.201}`)
     expect printed.contains(`"cover":null`)
+  })
+}
+
+test "a case that the library writes as JSON gets the same report" with scenarios {
+  with_tool(() => {
+    input = each(aurora().text(), aurora_from_2026().text())
+    printed = run_command("-", input: json.encode(json.decode_strict<Case>(input)))
+    expect printed.exit_code == 0 and printed == run_command("-", input: input)
   })
 }
 
 // The example's first loss is in 2024-04, and it's paid in full in 2024-08.
 test "a report on an earlier month doesn't offer to pay what has since been paid" with scenarios {
   with_tool(() => {
-    printed = run_command("- --as-of 2024-04", input: aurora).stdout
+    printed = run_command("- --as-of 2024-04", input: aurora_json).stdout
     expect printed.contains("Owed in all  7,538,461.53\n")
     expect printed.contains("Paid later   7,538,461.53\n")
     expect printed.contains("Payable now          0.00\n")
@@ -39,17 +44,16 @@ test "a report on an earlier month doesn't offer to pay what has since been paid
 }
 
 // The example with no payments, and only its first event: K3 fails in 2023-09.
-fn first_failure_alone() -> Case {
-  var case = json.decode<Case>(aurora)
-  case.events.truncate(1)
-  case.payments.clear()
-  case
+fn first_failure_alone() -> CaseFile {
+  aurora()
+    .set_list("events", [`{"month": "2023-09", "type": "failure", "unit": "K3"}`])
+    .set_list("payments", [])
 }
 
 test "a failure isn't paid for while its spare sits idle" with scenarios {
   with_tool(() => {
-    input = json.encode(first_failure_alone())
-    expect run_command("- --as-of 2033-09", input: input).stdout == """
+    case = first_failure_alone()
+    expect run_command("- --as-of 2033-09", input: case.text()).stdout == """
       Aurora 3, as of 2033-09: within the deductible
       Lost 0 of 1,404 transponder-months (0.00%): 0 past and 0 to come
 
@@ -69,35 +73,13 @@ test "a failure isn't paid for while its spare sits idle" with scenarios {
   })
 }
 
-const wren = `
-  {
-    "satellite": {
-      "name": "Wren",
-      "transponders": [
-        {"name": "C1", "band": "C", "watts": 100},
-        {"name": "K1", "band": "Ku", "watts": 100},
-        {"name": "K2", "band": "Ku", "watts": 300}
-      ],
-      "spares": [{"name": "KS", "band": "Ku"}],
-      "arrays": [{"name": "wing", "watts": 600}],
-      "platform_watts": 100,
-      "fuel": {"kg": 10, "monthly_burn_kg": 1}
-    },
-    "plan": {"first_month": "2027-01", "life_months": 10},
-    "policy": {"sum_insured": 3000, "deductible_percent": 0, "total_loss_percent": 80},
-    "events": []
-  }
-  `
-
-fn wren_with(events: [Str]) -> Text { wren.replace("[]", "[{events.join(", ")}]") }
-
 test "a late switchover loses nothing" with scenarios {
   with_tool(() => {
-    input = wren_with([
+    case = wren().set_list("events", [
       `{"month": "2027-02", "type": "failure", "unit": "K1"}`,
       `{"month": "2027-06", "type": "switchover", "spare": "KS", "transponder": "K1"}`,
     ])
-    expect run_command("-", input: input).stdout == """
+    expect run_command("-", input: case.text()).stdout == """
       Wren, as of 2027-06: within the deductible
       Lost 0 of 30 transponder-months (0.00%): 0 past and 0 to come
 
@@ -117,12 +99,12 @@ test "a late switchover loses nothing" with scenarios {
 
 test "an idle spare stands in for only one of two failures" with scenarios {
   with_tool(() => {
-    input = wren_with([
+    case = wren().set_list("events", [
       `{"month": "2027-02", "type": "failure", "unit": "K1"}`,
       `{"month": "2027-04", "type": "failure", "unit": "K2"}`,
       `{"month": "2027-06", "type": "failure", "unit": "C1"}`,
     ])
-    expect run_command("- --as-of 2027-08", input: input).stdout == """
+    expect run_command("- --as-of 2027-08", input: case.text()).stdout == """
       Wren, as of 2027-08: partial loss
       Lost 12 of 30 transponder-months (40.00%): 6 past and 6 to come
 
@@ -145,11 +127,11 @@ test "an idle spare stands in for only one of two failures" with scenarios {
 
 test "the months that a spare covered stay covered when it fails" with scenarios {
   with_tool(() => {
-    input = wren_with([
+    case = wren().set_list("events", [
       `{"month": "2027-02", "type": "failure", "unit": "K1"}`,
       `{"month": "2027-07", "type": "failure", "unit": "KS"}`,
     ])
-    expect run_command("- --as-of 2027-09", input: input).stdout == """
+    expect run_command("- --as-of 2027-09", input: case.text()).stdout == """
       Wren, as of 2027-09: partial loss
       Lost 4 of 30 transponder-months (13.33%): 2 past and 2 to come
 
@@ -172,13 +154,13 @@ test "the months that a spare covered stay covered when it fails" with scenarios
 
 test "an idle spare moves to a smaller need, until a switchover ties it" with scenarios {
   with_tool(() => {
-    input = wren_with([
+    case = wren().set_list("events", [
       `{"month": "2027-02", "type": "failure", "unit": "K2"}`,
       `{"month": "2027-04", "type": "failure", "unit": "K1"}`,
       `{"month": "2027-04", "type": "power_loss", "array": "wing", "watts": 300}`,
       `{"month": "2027-07", "type": "switchover", "spare": "KS", "transponder": "K2"}`,
     ])
-    expect run_command("- --as-of 2027-09", input: input).stdout == """
+    expect run_command("- --as-of 2027-09", input: case.text()).stdout == """
       Wren, as of 2027-09: partial loss
       Lost 11 of 30 transponder-months (36.66%): 7 past and 4 to come
 
@@ -200,14 +182,13 @@ test "an idle spare moves to a smaller need, until a switchover ties it" with sc
 }
 
 // The example with a cover, and without the payment that an earlier policy made.
-fn aurora_from_2026() -> Text {
-  edited(`70}`, `70, "cover": {"from": "2026-07", "to": "2027-06"}}`)
-    .replace(`{"month": "2024-08", "amount": 7538461.53}`, "")
+fn aurora_from_2026() -> CaseFile {
+  aurora().set("policy.cover", `{"from": "2026-07", "to": "2027-06"}`).set_list("payments", [])
 }
 
 test "a policy isn't charged for damage from before its cover" with scenarios {
   with_tool(() => {
-    expect run_command("-", input: aurora_from_2026()).stdout == """
+    expect run_command("-", input: aurora_from_2026().text()).stdout == """
       Aurora 3, as of 2027-01: partial loss
       Cover 2026-07 to 2027-06, excluding 412 transponder-months for earlier damage
       Lost 76 of 656 transponder-months (11.58%): 0 past and 76 to come
@@ -230,47 +211,18 @@ test "a policy isn't charged for damage from before its cover" with scenarios {
       - 175.201 kg of fuel or more is lost
 
       """
-    expect run_command("- --json", input: aurora_from_2026()).stdout
+    expect run_command("- --json", input: aurora_from_2026().text()).stdout
       .contains(`"cover":{"from":"2026-07","to":"2027-06","excluded":412}`)
   })
 }
 
-const lark = `
-  {
-    "satellite": {
-      "name": "Lark",
-      "transponders": [
-        {"name": "K1", "band": "Ku", "watts": 100},
-        {"name": "K2", "band": "Ku", "watts": 100},
-        {"name": "K3", "band": "Ku", "watts": 100},
-        {"name": "K4", "band": "Ku", "watts": 100}
-      ],
-      "spares": [{"name": "S1", "band": "Ku"}],
-      "arrays": [{"name": "north", "watts": 250}, {"name": "south", "watts": 250}],
-      "platform_watts": 100,
-      "fuel": {"kg": 48, "monthly_burn_kg": 2}
-    },
-    "plan": {"first_month": "2026-01", "life_months": 24},
-    "policy": {
-      "sum_insured": 1000000, "deductible_percent": 5, "total_loss_percent": 75,
-      "cover": {"from": "FROM", "to": "TO"}
-    },
-    "events": [EVENTS],
-    "payments": []
-  }
-  `
-
-fn lark_with(from: Str, to: Str, events: [Str]) -> Text {
-  lark.replace("FROM", from).replace("TO", to).replace("EVENTS", events.join(", "))
-}
-
 test "a cover that starts after the latest event, and outlasts the life" with scenarios {
   with_tool(() => {
-    input = lark_with("2027-01", "2028-06", [
+    case = lark().set("policy.cover", `{"from": "2027-01", "to": "2028-06"}`).set_list("events", [
       `{"month": "2026-02", "type": "power_loss", "array": "south", "watts": 100}`,
       `{"month": "2026-09", "type": "fuel_loss", "kg": 4}`,
     ])
-    expect run_command("-", input: input).stdout == """
+    expect run_command("-", input: case.text()).stdout == """
       Lark, as of 2027-01: within the deductible
       Cover 2027-01 to 2028-06, excluding 18 transponder-months for earlier damage
       Lost 0 of 30 transponder-months (0.00%): 0 past and 0 to come
@@ -294,8 +246,8 @@ test "a cover that starts after the latest event, and outlasts the life" with sc
 
 test "a policy isn't charged for damage from after its cover" with scenarios {
   with_tool(() => {
-    input = edited(`70}`, `70, "cover": {"from": "2024-03", "to": "2025-02"}}`)
-    expect run_command("-", input: input).stdout == """
+    case = aurora().set("policy.cover", `{"from": "2024-03", "to": "2025-02"}`)
+    expect run_command("-", input: case.text()).stdout == """
       Aurora 3, as of 2027-01: partial loss
       Cover 2024-03 to 2025-02, excluding 0 transponder-months for earlier damage
       Lost 473 of 1,292 transponder-months (36.60%): 79 past and 394 to come
@@ -321,7 +273,7 @@ test "a policy isn't charged for damage from after its cover" with scenarios {
 
 test "workarounds after the cover lower its claim" with scenarios {
   with_tool(() => {
-    input = lark_with("2026-01", "2026-06", [
+    case = lark().set("policy.cover", `{"from": "2026-01", "to": "2026-06"}`).set_list("events", [
       `{"month": "2026-03", "type": "power_loss", "array": "north", "watts": 200}`,
       `{"month": "2026-05", "type": "fuel_loss", "kg": 10}`,
       `{"month": "2026-09", "type": "power_loss", "array": "north", "watts": 50}`,
@@ -330,7 +282,7 @@ test "workarounds after the cover lower its claim" with scenarios {
       `{"month": "2027-01", "type": "burn_change", "monthly_burn_kg": 1.5}`,
       `{"month": "2027-03", "type": "burn_change", "monthly_burn_kg": 3}`,
     ])
-    expect run_command("-", input: input).stdout == """
+    expect run_command("-", input: case.text()).stdout == """
       Lark, as of 2027-03: partial loss
       Cover 2026-01 to 2026-06, excluding 0 transponder-months for earlier damage
       Lost 40 of 96 transponder-months (41.66%): 21 past and 19 to come
@@ -355,13 +307,13 @@ test "workarounds after the cover lower its claim" with scenarios {
 
 test "failures count in the cover's first and last months" with scenarios {
   with_tool(() => {
-    input = lark_with("2026-07", "2026-12", [
+    case = lark().set("policy.cover", `{"from": "2026-07", "to": "2026-12"}`).set_list("events", [
       `{"month": "2026-06", "type": "failure", "unit": "K1"}`,
       `{"month": "2026-07", "type": "failure", "unit": "K2"}`,
       `{"month": "2026-12", "type": "failure", "unit": "K3"}`,
       `{"month": "2027-01", "type": "failure", "unit": "K4"}`,
     ])
-    expect run_command("-", input: input).stdout == """
+    expect run_command("-", input: case.text()).stdout == """
       Lark, as of 2027-01: partial loss
       Cover 2026-07 to 2026-12, excluding 0 transponder-months for earlier damage
       Lost 31 of 72 transponder-months (43.05%): 7 past and 24 to come
@@ -385,11 +337,14 @@ test "failures count in the cover's first and last months" with scenarios {
 
 test "a total loss's report also says that the cover has ended" with scenarios {
   with_tool(() => {
-    input = lark_with("2026-07", "2026-12", [
-      `{"month": "2026-03", "type": "failure", "unit": "north"}`,
-      `{"month": "2026-09", "type": "failure", "unit": "south"}`,
-    ]).replace("[]", `[{"month": "2027-02", "amount": 400000}]`)
-    expect run_command("-", input: input).stdout == """
+    case = lark()
+      .set("policy.cover", `{"from": "2026-07", "to": "2026-12"}`)
+      .set_list("events", [
+        `{"month": "2026-03", "type": "failure", "unit": "north"}`,
+        `{"month": "2026-09", "type": "failure", "unit": "south"}`,
+      ])
+      .set_list("payments", [`{"month": "2027-02", "amount": 400000}`])
+    expect run_command("-", input: case.text()).stdout == """
       Lark, as of 2027-02: total loss
       Cover 2026-07 to 2026-12, excluding 54 transponder-months for earlier damage
       Lost 16 of 18 transponder-months (88.88%): 5 past and 11 to come
@@ -413,69 +368,51 @@ test "a total loss's report also says that the cover has ended" with scenarios {
 
 test "each refusal of a cover exits with 1, and names the cover" with scenarios {
   with_tool(() => {
-    expect run_command("-", input: lark_with("2028-01", "2028-06", []))
+    too_late = lark().set("policy.cover", `{"from": "2028-01", "to": "2028-06"}`)
+    expect run_command("-", input: too_late.text())
       == refused("the cover starts in 2028-01, which is outside the planned life")
-    expect run_command("-", input: lark_with("2026-07", "2026-06", []))
+
+    backward = lark().set("policy.cover", `{"from": "2026-07", "to": "2026-06"}`)
+    expect run_command("-", input: backward.text())
       == refused("the cover ends in 2026-06, before it starts in 2026-07")
-    expect run_command("- --as-of 2026-06", input: aurora_from_2026())
+
+    expect run_command("- --as-of 2026-06", input: aurora_from_2026().text())
       == refused("there's no standing before the cover starts, in 2026-07")
 
-    leak = `{"month": "2026-06", "type": "fuel_loss", "kg": 37}`
-    expect run_command("-", input: lark_with("2026-07", "2027-06", [leak]))
+    drained = lark()
+      .set("policy.cover", `{"from": "2026-07", "to": "2027-06"}`)
+      .set_list("events", [`{"month": "2026-06", "type": "fuel_loss", "kg": 37}`])
+    expect run_command("-", input: drained.text())
       == refused("nothing is left to insure when the cover starts")
   })
 }
 
-fn transponder(name: Str, band: Str, watts: Need = 100) -> Transponder {
-  Transponder { name, band, watts }
+// Each has this name and band, and needs 100 watts.
+fn transponders(bands_by_name: [(Str, Str)]) -> Text {
+  json.encode(bands_by_name.map(((name, band)) => Transponder { name, band, watts: 100 }))
 }
 
-// Lark with no cover or spares, and just enough power for these transponders, of 100 watts each.
-fn lark_carrying(bands_by_name: [(Str, Str)], events: [Str]) -> Case {
-  var case = json.decode<Case>(lark_with("2026-01", "2027-12", events))
-  case.policy.cover = none
-  case.satellite.spares.clear()
-  case.satellite.transponders = bands_by_name.map(((name, band)) => transponder(name, band))
-  for edit array in case.satellite.arrays { array.watts = 50 * (bands_by_name.size + 1) }
-  case
+// Lark's platform takes 100 watts, so two arrays of 300 run five transponders of 100.
+fn two_arrays(watts: Int) -> Text {
+  json.encode([SolarArray { name: "north", watts }, SolarArray { name: "south", watts }])
 }
 
 const early_leak = `{"month": "2026-01", "type": "fuel_loss", "kg": 34}`
 const two_bands: [(Str, Str)] = [("K1", "Ku"), ("K2", "Ku"), ("C1", "C"), ("C2", "C")]
 
-const heron = `
-  {
-    "satellite": {
-      "name": "Heron",
-      "transponders": [],
-      "arrays": [
-        {"name": "north", "watts": 5390, "monthly_decay_watts": 2},
-        {"name": "south", "watts": 5390, "monthly_decay_watts": 2}
-      ],
-      "platform_watts": 1500,
-      "fuel": {"kg": 460, "monthly_burn_kg": 2.5}
-    },
-    "plan": {"first_month": "2026-01", "life_months": 180},
-    "policy": {"sum_insured": 250000000, "deductible_percent": 5, "total_loss_percent": 75},
-    "events": [
-      {"month": "2026-04", "type": "fuel_loss", "kg": 335},
-      {"month": "2026-04", "type": "power_loss", "array": "north", "watts": 2000}
-    ]
-  }
-  `
-
 test "a band of 24 gets one line in the warning" with scenarios {
   with_tool(() => {
-    var case = json.decode<Case>(heron)
+    var carried = List<Transponder>()
     for n in 1..=24 {
-      case.satellite.transponders.push(transponder("C{n}", "C", 80))
+      carried.push(Transponder { name: "C{n}", band: "C", watts: 80 })
     }
 
     for n in 1..=24 {
-      case.satellite.transponders.push(transponder("K{n}", "Ku", if n <= 16 { 250 } else { 320 }))
+      carried.push(Transponder { name: "K{n}", band: "Ku", watts: if n <= 16 { 250 } else { 320 } })
     }
 
-    expect run_command("-", input: json.encode(case)).stdout == """
+    case = heron().set("satellite.transponders", json.encode(carried))
+    expect run_command("-", input: case.text()).stdout == """
       Heron, as of 2026-04: partial loss
       Lost 6,457 of 8,640 transponder-months (74.73%): 0 past and 6,457 to come
 
@@ -504,11 +441,18 @@ test "a band of 24 gets one line in the warning" with scenarios {
 
 test "each band stands where its first name did, and the JSON keeps the names" with scenarios {
   with_tool(() => {
-    case = lark_carrying(
-      [("K1", "Ku"), ("X1", "X"), ("C1", "C"), ("K2", "Ku"), ("C2", "C")],
-      [early_leak],
-    )
-    expect run_command("-", input: json.encode(case)).stdout == """
+    case = lark()
+      .set("satellite.transponders", transponders([
+        ("K1", "Ku"),
+        ("X1", "X"),
+        ("C1", "C"),
+        ("K2", "Ku"),
+        ("C2", "C"),
+      ]))
+      .set_list("satellite.spares", [])
+      .set("satellite.arrays", two_arrays(300))
+      .set_list("events", [early_leak])
+    expect run_command("-", input: case.text()).stdout == """
       Lark, as of 2026-01: partial loss
       Lost 85 of 120 transponder-months (70.83%): 0 past and 85 to come
 
@@ -533,7 +477,7 @@ test "each band stands where its first name did, and the JSON keeps the names" w
       - 0.001 kg of fuel or more is lost
 
       """
-    expect run_command("- --json", input: json.encode(case)).stdout.contains(
+    expect run_command("- --json", input: case.text()).stdout.contains(
       `"tipping":{"units":["K1","X1","C1","K2","C2","north","south"],"fuel_kg":0.001},"months":`
     )
   })
@@ -541,17 +485,27 @@ test "each band stands where its first name did, and the JSON keeps the names" w
 
 test "spares keep a line each, whether idle or switched in" with scenarios {
   with_tool(() => {
-    var case = lark_carrying(
-      [("K1", "Ku"), ("C1", "C"), ("K2", "Ku"), ("K3", "Ku"), ("K4", "Ku"), ("C2", "C")],
-      [
+    case = lark()
+      .set("satellite.transponders", transponders([
+        ("K1", "Ku"),
+        ("C1", "C"),
+        ("K2", "Ku"),
+        ("K3", "Ku"),
+        ("K4", "Ku"),
+        ("C2", "C"),
+      ]))
+      .set_list("satellite.spares", [
+        `{"name": "S1", "band": "Ku"}`,
+        `{"name": "S2", "band": "Ku"}`,
+      ])
+      .set("satellite.arrays", two_arrays(350))
+      .set_list("events", [
         `{"month": "2026-01", "type": "failure", "unit": "K1"}`,
         `{"month": "2026-01", "type": "switchover", "spare": "S1", "transponder": "K1"}`,
         `{"month": "2026-02", "type": "failure", "unit": "K4"}`,
         `{"month": "2026-02", "type": "fuel_loss", "kg": 34}`,
-      ],
-    )
-    case.satellite.spares = [Spare { name: "S1", band: "Ku" }, Spare { name: "S2", band: "Ku" }]
-    expect run_command("-", input: json.encode(case)).stdout == """
+      ])
+    expect run_command("-", input: case.text()).stdout == """
       Lark, as of 2026-02: partial loss
       Lost 102 of 144 transponder-months (70.83%): 0 past and 102 to come
 
@@ -582,9 +536,12 @@ test "spares keep a line each, whether idle or switched in" with scenarios {
 
 test "a band's last working transponder keeps its name" with scenarios {
   with_tool(() => {
-    var case = lark_carrying(two_bands, [`{"month": "2026-03", "type": "failure", "unit": "K1"}`])
-    case.policy.total_loss_percent = 40
-    expect run_command("-", input: json.encode(case)).stdout == """
+    case = lark()
+      .set("satellite.transponders", transponders(two_bands))
+      .set_list("satellite.spares", [])
+      .set("policy.total_loss_percent", "40")
+      .set_list("events", [`{"month": "2026-03", "type": "failure", "unit": "K1"}`])
+    expect run_command("-", input: case.text()).stdout == """
       Lark, as of 2026-03: partial loss
       Lost 22 of 96 transponder-months (22.91%): 0 past and 22 to come
 
@@ -612,11 +569,14 @@ test "a band's last working transponder keeps its name" with scenarios {
 
 test "a failure after the report's month doesn't break up its band" with scenarios {
   with_tool(() => {
-    case = lark_carrying(two_bands, [
-      `{"month": "2026-02", "type": "fuel_loss", "kg": 34}`,
-      `{"month": "2026-06", "type": "failure", "unit": "K1"}`,
-    ])
-    expect run_command("- --as-of 2026-02", input: json.encode(case)).stdout == """
+    case = lark()
+      .set("satellite.transponders", transponders(two_bands))
+      .set_list("satellite.spares", [])
+      .set_list("events", [
+        `{"month": "2026-02", "type": "fuel_loss", "kg": 34}`,
+        `{"month": "2026-06", "type": "failure", "unit": "K1"}`,
+      ])
+    expect run_command("- --as-of 2026-02", input: case.text()).stdout == """
       Lark, as of 2026-02: partial loss
       Lost 68 of 96 transponder-months (70.83%): 0 past and 68 to come
 
@@ -645,16 +605,23 @@ test "a failure after the report's month doesn't break up its band" with scenari
 
 test "a band gets one line under a cover too" with scenarios {
   with_tool(() => {
-    var case = lark_carrying(
-      [("K1", "Ku"), ("K2", "Ku"), ("K3", "Ku"), ("L1", "L band"), ("L2", "L band")],
-      [
+    case = lark()
+      .set("satellite.transponders", transponders([
+        ("K1", "Ku"),
+        ("K2", "Ku"),
+        ("K3", "Ku"),
+        ("L1", "L band"),
+        ("L2", "L band"),
+      ]))
+      .set_list("satellite.spares", [])
+      .set("satellite.arrays", two_arrays(300))
+      .set("policy.total_loss_percent", "40")
+      .set("policy.cover", `{"from": "2026-07", "to": "2027-06"}`)
+      .set_list("events", [
         `{"month": "2026-02", "type": "failure", "unit": "K1"}`,
         `{"month": "2026-08", "type": "failure", "unit": "K2"}`,
-      ],
-    )
-    case.policy.total_loss_percent = 40
-    case.policy.cover = json.decode<Cover>(`{"from": "2026-07", "to": "2027-06"}`)
-    expect run_command("-", input: json.encode(case)).stdout == """
+      ])
+    expect run_command("-", input: case.text()).stdout == """
       Lark, as of 2026-08: partial loss
       Cover 2026-07 to 2027-06, excluding 18 transponder-months for earlier damage
       Lost 17 of 72 transponder-months (23.61%): 0 past and 17 to come
@@ -683,9 +650,9 @@ test "a band gets one line under a cover too" with scenarios {
 
 test "a band with a spare to hand gets no line" with scenarios {
   with_tool(() => {
-    var case = lark_carrying(two_bands, [early_leak])
-    case.satellite.spares = [Spare { name: "S1", band: "Ku" }]
-    expect run_command("-", input: json.encode(case)).stdout == """
+    case =
+      lark().set("satellite.transponders", transponders(two_bands)).set_list("events", [early_leak])
+    expect run_command("-", input: case.text()).stdout == """
       Lark, as of 2026-01: partial loss
       Lost 68 of 96 transponder-months (70.83%): 0 past and 68 to come
 
@@ -713,14 +680,16 @@ test "a band with a spare to hand gets no line" with scenarios {
 
 test "a band that's only partly in the warning keeps its names" with scenarios {
   with_tool(() => {
-    var case = lark_carrying(
-      [("K1", "Ku"), ("K2", "Ku"), ("K3", "Ku")],
-      [`{"month": "2026-01", "type": "power_loss", "array": "north", "watts": 250}`],
-    )
-    case.satellite.transponders[2].watts = 300
-    for edit array in case.satellite.arrays { array.watts = 300 }
-    case.policy.total_loss_percent = 60
-    expect run_command("-", input: json.encode(case)).stdout == """
+    case = lark()
+      .set("satellite.transponders", transponders([("K1", "Ku"), ("K2", "Ku"), ("K3", "Ku")]))
+      .set_list("satellite.spares", [])
+      .set("satellite.transponders.2.watts", "300")
+      .set("satellite.arrays", two_arrays(300))
+      .set("policy.total_loss_percent", "60")
+      .set_list("events", [
+        `{"month": "2026-01", "type": "power_loss", "array": "north", "watts": 250}`,
+      ])
+    expect run_command("-", input: case.text()).stdout == """
       Lark, as of 2026-01: partial loss
       Lost 24 of 72 transponder-months (33.33%): 0 past and 24 to come
 
@@ -745,53 +714,32 @@ test "a band that's only partly in the warning keeps its names" with scenarios {
   })
 }
 
-// "The small case" of REVIEWS.md.
-const small = `
-  {
-    "satellite": {
-      "name": "Small",
-      "transponders": [
-        {"name": "K1", "band": "Ku", "watts": 100},
-        {"name": "K2", "band": "Ku", "watts": 100},
-        {"name": "K3", "band": "Ku", "watts": 100},
-        {"name": "K4", "band": "Ku", "watts": 100}
-      ],
-      "arrays": [{"name": "wing", "watts": 500}],
-      "platform_watts": 100,
-      "fuel": {"kg": 120, "monthly_burn_kg": 1}
-    },
-    "plan": {"first_month": "2020-01", "life_months": 120},
-    "policy": {"sum_insured": 1000000, TERMS},
-    "events": [EVENTS],
-    "payments": []
-  }
-  `
-
-fn small_with(terms: Str, events: [Str]) -> Text {
-  small.replace("TERMS", terms).replace("EVENTS", events.join(", "))
+// K1's failure is a loss of 2.5%.
+fn small_loss(deductible: Str, total_loss: Str) -> Text {
+  small()
+    .set("policy.deductible_percent", deductible)
+    .set("policy.total_loss_percent", total_loss)
+    .set_list("events", [`{"month": "2029-01", "type": "failure", "unit": "K1"}`])
+    .text()
 }
 
-fn thresholds(deductible: Str, total_loss: Str) -> Text {
-  "\"deductible_percent\": {deductible}, \"total_loss_percent\": {total_loss}"
-}
-
-// In the small case, that's a loss of 2.5%.
-const late_failure = `{"month": "2029-01", "type": "failure", "unit": "K1"}`
 const not_a_percentage = `"policy.total_loss_percent": must be above 1, since 70% is written 70`
 
 test "thresholds of 0.05 and 0.7 don't make a small loss total" with scenarios {
   with_tool(() => {
-    expect run_command("-", input: small_with(thresholds("0.05", "0.7"), [late_failure]))
-      == refused(not_a_percentage)
+    expect run_command("-", input: small_loss("0.05", "0.7")) == refused(not_a_percentage)
   })
 }
 
 test "a total loss threshold has to be above 1, but a deductible needn't be" with scenarios {
   with_tool(() => {
-    expect run_command("-", input: small_with(thresholds("0", each("0", "1")), []))
-      == refused(not_a_percentage)
-    expect run_command("-", input: small_with(thresholds(each("0.05", "1"), "1.01"), [])).exit_code
-      == 0
+    case = small().set("policy.total_loss_percent", each("0", "1"))
+    expect run_command("-", input: case.text()) == refused(not_a_percentage)
+
+    lowest = small()
+      .set("policy.deductible_percent", each("0.05", "1"))
+      .set("policy.total_loss_percent", "1.01")
+    expect run_command("-", input: lowest.text()).exit_code == 0
   })
 }
 
@@ -803,12 +751,12 @@ test "any threshold is accepted as a percentage, and refused as a fraction" (
 ) with scenarios {
   with_tool(() => {
     deductible = Int(below) % total
-    as_meant = small_with(thresholds("{deductible}", "{total}"), [late_failure])
+    as_meant = small_loss("{deductible}", "{total}")
     expect run_command("-", input: as_meant).exit_code == 0
 
     // The deductible may have been written either way.
     for written in ["{deductible}", "{Percent.units(deductible)}"] {
-      slip = small_with(thresholds(written, "{Percent.units(total)}"), [late_failure])
+      slip = small_loss(written, "{Percent.units(total)}")
       expect run_command("-", input: slip) == refused(not_a_percentage)
     }
   })
@@ -816,40 +764,34 @@ test "any threshold is accepted as a percentage, and refused as a fraction" (
 
 test "an earlier policy's payment is refused, and not deducted" with scenarios {
   with_tool(() => {
-    input = edited(`70}`, `70, "cover": {"from": "2026-11", "to": "2027-10"}}`)
-    expect run_command("-", input: input)
+    case = aurora().set("policy.cover", `{"from": "2026-11", "to": "2027-10"}`)
+    expect run_command("-", input: case.text())
       == refused("the payment in 2024-08 is before the cover starts, in 2026-11")
   })
 }
 
-// The small case, with a cover for one calendar year.
-fn small_in(year: Int, events: [Str]) -> Text {
-  cover = `"cover": {"from": "YEAR-01", "to": "YEAR-12"}`.replace("YEAR", "{year}")
-  small_with("{thresholds("0", "70")}, {cover}", events)
-}
-
 test "a lower burn on a dead satellite doesn't cancel an earlier claim" with scenarios {
   with_tool(() => {
-    input = small_in(2020, [
+    case = small().set("policy.cover", `{"from": "2020-01", "to": "2020-12"}`).set_list("events", [
       `{"month": "2020-06", "type": "fuel_loss", "kg": 60}`,
       `{"month": "2021-03", "type": "fuel_loss", "kg": 46}`,
       `{"month": "2021-06", "type": "burn_change", "monthly_burn_kg": 0.001}`,
     ])
-    expect run_command("-", input: input)
+    expect run_command("-", input: case.text())
       == refused("event 3: the satellite is dead, since it ran short of fuel in an earlier month")
   })
 }
 
 test "power that's won back as a cover starts is insured" with scenarios {
   with_tool(() => {
-    input = small_in(2021, [
+    case = small().set("policy.cover", `{"from": "2021-01", "to": "2021-12"}`).set_list("events", [
       `{"month": "2020-12", "type": "power_loss", "array": "wing", "watts": 300}`,
       `{"month": "2021-01", "type": "power_recovery", "array": "wing", "watts": 300}`,
       `{"month": "2021-06", "type": "failure", "unit": "K1"}`,
       `{"month": "2021-06", "type": "failure", "unit": "K2"}`,
       `{"month": "2021-06", "type": "failure", "unit": "K3"}`,
     ])
-    expect run_command("-", input: input).stdout == """
+    expect run_command("-", input: case.text()).stdout == """
       Small, as of 2021-06: total loss
       Cover 2021-01 to 2021-12, excluding 0 transponder-months for earlier damage
       Lost 309 of 432 transponder-months (71.52%): 0 past and 309 to come
@@ -871,12 +813,12 @@ test "power that's won back as a cover starts is insured" with scenarios {
 
 test "power that's won back and lost again in a cover is claimed" with scenarios {
   with_tool(() => {
-    input = small_in(2021, [
+    case = small().set("policy.cover", `{"from": "2021-01", "to": "2021-12"}`).set_list("events", [
       `{"month": "2020-06", "type": "power_loss", "array": "wing", "watts": 300}`,
       `{"month": "2021-03", "type": "power_recovery", "array": "wing", "watts": 300}`,
       `{"month": "2021-04", "type": "power_loss", "array": "wing", "watts": 300}`,
     ])
-    expect run_command("-", input: input).stdout == """
+    expect run_command("-", input: case.text()).stdout == """
       Small, as of 2021-04: total loss
       Cover 2021-01 to 2021-12, excluding 6 transponder-months for earlier damage
       Lost 315 of 426 transponder-months (73.94%): 0 past and 315 to come
@@ -898,14 +840,16 @@ test "power that's won back and lost again in a cover is claimed" with scenarios
 
 test "a cover that starts with nothing to insure gains what's won back" with scenarios {
   with_tool(() => {
-    input = small_in(2021, [
-      `{"month": "2020-12", "type": "power_loss", "array": "wing", "watts": 400}`,
-      `{"month": "2021-02", "type": "failure", "unit": "K1"}`,
-      `{"month": "2021-03", "type": "power_recovery", "array": "wing", "watts": 400}`,
-    ])
-      .replace(": 70,", ": 1.01,")
-      .replace("[]", `[{"month": "2021-01", "amount": 1000}]`)
-    expect run_command("-", input: input).stdout == """
+    case = small()
+      .set("policy.cover", `{"from": "2021-01", "to": "2021-12"}`)
+      .set_list("events", [
+        `{"month": "2020-12", "type": "power_loss", "array": "wing", "watts": 400}`,
+        `{"month": "2021-02", "type": "failure", "unit": "K1"}`,
+        `{"month": "2021-03", "type": "power_recovery", "array": "wing", "watts": 400}`,
+      ])
+      .set("policy.total_loss_percent", "1.01")
+      .set_list("payments", [`{"month": "2021-01", "amount": 1000}`])
+    expect run_command("-", input: case.text()).stdout == """
       Small, as of 2021-03: total loss
       Cover 2021-01 to 2021-12, excluding 8 transponder-months for earlier damage
       Lost 106 of 424 transponder-months (25.00%): 0 past and 106 to come
@@ -927,7 +871,7 @@ test "a cover that starts with nothing to insure gains what's won back" with sce
 
 test "workarounds add to what's insured up to the cover's last month, and no later" with scenarios {
   with_tool(() => {
-    input = small_in(2021, [
+    case = small().set("policy.cover", `{"from": "2021-01", "to": "2021-12"}`).set_list("events", [
       `{"month": "2020-06", "type": "power_loss", "array": "wing", "watts": 200}`,
       `{"month": "2020-06", "type": "fuel_loss", "kg": 30}`,
       `{"month": "2021-03", "type": "failure", "unit": "K1"}`,
@@ -937,7 +881,7 @@ test "workarounds add to what's insured up to the cover's last month, and no lat
       `{"month": "2021-12", "type": "burn_change", "monthly_burn_kg": 0.9}`,
       `{"month": "2022-01", "type": "power_recovery", "array": "wing", "watts": 100}`,
     ])
-    expect run_command("-", input: input).stdout == """
+    expect run_command("-", input: case.text()).stdout == """
       Small, as of 2022-01: partial loss
       Cover 2021-01 to 2021-12, excluding 188 transponder-months for earlier damage
       Lost 157 of 244 transponder-months (64.34%): 11 past and 146 to come
@@ -962,26 +906,27 @@ test "workarounds add to what's insured up to the cover's last month, and no lat
 
 test "a mistake in the case exits with 1, and says where it is" with scenarios {
   with_tool(() => {
-    expect run_command("-", input: edited(`"unit": "K1"`, `"unit": "K9"`))
+    expect run_command("-", input: aurora().set("events.2.unit", `"K9"`).text())
       == refused(`event 3: no unit is named "K9"`)
-    expect run_command("-", input: edited(`"payments"`, `"payment"`))
-      == refused("line 40: payment isn't allowed here. Did you mean payments?")
-    expect run_command("-", input: edited(`"kg": 110`, `"kg": -110`))
+    expect run_command("-", input: aurora().set("events.5.kg", "-110").text())
       == refused(`"events[5].kg": must be at least 0`)
-    expect run_command("-", input: edited(`"deductible_percent": 5`, `"deductible_percent": 70`))
+    expect run_command("-", input: aurora().set("policy.deductible_percent", "70").text())
       == refused(`"policy": the deductible must be below the total loss`)
-    expect run_command("-", input: edited(`"transponders": 7`, `"transponders": 8`))
+    expect run_command("-", input: aurora().set("plan.steps.0.transponders", "8").text())
       == refused("the plan insures 8 in 2035-08, but even with no failures only 7 could run")
+
+    // This message gives a line, so the field is renamed in the file's own text.
+    expect run_command("-", input: aurora_json.replace(`"payments"`, `"payment"`))
+      == refused("line 40: payment isn't allowed here. Did you mean payments?")
   })
 }
 
 test "a slip in a band's spelling is refused, with both spellings" with scenarios {
   with_tool(() => {
-    var case = first_failure_alone()
-    case.satellite.transponders[6].band = "KU"
-    expect run_command("-", input: json.encode(case))
+    case = aurora().set("satellite.transponders.6.band", `"KU"`)
+    expect run_command("-", input: case.text())
       == refused(`the bands "Ku" and "KU" differ only in capitals or in spaces at either end`)
-    expect run_command("-", input: wren.replace(`"Ku", "watts": 300`, `"Ku ", "watts": 300`))
+    expect run_command("-", input: wren().set("satellite.transponders.2.band", `"Ku "`).text())
       == refused(`the bands "Ku" and "Ku " differ only in capitals or in spaces at either end`)
   })
 }
@@ -1009,25 +954,32 @@ table Extreme | text: Str {
 }
 
 test "an extreme number in any field is answered or refused, without a panic" {
-  (field, number) = each(
-    ("watts", "260"),
-    ("watts", "1100"),
-    ("watts", "900"),
-    ("watts", "150"),
-    ("monthly_decay_watts", "1"),
-    ("platform_watts", "580"),
-    ("kg", "480"),
-    ("kg", "110"),
-    ("monthly_burn_kg", "2.5"),
-    ("monthly_burn_kg", "2.2"),
-    ("life_months", "180"),
-    ("transponders", "7"),
-    ("sum_insured", "180000000"),
-    ("amount", "7538461.53"),
+  // Fields that share a line get the number together, so that their sum is tried too.
+  paths: List<Text> = each(
+    ["satellite.transponders.6.watts", "satellite.transponders.7.watts"],
+    ["satellite.arrays.0.watts", "satellite.arrays.1.watts"],
+    ["satellite.arrays.0.monthly_decay_watts", "satellite.arrays.1.monthly_decay_watts"],
+    ["satellite.platform_watts"],
+    ["satellite.fuel.kg"],
+    ["satellite.fuel.monthly_burn_kg"],
+    ["plan.life_months"],
+    ["plan.steps.0.transponders"],
+    ["policy.sum_insured"],
+    ["events.3.watts"],
+    ["events.4.watts"],
+    ["events.5.kg"],
+    ["events.6.monthly_burn_kg"],
+    ["payments.0.amount"],
   )
 
-  input = edited("\"{field}\": {number}", "\"{field}\": {each(Extreme.all).text}")
-  case = json.decode_strict<Case>(input) catch _ { return }
+  number = each(Extreme.all).text
+  var file = aurora()
+  for path in paths {
+    expect file.has(path)
+    file = file.set(path, number)
+  }
+
+  case = json.decode_strict<Case>(file.text()) catch _ { return }
   assessment = Assessment(case) catch _ { return }
   expect report.text(assessment).starts_with("Aurora 3")
 }
