@@ -13,7 +13,29 @@ pub fn refused(message: Str) -> CommandResult {
 test "the example, as text and as JSON" with scenarios {
   with_tool(() => {
     scenarios.write_file("case.json", aurora_json)
-    expect run_command("case.json").stdout.contains("Payable now  53,846,153.85\n")
+    expect run_command("case.json").stdout == """
+      Aurora 3, as of 2027-01: partial loss
+      Lost 549 of 1,404 transponder-months (39.10%): 79 past and 470 to come
+
+      Owed in all  61,384,615.38
+      Paid          7,538,461.53
+      Payable now  53,846,153.85
+
+      When the verdict changed
+      2024-04  9.18%  partial loss
+
+      Remaining months, with every usable spare switched in
+      From     To       Planned  Can run  Lost each month
+      2027-01  2034-12        8        5  1 to hardware, 2 to power
+      2035-01  2035-02        7        5  2 to power
+      2035-03  2036-05        7        4  3 to power
+      2036-06  2037-12        7        0  7 to fuel
+
+      Any one of these would make the loss total
+      - north wing fails
+      - 197.201 kg of fuel or more is lost
+
+      """
     expect run_command("case.json --as-of 2023-09").stdout.contains("Payable now          0.00\n")
 
     printed = run_command("case.json --json").stdout

@@ -171,3 +171,53 @@ test "a lower burn on a dead satellite doesn't cancel an earlier claim" with sce
       == refused("event 3: the satellite is dead, since it ran short of fuel in an earlier month")
   })
 }
+
+test "the JSON of an ended cover has every month, and no warning" with scenarios {
+  with_tool(() => {
+    case = small()
+      .set("plan.life_months", "6")
+      .set("policy.cover", `{"from": "2020-02", "to": "2020-04"}`)
+      .set_list("events", [
+        `{"month": "2020-01", "type": "power_loss", "array": "wing", "watts": 200}`,
+        `{"month": "2020-03", "type": "power_recovery", "array": "wing", "watts": 100}`,
+        `{"month": "2020-04", "type": "failure", "unit": "K1"}`,
+        `{"month": "2020-04", "type": "failure", "unit": "K2"}`,
+        `{"month": "2020-05", "type": "failure", "unit": "K3"}`,
+        `{"month": "2020-05", "type": "power_recovery", "array": "wing", "watts": 100}`,
+      ])
+      .set_list("payments", [`{"month": "2020-06", "amount": 1000}`])
+    expect run_command("- --as-of 2020-05 --json", input: case.text()).stdout
+      == [
+        `{"satellite":"Small","as_of":"2020-05",`,
+        `"cover":{"from":"2020-02","to":"2020-04","excluded":6},`,
+        `"loss":{"lost":3,"planned":14},"loss_percent":21.42,"verdict":"partial",`,
+        `"settlement":{"owed":214285.71,"paid":0.00,"paid_later":1000.00,`,
+        `"payable":213285.71,"overpaid":0.00},`,
+        `"crossings":[{"month":"2020-04","verdict":"partial","loss_percent":21.42}],`,
+        `"tipping":{"units":[],"fuel_kg":null},"months":[`,
+        `{"month":"2020-01","planned":0,"running":2,"lost":{"fuel":0,"hardware":0,"power":0}},`,
+        `{"month":"2020-02","planned":2,"running":2,"lost":{"fuel":0,"hardware":0,"power":0}},`,
+        `{"month":"2020-03","planned":3,"running":3,"lost":{"fuel":0,"hardware":0,"power":0}},`,
+        `{"month":"2020-04","planned":3,"running":2,"lost":{"fuel":0,"hardware":1,"power":0}},`,
+        `{"month":"2020-05","planned":3,"running":2,"lost":{"fuel":0,"hardware":1,"power":0}},`,
+        `{"month":"2020-06","planned":3,"running":2,"lost":{"fuel":0,"hardware":1,"power":0}}]}`,
+        "\n",
+      ].join("")
+  })
+}
+
+test "an impossible event after the cover is refused by its place in the list" with scenarios {
+  with_tool(() => {
+    case = small()
+      .set_list("satellite.spares", [`{"name": "S1", "band": "Ku"}`])
+      .set("policy.cover", `{"from": "2020-01", "to": "2020-12"}`)
+      .set_list("events", [
+        `{"month": "2021-05", "type": "switchover", "spare": "S1", "transponder": "K2"}`,
+        `{"month": "2020-03", "type": "failure", "unit": "K1"}`,
+        `{"month": "2020-03", "type": "switchover", "spare": "S1", "transponder": "K1"}`,
+        `{"month": "2021-04", "type": "failure", "unit": "K2"}`,
+      ])
+    expect run_command("-", input: case.text())
+      == refused("event 1: that spare already replaces a transponder")
+  })
+}
