@@ -1,11 +1,16 @@
 # Satellite Loss Standing
 
-A library, and a small command, for an insurer's analysts. It replays a satellite's failures and
-workarounds, finds how many transponders can run in each month, and compares that with the insured
-plan. It reports the loss so far, the new amount payable, and which single further failure would make
-the loss total. NOTES.md lists what was decided where the spec is silent.
+A satellite usually fails a little at a time. This library, with a small command, tells an insurer's
+analysts what that damage is worth. You give it a *case*, which describes the satellite, its planned
+service, the policy, and what has happened so far. It reports the loss, the new amount payable, and
+which single further failure would make the loss total.
+
+A transponder is a unit that relays signals, and the loss is counted in *transponder-months*. One of
+those is one transponder's service for one month, so two transponders that are out for a year lose 24.
 
 ## Running it
+In this folder, build the command and run it on the example:
+
     stet build
     tmp/main examples/aurora.json
 
@@ -32,28 +37,17 @@ Any one of these would make the loss total
 - 197.201 kg of fuel or more is lost
 ```
 
-The report is for the month of the latest event or payment, or the cover's first month if that's
-later. `--as-of 2024-04` chooses another month, and leaves out later events, including workarounds
-that have since lowered the loss. Later payments are shown as "Paid later", and aren't payable again.
+The report is for the month of the latest event or payment, or the first insured month if that's
+later. `--as-of 2024-04` chooses another month, and leaves out later events. Later payments are then
+shown as "Paid later", and aren't payable again.
 
-If a band has two or more transponders that haven't failed, and all of them are in the warning, they
-share one line, where the first of them would stand:
+The last section is *the warning*. If a band has two or more transponders that haven't failed, and all
+of them are in the warning, they share one line, such as `- any C transponder fails`, where the first
+of them would stand. Otherwise they keep their names. Spares, arrays and fuel always keep a line each.
 
-```text
-Any one of these would make the loss total
-- any C transponder fails
-- north fails
-- south fails
-- 0.001 kg of fuel or more is lost
-```
-
-If only some of them are in it, as can happen when power is short, those keep their names, since "any"
-would be untrue. Spares, arrays and fuel always keep a line each. The JSON and the library's answer
-list every unit by name.
-
-`--json` prints JSON, with every month of the planned life. Give `-` for the file to read standard
-input. The exit code is 1 for a mistake in the case, 2 for a wrong command line or a file that can't
-be read, and 3 if the output can't be written.
+`--json` prints JSON, with every month of the planned life and every unit of the warning by name. Give
+`-` for the file to read standard input. The exit code is 1 for a mistake in the case, 2 for a wrong
+command line or a file that can't be read, and 3 if the output can't be written.
 
 ## Writing a case
 [examples/aurora.json](examples/aurora.json) uses every field but `cover`. Months are written
@@ -67,34 +61,37 @@ up to two.
 | `satellite.arrays` | Each solar array's `name`, its `watts` in the first month, and any `monthly_decay_watts`. |
 | `satellite.platform_watts` | The power that's used before any transponder gets some. |
 | `satellite.fuel` | The `kg` at the start, and the `monthly_burn_kg`. |
-| `plan` | The `first_month` and `life_months`. All transponders are insured, until one of the optional `steps` gives another count. |
-| `policy` | The `sum_insured`, and the `deductible_percent` and `total_loss_percent` of the plan's transponder-months. 70% is written 70, so a `total_loss_percent` of 1 or less is refused. |
-| `policy.cover` | Optional. The months `from` and `to` of the period of cover, which includes both. |
+| `plan` | The `first_month` and `life_months`. The plan has every transponder, until one of the optional `steps` gives another count. |
+| `policy` | The `sum_insured`, and the `deductible_percent` and `total_loss_percent` of the insured transponder-months. 70% is written 70, so a `total_loss_percent` of 1 or less is refused. |
+| `policy.cover` | The months `from` and `to` of the period of cover, which includes both. Without it, the policy is charged for the whole planned life. |
 | `payments` | The `month` and `amount` of each payment that has been made under this policy. |
 | `events` | Each one's `month` and `type`, and the fields below. |
-
-Spell each band in one way. A case is refused if two transponders' bands differ only in the case of the
-letters A to Z, in spaces at either end, or in both, as `Ku` and `KU` do. No other slip is caught:
-`Kv`, `K u`, or `Ku` with a tab after it, is a band of its own, and gets none of `Ku`'s spares.
 
 | Event | Fields | What happened |
 |-|-|-|
 | `failure` | `unit` | A transponder, a spare or an array stopped for good. |
-| `switchover` | `spare`, `transponder` | A spare took over from a failed transponder, and is tied to it from then on. |
+| `switchover` | `spare`, `transponder` | A spare took over from a failed transponder, and is tied to it until the spare fails. |
 | `power_loss`, `power_recovery` | `array`, `watts` | An array lost some output, or a workaround won some back. |
 | `fuel_loss` | `kg` | Fuel leaked or was wasted. |
 | `burn_change` | `monthly_burn_kg` | Keeping position now takes less fuel, or more. |
 
-A `burn_change` or a `power_recovery` is refused, by its number, if the satellite is dead by then: it
-has run short of fuel in an earlier month, its tank is empty, or every array has failed. It counts as
-dead in only those three ways, and not because every transponder has failed or all its power is lost.
+Spell each band in one way. A case is refused if two transponders' bands differ only in the case of the
+letters A to Z, in spaces at either end, or in both, as `Ku` and `KU` do. The message quotes both.
 
-A spare counts even if no switchover is recorded. In every month, past or remaining, each band's idle
-spares stand in for its transponders that are down, those that need least power first.
+A `burn_change` or a `power_recovery` is refused if the satellite is dead by then. It's dead in just
+three ways: it has run short of fuel in an earlier month, its tank is empty, or every array has failed.
 
-The loss is the planned transponder-months that haven't run or won't. Once it's above the deductible,
-the share of the plan beyond the deductible is owed, as a share of the sum insured. Once it reaches
-the total loss threshold, the whole sum is owed. What's owed, less what's been paid, is payable.
+## How the loss is worked out
+The program replays the events month by month, and forecasts the rest of the life from the report's
+month. A spare counts even if no switchover is recorded. In every month, past or remaining, each band's
+idle spares stand in for its transponders that are down, those that need least power first.
+
+The loss is the insured transponder-months that haven't run or won't. Each is put down to one cause:
+fuel, then hardware, then power. Once the loss is above the deductible, the share beyond the deductible
+is owed, so a 12% loss with a 10% deductible is owed 2% of the sum insured. Once it reaches the total
+loss threshold, the whole sum is owed. What's owed, less what's been paid, is payable.
+
+[NOTES.md](NOTES.md) has the finer rules.
 
 ## A period of cover
 A policy with `"cover": {"from": "2026-07", "to": "2027-06"}` pays for the lifetime effect of what
@@ -112,20 +109,46 @@ report's month is checked against the real satellite.
 - **Later damage is left out, but a workaround still lowers the claim.** After `to`, the report follows
   the satellite as the cover left it, still ageing and burning fuel. Each array's lost power, and the
   burn, count as the lowest that they've been at the end of the cover or after any later month's
-  events. So the report may show a transponder running that has really stopped. It gives no warning,
-  and ends by saying that the cover has ended.
+  events. The report gives no warning, and ends by saying that the cover has ended.
 
 A cover is refused if it starts outside the planned life, ends before it starts, or has nothing left
 to insure as of the report's month. So is a report for a month before it starts, and a payment dated
 before it starts, which would be an earlier policy's. In the JSON and the library's answer, `cover` has
 `from`, `to` and `excluded`. It's null if the policy gives no cover.
 
-There are two limits to know of:
-- **A workaround after a cover ends can leave some loss to no cover.** A transponder that fails while
+## Limits that could surprise you
+Some slips in a case aren't caught:
+- An entry that's listed twice is taken as written, so a payment, or a loss of power or fuel, counts
+  twice.
+- A mistyped year moves the report's month, however far. An event after the planned life loses nothing,
+  and a report after it warns of nothing.
+- `Kv`, `K u`, or `Ku` with a tab after it, is a band of its own, and gets none of `Ku`'s spares.
+- A deductible that's written as a fraction is accepted, so 0.05 means 0.05%.
+
+A report may not say what you expect:
+- A report on an earlier month shows the loss as it then stood. It offers whatever of that is unpaid,
+  even if a workaround has since lowered the loss.
+- A total loss can become partial again, and what was paid beyond what's then owed is shown as
+  overpaid. A refund can't be recorded, except by lowering the payment.
+- A satellite isn't dead just because every transponder has failed or all its power is lost. A
+  `power_recovery` brings it back after any number of months with no power.
+- The warning is only about one whole unit failing, or one loss of fuel, in the report's month. The
+  loss can also become total through a loss of part of an array's power, a higher burn, or a switchover
+  that ties a spare to a transponder with no power to run.
+- When power is short, a transponder that isn't running may be safe to lose. The rest of its band then
+  keep a line each in the warning, however many they are.
+
+Covers have limits of their own:
+- After a cover ends, its report may show a transponder running that has really stopped. A workaround
+  that lasts to the end of one month lowers its claim for good, even if it's later undone.
+- A workaround after a cover ends can leave some loss to no cover. A transponder that fails while
   earlier damage leaves it no power costs its cover nothing. If the power comes back after that cover
   ends, the earlier claim falls, and no cover is charged for the transponder.
-- **A workaround during a cover can raise its loss, with no warning.** If that power comes back in the
-  cover, the failed transponder becomes insured and lost. That can even make the loss total.
+- If that power comes back during the cover, the failed transponder becomes insured and lost. That
+  raises the loss with no warning, and can even make it total.
+- A cover can owe money though nothing failed in it, if a switchover in its months ties a spare to a
+  transponder with no power to run.
+- Two covers never charge for the same service, but each can be a total loss and owe its whole sum.
 
 ## Using the library
 Add it to a Stet project with `stet add DIR SCOPE/standing`, where DIR is this folder, and call
@@ -142,89 +165,71 @@ pub fn payable_now(case_json: Str) -> Money {
 }
 ```
 
-## What's proved, and what's tested
-Proved of every `Standing` that `assess` returns:
-- **A month of service is lost only once.** Each month of the life is reported once, with the count
-  that the policy insures. The loss is the sum of the insured transponders that don't run in those
-  months, and each of them is put down to one cause: fuel, then hardware, then power.
-- **A cover insures just what earlier damage left, and what its own workarounds have won back** by the
-  report's month. From its first month on, the rest of the plan is reported as excluded. An accepted
-  cover starts within the life, no later than it ends, and no later than the report's month.
-- **Each month follows from the events so far,** taken month by month and then as they're listed. A
-  past month counts the spares that were idle then, as well as those switched in, and no later event
-  changes it. The remaining months are forecast from the report's month. Once a cover has ended, only
-  power that's won back or a lower burn counts, and the next two rules are about the satellite as the
-  cover left it, not the real one.
-- **What runs has fuel and power for that month,** and no other choice among the transponders that
-  have hardware runs more.
-- **One spare replaces at most one unit,** in its own band, in any one month, past or remaining.
-  A band's idle spares stand in for the transponders that need least, and none is left down that one
-  of them could replace.
-- **No event lowers a dead satellite's lost power or its burn,** and one that could still run a
-  transponder never counts as dead. That each of the three ways does count is only tested.
-- **No band is spelled in two ways.** Which spellings count as one band is only tested. Just the slips
-  under "Writing a case" are caught.
-- **The verdict and the amount follow the policy exactly,** rounded down to the cent, and a larger
-  loss never pays less. A loss of 1% or less is never total. The months in which the verdict changed
-  are all listed, from the start of any cover, and no others.
-- **The amount payable is what's owed less every payment in the case,** whatever their months. Paying
-  it never takes the payments above the sum insured. Nothing that was paid before a cover began is
-  taken off what it owes.
+## What's proved
+`stet prove` checks these for every case that's accepted. The next section says what they leave out.
 
-Proved by comparing two reports ([src/laws.stet](src/laws.stet)). Where a rule adds an event or a
-payment to a case, the proof adds it at the end of its list:
-- **Time alone changes no loss.** If no event falls after one report's month and up to a later
-  report's, both give the same service in every month, the same verdict and the same amount owed.
-- **Nothing is paid twice.** Once the amount payable is recorded as a payment, at any date that's
-  accepted, that month's report has nothing more to pay.
-- **A failure that's fully covered pays nothing.** If its band has an idle spare that no other
-  transponder is waiting for, it changes no month's service and no amount in its month's report.
-  That holds for a transponder, and for a spare that fails in service. If no event comes after it
-  but its own switchover, it changes none in any other report either, however late that switchover
-  is or if there's none. It does use up a spare, so a later failure may cost more.
-- **The warning comes true.** Until the loss is total, a failure or a loss of fuel in the report's
-  month is in the warning just if adding it makes the loss total. The warning never names a unit that
-  has already failed, or more fuel than is left. It doesn't cover a loss of part of an array's power,
-  a higher burn, or a switchover that ties a spare to a transponder with no power to run. Once a cover
-  has ended, it names nothing.
+**In each report** ([src/standing.stet](src/standing.stet)):
+- Each month of the life is reported once, with the count that's insured. The loss is the sum of the
+  insured transponders that don't run, and each has one cause.
+- Each month follows from the events up to it, and no later event changes a past month.
+- What runs has fuel and power, and no other choice among the transponders with hardware runs more.
+- A spare replaces at most one unit in a month, in its own band. Idle spares go to the transponders
+  that need least, and none is left down that one of them could replace.
+- The verdict and the amount follow the policy, rounded down to the cent. A larger loss never pays
+  less, a loss of 1% or less is never total, and just the months of a change of verdict are listed.
+- What's payable is what's owed less every payment, and never takes the payments above the sum insured.
+- A cover's dates, what it insures and excludes, and the satellite that's followed once it has ended
+  are as "A period of cover" says. Nothing that was paid before it began is taken off what it owes.
+- No event lowers a dead satellite's lost power or its burn, and one that could still run a transponder
+  never counts as dead.
+- No band is spelled in two ways.
+- A band gets one line in the warning just when "Running it" says. That loses no unit, adds none, and
+  never makes more lines ([src/warning.stet](src/warning.stet)).
 
-Proved of covers, in the same file:
-- **Covers that don't overlap never charge for the same service twice.** In reports for one month, the
-  losses of any number of them, in each month of the life, add up to no more than that month's loss
-  with no cover given. They may add up to less, which leaves some of the loss to no cover. This is
-  about service and not money: two covers can each be a total loss, and each owe its whole sum.
-- **A renewal leaves no loss uninsured.** If one cover starts with the plan, and a second starts the
-  month after it ends, then in reports for any month of the second, their losses in each month of the
-  life add up to exactly the loss with no cover given. If the second is refused for having nothing to
-  insure, the first has the whole loss, but that's only tested.
-- **A cover with no event in its months loses nothing,** whatever happens before or after it.
-- **From a cover's last month on, its loss never rises** from one report to a later one.
+**Between reports** ([src/laws.stet](src/laws.stet)), where anything that's added goes at the end of
+its list:
+- Time alone changes no loss. Two reports with no event between them give the same service, verdict
+  and amount owed.
+- Nothing is paid twice. Once the amount payable is recorded, that month's report has no more to pay.
+- A failure pays nothing in its month's report if its band has an idle spare that no other transponder
+  is waiting for. If no event follows but its own switchover, it pays nothing in any report.
+- The warning comes true. Until the loss is total, a failure or a loss of fuel in the report's month is
+  in the warning just if adding it makes the loss total. The warning names no unit that has already
+  failed, no more fuel than is left, and nothing once a cover has ended.
+- Covers that don't overlap never charge for the same service twice. In reports for one month, their
+  losses in each month of the life add up to no more than the loss with no cover given.
+- A renewal leaves no loss uninsured. If one cover starts with the plan and a second starts the month
+  after it ends, those losses add up exactly, in reports for any month of the second.
+- A cover with no event in its months loses nothing, and from its last month on, no cover's loss rises.
 
-Proved of the choice of lines for the text report's warning ([src/warning.stet](src/warning.stet)):
-- **Giving a band one line loses no unit, adds none, and never makes more lines.** A band's line
-  replaces its names just if it has two or more working transponders and all are in the warning.
-  That the line appears only once is only tested, and so are finding which transponders are working,
-  and the lines' order and wording.
+## What's only tested
+- The proofs take the satellite's state from the code. They show that a failure stops its unit, that a
+  switchover replaces one, that lost fuel leaves the tank, and that no event helps except by lowering
+  lost power or the burn. All else about that state is only tested, including how it starts, what a
+  change of power or burn does, and that a satellite which has run out of fuel stays retired.
+- That a valid case is accepted is only tested, and so are the refusals that aren't implied above.
+  Those include which spellings count as one band, and that each of the three ways of dying counts.
+- That giving scarce spares to those that need least lets the most run is only tested.
+- If a renewal is refused for having nothing to insure, that the first cover has the whole loss is only
+  tested.
+- The percentages are only tested, and so is that the default month is no later than it should be.
+- Reading the JSON and printing the report are only tested. For the warning, that includes finding
+  which transponders haven't failed, the lines' order and wording, and that a band's line appears once.
 
-Where the proofs stop, and tests take over:
-- **They take the satellite's state from the code.** That a failure stops its unit, that a switchover
-  replaces one, that lost fuel leaves the tank, and that no event helps except by lowering lost power
-  or the burn are proved. The rest is only tested: the state at the start, that an event changes
-  nothing else, what a power loss, a recovery or a change of burn does, and that a satellite which has
-  run out of fuel stays retired.
-- **They're about the cases that are accepted.** That a valid case is accepted as a whole, and that a
-  flawed one is refused, is only tested, except as said above.
-- **That giving scarce spares to those that need least lets the most run** is only tested.
-- **The percentages,** and that the default month is no later than the latest news or the cover's
-  start, are only tested.
-- **Reading the JSON and printing the report** are only tested, by examples. The warning's lines are
-  also compared with the model's, on random cases.
-
-The tests compare whole reports, and the refusal of events, plans and covers that insure nothing, with
-a brute-force model. Its random cases have up to six transponders, three bands, four spares, three
-arrays and 14 months, with several steps, payments, covers, months out of order, and thresholds at and
-beside losses that can occur. One script runs a case with 1,000 transponders, with and without a cover.
+`stet test --scripts` runs the tests. Besides fixed examples, they compare whole reports, the warning's
+lines, and the refusal of events, plans and empty covers with a brute-force model. Its random cases
+have up to six transponders, three bands, four spares, three arrays and 14 months. One script runs the
+built command on 1,000 transponders.
 
 Arithmetic is checked as the program runs, so an overflow would stop it and not change an amount.
-A case with 100 transponders and 15 years takes under 10 ms, one with 1,000 and 50 years about half
-a second, and one with 5,000 and 50 years about 12 seconds.
+
+## Speed
+These are the best of several runs of the built command, in January 2027. Each case is like the one in
+[test/run.sh](test/run.sh). It has four bands and one array, 30% of its transponders fail over the first
+half of the life, and spares are switched in for two thirds of those.
+
+| Transponders | Planned life | With no cover | With a cover for the whole life |
+|-|-|-|-|
+| 100 | 15 years | 2 ms | 2 ms |
+| 1,000 | 50 years | 0.2 s | 0.2 s |
+| 5,000 | 50 years | 4 s | 4 s |
