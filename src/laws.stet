@@ -172,7 +172,6 @@ pub proof fn an_ended_cover_never_loses_more(case: Case, earlier: YearMonth, lat
 
     // That lemma is only about months whose events were accepted, as every reported one's were.
     reported_months_are_possible(case, after.entries(), now)
-    prove case.insures_the_same_as(case, then, now)
     prove every age in 0..case.plan.life_months {
       case.lost_in(age, now) <= case.lost_in(age, then)
     } by {

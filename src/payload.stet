@@ -298,7 +298,6 @@ pub fn Payload.demand(self) -> Demand {
 
   var repaired = copy self
   repaired.use_idle_spares()
-  prove repaired.in_service() == @able_to_work()
   repaired.demand_in_service()
 }
 
@@ -351,6 +350,5 @@ pub fn a_switchover_restores_service(before: Payload, transponder: Size, spare: 
   }
 
   after.switch_over(spare, transponder)
-  prove after.in_service() == before.in_service()
   after.demand_in_service() == before.demand_in_service()
 }

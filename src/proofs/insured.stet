@@ -80,7 +80,6 @@ proof fn no_verdict_comes_before_anything_is_insured(case: Case, entries: [Entry
   claim case.verdict_at(now - 1) == :within_deductible
 
   prove every age in 0..case.plan.life_months { case.insured_at(age, now - 1) == 0 } by {
-    prove entries[age].insured == 0 and case.capacity_of(age, now) is not none
     an_insured_count_never_falls(case, now, age)
   }
 }
@@ -155,8 +154,8 @@ proof fn a_cover_leaves_no_worse_than_a_later_one_found(case: Case, later: Case,
   before = if age == start { later.condition_at(age - 1) } else { later.found_at(age - 1) }
   if case.followed_at(age - 1) is some(left) and before is some(found) {
     a_better_satellite_stays_better(left, found)
-    prove identical(later.found_from(age), found.a_month_later())
-    prove identical(case.followed_from(age), left.a_month_later())
+    prove identical(later.found_from(age), found.a_month_later())   // Both are a month older,
+    prove identical(case.followed_from(age), left.a_month_later())  // and nothing else changes.
   }
 
   prove if case.followed_from(age) is some(left) and later.found_from(age) is some(found) {
