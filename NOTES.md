@@ -38,7 +38,8 @@ These are the ones that neither SPEC.md nor README.md gives.
 - The percentage that's shown is rounded down, and the verdict uses the exact loss.
 - The months before a cover still show what ran. An earlier verdict with nothing insured is within the
   deductible.
-- After a cover ends, a recovery still counts if its array later fails.
+- After a cover ends, switchovers are left out along with damage, and a recovery still counts if its
+  array later fails.
 
 ### Spares
 - A spare needs the same power as the transponder that it replaces or stands in for.

@@ -120,9 +120,10 @@ before it starts, which would be an earlier policy's. In the JSON and the librar
 Some slips in a case aren't caught:
 - An entry that's listed twice is taken as written, so a payment, or a loss of power or fuel, counts
   twice.
-- A mistyped year moves the report's month, however far. An event after the planned life loses nothing,
-  and a report after it warns of nothing.
-- `Kv`, `K u`, or `Ku` with a tab after it, is a band of its own, and gets none of `Ku`'s spares.
+- A mistyped year can move the report's month, however far. An event after the planned life loses
+  nothing, and a report after it warns of nothing.
+- Any slip in a band but capitals and outer spaces makes another band. `Kv`, `K u`, or `Ku` with a tab
+  after it, gets none of `Ku`'s spares.
 - A deductible that's written as a fraction is accepted, so 0.05 means 0.05%.
 
 A report may not say what you expect:
@@ -166,7 +167,8 @@ pub fn payable_now(case_json: Str) -> Money {
 ```
 
 ## What's proved
-`stet prove` checks these for every case that's accepted. The next section says what they leave out.
+`stet prove` checks these for every case that's accepted. Once a cover has ended, those about a month's
+service are about the satellite as the cover left it. The next section says what the proofs leave out.
 
 **In each report** ([src/standing.stet](src/standing.stet)):
 - Each month of the life is reported once, with the count that's insured. The loss is the sum of the
@@ -188,11 +190,11 @@ pub fn payable_now(case_json: Str) -> Money {
 
 **Between reports** ([src/laws.stet](src/laws.stet)), where anything that's added goes at the end of
 its list:
-- Time alone changes no loss. Two reports with no event between them give the same service, verdict
-  and amount owed.
+- Time alone changes no loss. If no event falls after one report's month and up to a later report's,
+  both give the same service, verdict and amount owed.
 - Nothing is paid twice. Once the amount payable is recorded, that month's report has no more to pay.
-- A failure pays nothing in its month's report if its band has an idle spare that no other transponder
-  is waiting for. If no event follows but its own switchover, it pays nothing in any report.
+- A failure changes no service or amount in its month's report if its band has an idle spare that no
+  other transponder is waiting for. If no event follows but its own switchover, that's so in any report.
 - The warning comes true. Until the loss is total, a failure or a loss of fuel in the report's month is
   in the warning just if adding it makes the loss total. The warning names no unit that has already
   failed, no more fuel than is left, and nothing once a cover has ended.
@@ -212,7 +214,7 @@ its list:
 - That giving scarce spares to those that need least lets the most run is only tested.
 - If a renewal is refused for having nothing to insure, that the first cover has the whole loss is only
   tested.
-- The percentages are only tested, and so is that the default month is no later than it should be.
+- The percentages are only tested, and so is that the default month is no later than "Running it" says.
 - Reading the JSON and printing the report are only tested. For the warning, that includes finding
   which transponders haven't failed, the lines' order and wording, and that a band's line appears once.
 
